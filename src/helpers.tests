@@ -1,0 +1,21 @@
+// Short ways for tests to write values.
+import ./integers { integer }
+import ./polynomial { Bivariate, Polynomial, Univariate }
+
+// Small numbers make zeros, ties and common factors likely.
+pub type Small = Int where -4 <= it <= 4
+pub type Smalls = List<Small> where it.size <= 5
+pub type SmallGrid = List<Smalls> where it.size <= 4
+
+// The constant term comes first.
+pub fn univariate(coefficients: [Int]) -> Univariate {
+  Polynomial.of(coefficients.map(n => integer(n)))
+}
+
+pub fn small_univariate(coefficients: [Small]) -> Univariate {
+  Polynomial.of(coefficients.map(n => integer(n)))
+}
+
+pub fn small_bivariate(grid: [Smalls]) -> Bivariate {
+  Polynomial.of(grid.map(row => small_univariate(row)))
+}

@@ -1,0 +1,41 @@
+import ./helpers { Small, SmallGrid, small_bivariate, univariate }
+
+// Adds up the terms in machine integers.
+fn value_at(p: Bivariate, s: Int, gain: Int) -> Int {
+  var total = 0
+  for s_power, inner in p.coefficients {
+    for gain_power, coefficient in inner.coefficients {
+      total += (coefficient.to_int() else panic("it's small")) * s.pow(s_power)
+        * gain.pow(gain_power)
+    }
+  }
+
+  total
+}
+
+test "zeros at the top don't count" {
+  expect univariate([1, 2, 0, 0]) == univariate([1, 2])
+  expect univariate([1, 2]).sub(univariate([0, 2])).degree() == 0
+  expect univariate([0]).is_zero()
+}
+
+expect univariate([1, 1]).pow(5) == univariate([1, 5, 10, 10, 5, 1])
+
+test "arithmetic agrees with arithmetic on values" (
+  first: SmallGrid,
+  second: SmallGrid,
+  s: Small,
+  gain: Small,
+) {
+  a = small_bivariate(first)
+  b = small_bivariate(second)
+  expect value_at(a.add(b), s, gain) == value_at(a, s, gain) + value_at(b, s, gain)
+  expect value_at(a.sub(b), s, gain) == value_at(a, s, gain) - value_at(b, s, gain)
+  expect value_at(a.mul(b), s, gain) == value_at(a, s, gain) * value_at(b, s, gain)
+}
+
+test "division undoes multiplication" (first: SmallGrid, second: SmallGrid) {
+  a = small_bivariate(first)
+  b = small_bivariate(second)
+  if not b.is_zero() { expect a.mul(b).div_exact(b) == a }
+}
