@@ -7,21 +7,30 @@ import ./integers
 pub trait Ring: Copy + Equal + Owned {
   of_int(n: Int) -> Self uses nothing
   is_zero(self) -> Bool uses nothing
+
+  // A polynomial is negative if its leading coefficient is.
+  is_negative(self) -> Bool uses nothing
+
   add(self, other: Self) -> Self uses nothing
   neg(self) -> Self uses nothing
   mul(self, other: Self) -> Self uses nothing
 
   // Divides by a known factor, and panics if it isn't one.
   div_exact(self, divisor: Self) -> Self uses nothing
+
+  // Returns the greatest common divisor, which is never negative.
+  gcd(self, other: Self) -> Self uses nothing
 }
 
 pub Integer is Ring {
   fn of_int(n: Int) -> Integer { Integer.from_int(n) }
   fn is_zero(self) -> Bool { @is_zero() }
+  fn is_negative(self) -> Bool { @negative }
   fn add(self, other: Integer) -> Integer { @add(other) }
   fn neg(self) -> Integer { @neg() }
   fn mul(self, other: Integer) -> Integer { @mul(other) }
   fn div_exact(self, divisor: Integer) -> Integer { integers.exact_quotient(self, divisor) }
+  fn gcd(self, other: Integer) -> Integer { integers.gcd(self, other) }
 }
 
 // The constant term comes first. The last coefficient is never zero, so the zero polynomial has
@@ -38,6 +47,8 @@ pub Polynomial<T: Ring> is Ring {
   fn of_int(n: Int) -> Polynomial<T> { Polynomial.constant(T.of_int(n)) }
 
   fn is_zero(self) -> Bool { @coefficients.is_empty() }
+
+  fn is_negative(self) -> Bool { @leading().is_negative() }
 
   fn add(self, other: Polynomial<T>) -> Polynomial<T> {
     size = max(@coefficients.size, other.coefficients.size)
@@ -70,6 +81,10 @@ pub Polynomial<T: Ring> is Ring {
     if not rest.all(coefficient => coefficient.is_zero()) { panic("a factor leaves no remainder") }
     Polynomial.of(quotient.reversed())
   }
+
+  fn gcd(self, other: Polynomial<T>) -> Polynomial<T> {
+    @common_factor(other).scale(@content().gcd(other.content()))
+  }
 }
 
 pub fn Polynomial.of<T: Ring>(take coefficients: List<T>) -> Polynomial<T> {
@@ -101,6 +116,55 @@ pub fn Polynomial.pow<T: Ring>(self, exponent: Size) -> Polynomial<T> {
   half = @pow(exponent / 2)
   square = half.mul(half)
   if exponent % 2 == 1 { square.mul(self) } else { square }
+}
+
+pub fn Polynomial.derivative<T: Ring>(self) -> Polynomial<T> {
+  Polynomial.of(List.filled_by(max(@degree(), 0), power => {
+    @coefficients[power + 1].mul(T.of_int(power + 1))
+  }))
+}
+
+// Returns the greatest common divisor of the coefficients.
+pub fn Polynomial.content<T: Ring>(self) -> T {
+  var common = T.of_int(0)
+  for coefficient in @coefficients { common = common.gcd(coefficient) }
+  common
+}
+
+// Divides out the content, and makes the leading coefficient positive.
+pub fn Polynomial.primitive<T: Ring>(self) -> Polynomial<T> {
+  divisor = if @is_negative() { @content().neg() } else { @content() }
+  Polynomial.of(@coefficients.map(coefficient => coefficient.div_exact(divisor)))
+}
+
+// Returns the largest primitive polynomial that divides both, by Euclid's algorithm.
+pub fn Polynomial.common_factor<T: Ring>(self, other: Polynomial<T>) -> Polynomial<T> {
+  var a = @primitive(), b = other.primitive()
+  while not b.is_zero() {
+    remainder = a.scaled_remainder(b).primitive()
+    a = replace(edit b, remainder)
+  }
+
+  a
+}
+
+// Returns a primitive polynomial with the same roots, none of which is repeated.
+pub fn Polynomial.square_free<T: Ring>(self) -> Polynomial<T> {
+  require not @is_zero()
+
+  @primitive().div_exact(@common_factor(@derivative()))
+}
+
+// Returns the remainder of a division, times a constant that keeps fractions out of it.
+fn Polynomial.scaled_remainder<T: Ring>(self, divisor: Polynomial<T>) -> Polynomial<T> {
+  var rest = copy self
+  while rest.degree() >= divisor.degree() {
+    var scaled = copy rest.scale(divisor.leading()).coefficients
+    add_multiple(edit scaled[rest.degree() - divisor.degree()..], divisor, rest.leading().neg())
+    rest = Polynomial.of(scaled)
+  }
+
+  rest
 }
 
 // Adds `polynomial` times `factor` to the start of `sum`.

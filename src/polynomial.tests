@@ -39,3 +39,23 @@ test "division undoes multiplication" (first: SmallGrid, second: SmallGrid) {
   b = small_bivariate(second)
   if not b.is_zero() { expect a.mul(b).div_exact(b) == a }
 }
+
+expect univariate([-6, 0, 6]).gcd(univariate([-4, -4])) == univariate([2, 2])
+expect univariate([1, 1]).gcd(univariate([1, -1])) == univariate([1])
+expect univariate([]).gcd(univariate([2, -4])) == univariate([-2, 4])
+expect univariate([0, 0, -3, -6, -3]).square_free() == univariate([0, 1, 1])
+
+test "the greatest common divisor divides both, and has every shared factor" (
+  first: SmallGrid,
+  second: SmallGrid,
+  third: SmallGrid,
+) {
+  factor = small_bivariate(third)
+  a = small_bivariate(first).mul(factor)
+  b = small_bivariate(second).mul(factor)
+  if a.is_zero() and b.is_zero() { return }
+  common = a.gcd(b)
+  expect a.div_exact(common).mul(common) == a and b.div_exact(common).mul(common) == b
+  expect common.div_exact(factor).mul(factor) == common
+  expect not common.is_negative()
+}
