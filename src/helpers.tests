@@ -1,6 +1,7 @@
 // Short ways for tests to write values.
 import ./integers { integer }
 import ./polynomial { Bivariate, Polynomial, Univariate }
+import ./ratio { Ratio }
 
 // Small numbers make zeros, ties and common factors likely.
 pub type Small = Int where -4 <= it <= 4
@@ -18,4 +19,8 @@ pub fn small_univariate(coefficients: [Small]) -> Univariate {
 
 pub fn small_bivariate(grid: [Smalls]) -> Bivariate {
   Polynomial.of(grid.map(row => small_univariate(row)))
+}
+
+pub fn fraction(numerator: Int, denominator: Int) -> Ratio {
+  Ratio.of(integer(numerator), integer(denominator))
 }
