@@ -1,5 +1,41 @@
 // The value of a polynomial at a fraction.
 import big { Integer }
+import ./integers { integer }
+import ./polynomial { Univariate }
+import ./ratio { Ratio }
+
+// Returns the value at x, times a power of x's denominator that keeps it whole.
+pub fn scaled_value_at(polynomial: Univariate, x: Ratio) -> Integer {
+  claim result.value() == value_at(polynomial, x)
+
+  var total = integer(0), numerator_power = integer(1)
+  for power, coefficient in polynomial.coefficients {
+    invariant numerator_power.value() == x.numerator.value().power(power)
+    invariant total.value() == scaled_value(
+      values(polynomial.coefficients),
+      power,
+      x.numerator.value(),
+      x.denominator.value(),
+    )
+
+    total = total.mul(x.denominator).add(coefficient.mul(numerator_power))
+    numerator_power = numerator_power.mul(x.numerator)
+  }
+
+  total
+}
+
+pub fn sign_at(polynomial: Univariate, x: Ratio) -> Int {
+  claim result == value_at(polynomial, x).sign()
+
+  scaled_value_at(polynomial, x).sign()
+}
+
+// It has the sign of the polynomial's true value.
+pub spec fn value_at(polynomial: Univariate, x: Ratio) -> Int {
+  terms = values(polynomial.coefficients)
+  scaled_value(terms, terms.size, x.numerator.value(), x.denominator.value())
+}
 
 // The value at x = u/v of the first `count` terms, times v^(count - 1) to keep it whole. The
 // constant term comes first.

@@ -36,6 +36,22 @@ pub spec fn lies_below(a: Ratio, b: Ratio) -> Bool {
   a.numerator.value() * b.denominator.value() < b.numerator.value() * a.denominator.value()
 }
 
+// Says that high - low <= width.
+pub spec fn spans_at_most(low: Ratio, high: Ratio, width: Ratio) -> Bool {
+  gap = high.numerator.value() * low.denominator.value()
+    - low.numerator.value() * high.denominator.value()
+  gap * width.denominator.value()
+    <= width.numerator.value() * low.denominator.value() * high.denominator.value()
+}
+
+pub fn is_span_at_most(low: Ratio, high: Ratio, width: Ratio) -> Bool {
+  claim result == spans_at_most(low, high, width)
+
+  gap = high.numerator.mul(low.denominator).sub(low.numerator.mul(high.denominator))
+  limit = width.numerator.mul(low.denominator).mul(high.denominator)
+  gap.mul(width.denominator).compare(limit) <= 0
+}
+
 pub fn Ratio.neg(self) -> Ratio {
   Ratio { numerator: @numerator.neg(), denominator: @denominator }
 }

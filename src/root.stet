@@ -1,0 +1,123 @@
+// A real root of a polynomial, held between two fractions that can be moved as close as needed.
+import ./evaluation { scaled_value_at, sign_at, value_at }
+import ./integers { integer }
+import ./polynomial { Univariate }
+import ./ratio { Ratio, is_span_at_most, lies_below, spans_at_most }
+
+pub type Root {
+  pub readonly polynomial: Univariate,
+  pub readonly low: Ratio,
+  pub readonly high: Ratio,
+}
+  // Either the root is known exactly, or the polynomial changes sign between the two ends.
+  claim if @low == @high {
+    value_at(@polynomial, @low) == 0
+  } else {
+    lies_below(@low, @high) and changes_sign(@polynomial, @low, @high)
+  }
+
+pub spec fn changes_sign(polynomial: Univariate, low: Ratio, high: Ratio) -> Bool {
+  value_at(polynomial, low).sign() * value_at(polynomial, high).sign() == -1
+}
+
+// Returns none unless the polynomial changes sign from `low` to `high`. The methods below expect it
+// to have only one root there.
+pub fn Root.between(polynomial: Univariate, low: Ratio, high: Ratio) -> Root? {
+  claim (result is not none) == (lies_below(low, high) and changes_sign(polynomial, low, high))
+  claim if result is some(root) {
+    root.polynomial == polynomial and root.low == low and root.high == high
+  }
+
+  if not low.is_below(high) or sign_at(polynomial, low) * sign_at(polynomial, high) != -1 {
+    return none
+  }
+
+  Root { polynomial, low, high }
+}
+
+pub fn Root.is_exact(self) -> Bool { @low == @high }
+
+// Returns the root exactly if it's rational. Otherwise returns it between two neighboring decimals,
+// which are no more than `width` apart.
+pub fn Root.to_width(self, width: Ratio) -> Root {
+  require width.sign() > 0
+  claim result.polynomial == @polynomial
+  claim spans_at_most(result.low, result.high, width)
+
+  var fine = copy self
+  fine.find_if_rational()
+  if fine.is_exact() { return fine }
+
+  var step = Ratio.of_int(1)
+  while width.is_below(step) { step = step.div(Ratio.of_int(10)) }
+
+  // A cell that reaches outside this bracket might hold a neighboring root, so it takes more
+  // places.
+  loop {
+    fine.narrow_to_cell(step)
+    low = fine.low.round_down(step)
+    high = low.add(step)
+    if @low.is_below(low) and high.is_below(@high) and is_span_at_most(low, high, width) {
+      return Root.between(@polynomial, low, high) else panic("a bracket has only one root")
+    }
+
+    step = step.div(Ratio.of_int(10))
+  }
+}
+
+// The denominator of a rational root divides the leading coefficient.
+fn Root.find_if_rational(edit self) {
+  claim @polynomial == old @polynomial
+
+  @narrow_to_cell(Ratio.of(integer(1), @polynomial.leading().abs()))
+}
+
+// Narrows the bracket until it has no multiple of `step` inside it.
+fn Root.narrow_to_cell(edit self, step: Ratio) {
+  claim @polynomial == old @polynomial
+
+  // Near a simple root the secant doubles the known digits each time. So each good guess is trusted
+  // with twice as many bits, and each bad one with half as many (Abbott's quadratic refinement).
+  var bits: Size = 2
+  while not is_span_at_most(@low, @high, step) {
+    margin = @high.sub(@low).div(Ratio.whole(integer(1).shl(bits)))
+    guess = @low.add(@secant_offset(margin))
+    @cut(guess)
+    @cut(guess.add(margin))
+    if is_span_at_most(@low, @high, margin) {
+      bits *= 2
+    } else {
+      bits = max(bits / 2, 2)
+      @cut(@low.midpoint(@high))
+    }
+  }
+
+  @cut(@low.round_down(step).add(step))
+}
+
+// Returns how far above `low` the line through both ends crosses zero, as a multiple of `margin`.
+fn Root.secant_offset(self, margin: Ratio) -> Ratio {
+  degree = @polynomial.degree()
+  at_low = scaled_value_at(@polynomial, @low).abs().mul(@high.denominator.pow(degree))
+  at_high = scaled_value_at(@polynomial, @high).abs().mul(@low.denominator.pow(degree))
+  margins = @high.sub(@low).div(margin).numerator
+  division =
+    margins.mul(at_low).div_rem_floor(at_low.add(at_high)) else panic("the ends aren't roots")
+  Ratio.whole(division.quotient).mul(margin)
+}
+
+// Keeps the side of `point` that has the root. Any point is safe, so guesses need no proof.
+fn Root.cut(edit self, point: Ratio) {
+  claim @polynomial == old @polynomial
+
+  if not (@low.is_below(point) and point.is_below(@high)) { return }
+  sign = sign_at(@polynomial, point)
+  if sign == 0 {
+    @low = point
+    @high = point
+  } else if sign == sign_at(@polynomial, @low) {
+    @low = point
+  } else {
+    @high = point
+  }
+}
