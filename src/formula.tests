@@ -1,0 +1,57 @@
+import ./helpers { univariate }
+import ./polynomial { Bivariate, Polynomial }
+
+fn parse(text: Str) -> Transfer {
+  var input = scan.new(text)
+  transfer = read(edit input, "K")
+  input.expect_end()
+  transfer
+}
+
+fn in_s(coefficients: [Int]) -> Bivariate { Polynomial.of(coefficients.map(n => univariate([n]))) }
+
+fn over(numerator: [Int], denominator: [Int]) -> Transfer {
+  Transfer { numerator: in_s(numerator), denominator: in_s(denominator) }
+}
+
+fn refusal(text: Str) -> (Int, Text) {
+  _ = parse(text) catch scan.ParseError(e) { return (e.column, e.message) }
+  panic("it was accepted")
+}
+
+test "operators bind as in algebra" {
+  expect parse("2s (s + 1) - 3") == over([-3, 2, 2], [1])
+  expect parse("-s^2 - -1") == over([1, 0, -1], [1])
+  expect parse("1 - s - s") == over([1, -2], [1])
+  expect parse("3 s / (s + 1)^2") == over([0, 3], [1, 2, 1])
+  expect parse("1 / s * 2 s") == over([0, 2], [0, 1])
+  expect parse("1 / s / s") == over([1], [0, 0, 1])
+  expect parse("2.5e-1s + 1e1") == over([40, 1], [4])
+  expect parse("K^2 s + 3K").numerator == Polynomial.of([univariate([0, 3]), univariate([0, 0, 1])])
+}
+
+test "a factor that's written on both sides of the line is kept" {
+  expect parse("(s - 1) / (s - 1)") == over([-1, 1], [-1, 1])
+  expect parse("1 / (s - 1) - 1 / (s - 1)") == over([], [-1, 1])
+}
+
+test "clearing fractions invents no factor" {
+  expect parse("1/s + 1/s^2") == over([1, 1], [0, 0, 1])
+  expect parse("(1/s) / (1 + 1/s)") == over([1], [1, 1])
+}
+
+test "a formula that could be read two ways is refused" {
+  expect refusal(each("1 / s (s + 1)", "1/2s", "1 / -s K", "1/s^2 K")).1.contains("above or below")
+  expect parse(each("s^2^3", "1 000", "s 2", "0,5")) fails scan.ParseError { .. }
+  expect not can_name_gain(each("s", "e", "E", "e3"))
+  expect can_name_gain("eta")
+}
+
+test "a mistake is named, with its column" {
+  expect refusal("1 + Ks") == (5, "Ks is neither s nor the gain, K")
+  expect refusal("1 / (s - s)") == (3, "this divides by zero")
+  expect refusal(each("s^-1", "s^0.5")) == (3, "expected a whole power, 0 or more")
+  expect refusal("s^9999999999") == (3, "this power is too large")
+  expect refusal(each("2 * ", "2 * 1.2.3")) == (5, "expected a number, s, K or (")
+  expect parse("(".repeat(600)) fails TooDeep {}
+}
