@@ -1,4 +1,6 @@
 // Short ways for tests to write values.
+import scan
+import ./formula
 import ./integers { integer }
 import ./polynomial { Bivariate, Polynomial, Univariate }
 import ./ratio { Ratio }
@@ -23,4 +25,12 @@ pub fn small_bivariate(grid: [Smalls]) -> Bivariate {
 
 pub fn fraction(numerator: Int, denominator: Int) -> Ratio {
   Ratio.of(integer(numerator), integer(denominator))
+}
+
+// Reads a polynomial in s and K that has whole coefficients.
+pub fn bivariate(text: Str) -> Bivariate {
+  var input = scan.new(text)
+  transfer = formula.read(edit input, "K")
+  input.expect_end()
+  transfer.numerator
 }
