@@ -1,5 +1,6 @@
 // Short ways for tests to write values.
 import scan
+import ./diagram { Diagram }
 import ./formula
 import ./integers { integer }
 import ./polynomial { Bivariate, Polynomial, Univariate }
@@ -33,4 +34,9 @@ pub fn bivariate(text: Str) -> Bivariate {
   transfer = formula.read(edit input, "K")
   input.expect_end()
   transfer.numerator
+}
+
+// The gain is K, the input is r, and each block is written without the word `block`.
+pub fn diagram_of(blocks: [Str]) -> Diagram {
+  diagram.parse("gain K\ninput r\n" + blocks.map(block => "block {block}\n").join(""))
 }

@@ -1,0 +1,71 @@
+import ./diagram { Block, Sign, Wire }
+import ./helpers { Smalls, bivariate, diagram_of, small_bivariate, univariate }
+import ./transfer { Transfer }
+
+fn polynomial_of(blocks: [Str]) -> Bivariate { reduce(diagram_of(blocks)).polynomial }
+
+test "a single loop gives denominator plus numerator, in whole numbers" {
+  expect polynomial_of(["a = K / (s (s + 1)) <- r - b", "b = 1 / (0.5 s + 1) <- a"])
+    == bivariate("s (s + 1) (s + 2) + 2 K")
+  expect polynomial_of(["a = K / (s + 1) <- r + a"]) == bivariate("s + 1 - K")
+}
+
+test "nested loops and parallel paths" {
+  expect polynomial_of(["a = K <- r - c", "b = 2 / (s + 1) <- a - b", "c = 1 / s <- b"])
+    == bivariate("s (s + 3) + 2 K")
+  expect polynomial_of(["p = K <- r - g", "i = 3 / s <- r - g", "g = 1 / (s + 1) <- p + i"])
+    == bivariate("s (s + 1) + K s + 3")
+}
+
+test "a factor that cancels, or is outside every loop, stays in the polynomial" {
+  expect polynomial_of(["a = K (s - 1) / (s + 2) <- r - b", "b = 1 / (s - 1) <- a"])
+    == bivariate("(s - 1) (s + 2 + K)")
+  expect polynomial_of(["a = K / s <- r - a", "b = 1 / (s - 5) <- a"])
+    == bivariate("(s + K) (s - 5)")
+}
+
+test "a diagram that's ill-posed at every gain is refused" {
+  block = each("a = 1 <- r + a", "a = (s + K) / (s + 1) <- r + a")
+  expect polynomial_of([block]) fails IllPosed {}
+}
+
+expect reduce(diagram_of(["a = 1 / ((2 K - 6) s) <- r - a"])).divisor == univariate([-3, 1])
+
+data Sketch { numerator: Grid, denominator: Grid, wires: List<(u8, Bool)> }
+type Grid = List<Smalls> where it.size <= 2
+type Sketches = List<Sketch> where it.size <= 4
+
+fn by_minors(rows: [List<Bivariate>]) -> Bivariate {
+  var total = Bivariate.of_int(if rows.is_empty() { 1 } else { 0 })
+  for at, row in rows {
+    others = (copy rows[..at]) + (copy rows[at + 1..])
+    term = row[0].mul(by_minors(others.map(other => copy other[1..])))
+    total = if at % 2 == 0 { total.add(term) } else { total.sub(term) }
+  }
+
+  total
+}
+
+test "elimination agrees with expansion by minors, however blocks are wired" (sketches: Sketches) {
+  blocks = sketches.map(sketch => {
+    denominator = small_bivariate(sketch.denominator)
+    transfer = Transfer {
+      numerator: small_bivariate(sketch.numerator),
+      denominator: if denominator.is_zero() { Bivariate.of_int(1) } else { denominator },
+    }
+
+    wires = sketch.wires.map(((source, adds)) => {
+      Wire { source: Int(source) % sketches.size, sign: if adds { 1 } else { -1 } }
+    })
+
+    Block { name: "any", transfer, wires }
+  })
+
+  rows = equations(Diagram { gain: "K", blocks })
+  found = determinant_up_to_sign(rows)
+  expect found == by_minors(rows) or found.neg() == by_minors(rows)
+}
+
+test "a zero on the diagonal is stepped around" {
+  expect polynomial_of(["a = 1 <- a + b", "b = K <- a"]) == bivariate("K")
+}
