@@ -1,24 +1,27 @@
 // The value of a polynomial at a fraction.
 import big { Integer }
 import ./integers { integer }
-import ./polynomial { Univariate }
+import ./polynomial { Bivariate, Univariate }
 import ./ratio { Ratio }
 
 // Returns the value at x, times a power of x's denominator that keeps it whole.
 pub fn scaled_value_at(polynomial: Univariate, x: Ratio) -> Integer {
   claim result.value() == value_at(polynomial, x)
 
-  var total = integer(0), numerator_power = integer(1)
-  for power, coefficient in polynomial.coefficients {
-    invariant numerator_power.value() == x.numerator.value().power(power)
-    invariant total.value() == scaled_value(
-      values(polynomial.coefficients),
-      power,
-      x.numerator.value(),
-      x.denominator.value(),
-    )
+  add_terms(polynomial, polynomial.coefficients.size, x)
+}
 
-    total = total.mul(x.denominator).add(coefficient.mul(numerator_power))
+fn add_terms(polynomial: Univariate, count: Size, x: Ratio) -> Integer {
+  spec terms = values(polynomial.coefficients)
+  claim result.value() == scaled_value(terms, count, x.numerator.value(), x.denominator.value())
+
+  var total = integer(0), numerator_power = integer(1)
+  for power in 0..count {
+    invariant numerator_power.value() == x.numerator.value().power(power)
+    invariant total.value()
+      == scaled_value(terms, power, x.numerator.value(), x.denominator.value())
+
+    total = total.mul(x.denominator).add(polynomial.coefficient(power).mul(numerator_power))
     numerator_power = numerator_power.mul(x.numerator)
   }
 
@@ -29,6 +32,30 @@ pub fn sign_at(polynomial: Univariate, x: Ratio) -> Int {
   claim result == value_at(polynomial, x).sign()
 
   scaled_value_at(polynomial, x).sign()
+}
+
+// Returns the coefficients in s at this gain, all times one positive number that keeps them whole.
+pub fn at_gain(polynomial: Bivariate, gain: Ratio) -> List<Integer> {
+  claim values(result) == terms_at(polynomial, gain)
+
+  count = most_terms(polynomial)
+  polynomial.coefficients.map(in_gain => add_terms(in_gain, count, gain))
+}
+
+pub spec fn terms_at(polynomial: Bivariate, gain: Ratio) -> [Int] {
+  (u, v) = (gain.numerator.value(), gain.denominator.value())
+  polynomial.coefficients.map(in_gain => {
+    scaled_value(values(in_gain.coefficients), most_terms(polynomial), u, v)
+  })
+}
+
+// Returns one more than the highest power of the gain.
+pub fn most_terms(polynomial: Bivariate) -> Size {
+  claim every in_gain in polynomial.coefficients { in_gain.coefficients.size <= result }
+
+  var most: Size = 0
+  for in_gain in polynomial.coefficients { most = max(most, in_gain.coefficients.size) }
+  most
 }
 
 // It has the sign of the polynomial's true value.

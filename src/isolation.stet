@@ -44,7 +44,8 @@ fn root_bound(polynomial: Univariate) -> Ratio {
 fn most_roots_between(polynomial: Univariate, low: Ratio, high: Ratio) -> Int {
   // Substituting (low + high·x) / (1 + x) moves those roots, and no others, to the positive axis.
   scale = low.denominator.div_exact(low.denominator.gcd(high.denominator)).mul(high.denominator)
-  top = Polynomial.of([low, high].map(end => end.mul(Ratio.whole(scale)).numerator))
+  whole_scale = Ratio.whole(scale)
+  top = Polynomial.of([low.mul(whole_scale).numerator, high.mul(whole_scale).numerator])
   bottom = Polynomial.of([scale, scale])
 
   var moved = Univariate.of_int(0), bottom_power = Univariate.of_int(1)

@@ -1,17 +1,24 @@
-// stable-gains [FILE]
+// stable-gains [FILE] [--at GAIN]
 //
 // Reads a diagram from the named file, or from standard input, and prints a report on it.
 import cli
 import io
 import system
 import ./diagram
+import ./ratio { Ratio }
 import ./reduction
 import ./report
+import ./verdict
 
 // Finds the ranges of a gain for which a control loop is stable.
-data Options { file: cli.FileOrDash? }
+data Options {
+  file: cli.FileOrDash?,  // the diagram, which is otherwise read from standard input
+  at: Ratio?,             // run the exact test at this one gain
+}
 
-Options is cli.Cli { file as "FILE" }
+Options is cli.Cli { file as "FILE", at as "--at GAIN" }
+
+type Outcome { sections: List<Text>, is_stable: Bool }
 
 data NotText {}
 
@@ -19,10 +26,18 @@ NotText is Shown {
   fn text(self) -> Text { "the diagram isn't UTF-8 text" }
 }
 
-fn run(options: Options) -> Text {
+fn run(options: Options) -> Outcome {
   bytes = io.reader_or_stdin(options.file?.path()).read_all()
   drawn = diagram.parse(bytes.utf8() else fail NotText {})
-  report.polynomial(reduction.reduce(drawn), drawn.gain)
+  reduced = reduction.reduce(drawn)
+  var sections: List<Text> = [report.polynomial(reduced, drawn.gain)]
+  if options.at is some(value) {
+    found = verdict.at(reduced, value)
+    sections.push(report.exact_test(value, found, drawn.gain))
+    return Outcome { sections, is_stable: found is :stable }
+  }
+
+  Outcome { sections, is_stable: true }
 }
 
 // Prints the message on standard error, with any control characters escaped, and returns the code.
@@ -32,10 +47,10 @@ fn report_error(exit_code: u8, message: Str) -> u8 {
 
 fn main() -> u8 {
   options = cli.read<Options>("stable-gains") catch e { return cli.report(e) }
-  text = run(options) catch e { return report_error(2, "{e}") }
-  io.with_stdout(add => add(text)) catch e {
+  outcome = run(options) catch e { return report_error(2, "{e}") }
+  io.with_stdout(add => add(outcome.sections.join("\n"))) catch e {
     return report_error(3, "the output is incomplete: {e}")
   }
 
-  0
+  if outcome.is_stable { 0 } else { 1 }
 }

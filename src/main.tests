@@ -24,6 +24,17 @@ test "the mirror drive, from a file or standard input" with scenarios {
   })
 }
 
+test "--at tests one gain, and exits with 1 if it isn't stable" with scenarios {
+  with_tool(() => {
+    below = run_command("mirror --at 8.5")
+    expect below.exit_code == 0 and below.stdout.ends_with("\nExact test at K = 17/2:\n  stable\n")
+    limit = run_command("mirror --at {each("26/3", "-1/3")}")
+    expect limit.exit_code == 1
+    expect limit.stdout.ends_with("  not stable: some disturbance never dies away\n")
+    expect run_command("mirror --at 1/0").exit_code == 2
+  })
+}
+
 test "a diagram that can't be used exits with 2" with scenarios {
   with_tool(() => {
     write_file("latin", [0xE9, '\n'])
