@@ -1,4 +1,4 @@
-// stable-gains [FILE] [--at GAIN]
+// stable-gains [FILE] [--table] [--at GAIN]
 //
 // Reads a diagram from the named file, or from standard input, and prints a report on it.
 import cli
@@ -8,15 +8,17 @@ import ./diagram
 import ./ratio { Ratio }
 import ./reduction
 import ./report
+import ./routh { Table }
 import ./verdict
 
 // Finds the ranges of a gain for which a control loop is stable.
 data Options {
   file: cli.FileOrDash?,  // the diagram, which is otherwise read from standard input
+  shows_table: Bool,      // print the Routh table too
   at: Ratio?,             // run the exact test at this one gain
 }
 
-Options is cli.Cli { file as "FILE", at as "--at GAIN" }
+Options is cli.Cli { file as "FILE", shows_table as "--table", at as "--at GAIN" }
 
 type Outcome { sections: List<Text>, is_stable: Bool }
 
@@ -30,7 +32,11 @@ fn run(options: Options) -> Outcome {
   bytes = io.reader_or_stdin(options.file?.path()).read_all()
   drawn = diagram.parse(bytes.utf8() else fail NotText {})
   reduced = reduction.reduce(drawn)
-  var sections: List<Text> = [report.polynomial(reduced, drawn.gain)]
+  var sections: List<Text> = [report.characteristic(reduced, drawn.gain)]
+  if options.shows_table {
+    sections.push(report.routh_table(Table.of(reduced.polynomial), drawn.gain))
+  }
+
   if options.at is some(value) {
     found = verdict.at(reduced, value)
     sections.push(report.exact_test(value, found, drawn.gain))

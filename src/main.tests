@@ -24,6 +24,23 @@ test "the mirror drive, from a file or standard input" with scenarios {
   })
 }
 
+test "--table prints the Routh table in lowest terms" with scenarios {
+  expected = """
+    Routh table:
+      s^4  | 1                                | 3  | 1
+      s^3  | 2 K                              | 4
+      s^2  | (3 K - 2) / K                    | 1
+      s^1  | (-2 K^2 + 12 K - 8) / (3 K - 2)
+      s^0  | 1
+    """
+  with_tool(() => {
+    input = "gain K\nblock a = 1 / (s^4 + 2 K s^3 + 3 s^2 + 4 s) <- -a"
+    expect run_command("--table", input: input).stdout.contains(expected)
+    expect run_command("--table", input: "gain K\nblock a = K / s^2 <- -a").stdout
+      .contains("  s^2  | 1  | K\n  s^1  | 0\n  That row starts with 0 whatever K is.\n")
+  })
+}
+
 test "--at tests one gain, and exits with 1 if it isn't stable" with scenarios {
   with_tool(() => {
     below = run_command("mirror --at 8.5")
