@@ -45,6 +45,14 @@ fn eliminate(rows: [List<Univariate>], column: Size) -> Univariate {
 // Returns true if the first column has an entry that's zero at every gain, so that none is stable.
 pub fn Table.has_zero_pivot(self) -> Bool { @rows.any(row => row[0].is_zero()) }
 
+// Returns the stored first entry of the row for s^1. It's zero at just those gains where two roots
+// add up to zero, as jω and -jω do (Orlando's formula), provided that the order doesn't drop.
+pub fn Table.oscillation(self) -> Univariate {
+  require not @has_zero_pivot()
+
+  if @order < 2 { Univariate.of_int(1) } else { @rows[@order - 1][0] }
+}
+
 // Returns the rows from the highest power of s down.
 pub fn Table.entries(self) -> List<List<Entry>> {
   List.filled_by(@rows.size, at => {

@@ -1,0 +1,95 @@
+import ./helpers { Small, bivariate, diagram_of, fraction, small_univariate, univariate }
+import ./integers { integer }
+import ./polynomial { Bivariate, Polynomial }
+
+// Returns the ranges of a block in a unity feedback loop, as in "(0 drifts, 6 oscillates)".
+fn ranges_of(formula: Str) -> Text {
+  found = stable(reduction.reduce(diagram_of(["a = {formula} <- r - a"])), fraction(1, 100))
+  found.map(range => "({describe(range.low)}, {describe(range.high)})").join(" ")
+}
+
+fn describe(end: Endpoint?) -> Text {
+  endpoint = end else return "none"
+  (low, high) = (endpoint.root.low, endpoint.root.high)
+  place: Text = if low == high { "{low}" } else { "{low.decimal()}..{high.decimal()}" }
+  "{place} {endpoint.cause.name}"
+}
+
+test "textbook loops" {
+  expect ranges_of("K / (s (s + 1) (s + 2))") == "(0 drifts, 6 oscillates)"
+  expect ranges_of("K / (s (s + 7) (s + 11))") == "(0 drifts, 1386 oscillates)"
+  expect ranges_of("K / (s (s^2 + s + 1) (s + 2))") == "(0 drifts, 14/9 oscillates)"
+  expect ranges_of("K / (s - 1)") == "(1 drifts, none)"
+  expect ranges_of("K (s + 1) / (s (s - 1) (s^2 + 4 s + 16))")
+    == "(23.31..23.32 oscillates, 35.68..35.69 oscillates)"
+}
+
+test "a loop that oscillates at every gain has no range" {
+  expect ranges_of(each("K / s^2", "K / (s^4 + 3 s^2 + 1)", "K (s^2 + 2) / ((s^2 + 2) (s + 1))"))
+    == ""
+}
+
+test "one gain that oscillates splits a range, though both sides are stable" {
+  expect ranges_of("1 / (s^2 + (K - 1)^2 s)") == "(none, 1 oscillates) (1 oscillates, none)"
+}
+
+test "a gain at which the model breaks down is left out" {
+  expect ranges_of("K (s + 2) / (s + 1)") == "(none, -1 order_drops) (-1/2 drifts, none)"
+  expect ranges_of("(s + 2) / (K (s + 1))")
+    == "(none, -2 drifts) (-1 order_drops, 0 divides_by_zero) (0 divides_by_zero, none)"
+}
+
+test "a loop with no dynamics, or no use for the gain" {
+  expect ranges_of("K") == "(none, -1 order_drops) (-1 order_drops, none)"
+  expect ranges_of("1 / s") == "(none, none)"
+  expect ranges_of("-1 / s") == ""
+}
+
+test "a range that's narrower than the width asked for is still found" {
+  expect ranges_of("(2 - K^2) (K^2 - 1.9999) / s")
+    == "(-1.4143..-1.4142 drifts, -1.41418..-1.41417 drifts) (1.41417..1.41418 drifts, 1.4142..1.4143 drifts)"
+}
+
+// Says whether a gain is in a range, or returns none if it's inside a bracket.
+fn is_inside(found: [Range], gain: Ratio) -> Bool? {
+  for range in found {
+    (above_low, below_high) = (try side_of(range.low, gain, 1), try side_of(range.high, gain, -1))
+    if above_low == 1 and below_high == -1 { return true }
+  }
+
+  false
+}
+
+fn side_of(end: Endpoint?, gain: Ratio, if_infinite: Int) -> Int? {
+  root = (end else return if_infinite).root
+  if root.is_exact() { return gain.sub(root.low).sign() }
+  if not root.low.is_below(gain) { -1 } else if not gain.is_below(root.high) { 1 } else { none }
+}
+
+type Order = Int where 0 <= it <= 6
+type Changes = List<[Small; 3]> where it.size <= 7
+
+// Starting from a stable polynomial makes it likely that there are ranges to find.
+test "the ranges hold exactly the gains that pass the exact test" (order: Order, changes: Changes) {
+  change = Polynomial.of(changes.map(in_gain => small_univariate(in_gain)))
+  polynomial = bivariate("s + 1").pow(order).add(change)
+  if polynomial.is_zero() { return }
+  reduced = Reduction { polynomial, divisor: univariate([1]) }
+  found = stable(reduced, fraction(1, 1000))
+
+  var gains = List.filled_by(97, at => fraction(at - 48, 12))
+  gains.extend([fraction(-1_000_000, 1), fraction(1_000_000, 1)])
+  hair = Ratio.of(integer(1), integer(10).pow(30))
+  for range in found {
+    for end in [range.low, range.high] {
+      root = (end else continue).root
+      gains.extend([root.low.sub(hair), root.low, root.high, root.high.add(hair)])
+    }
+  }
+
+  for gain in gains {
+    if is_inside(found, gain) is some(inside) {
+      expect (gain, inside) == (gain, verdict.at(reduced, gain) is :stable)
+    }
+  }
+}
