@@ -1,10 +1,11 @@
-// stable-gains [FILE] [--table] [--at GAIN]
+// stable-gains [FILE] [--table] [--width WIDTH] [--at GAIN]
 //
 // Reads a diagram from the named file, or from standard input, and prints a report on it.
 import cli
 import io
 import system
 import ./diagram
+import ./ranges
 import ./ratio { Ratio }
 import ./reduction
 import ./report
@@ -13,12 +14,19 @@ import ./verdict
 
 // Finds the ranges of a gain for which a control loop is stable.
 data Options {
-  file: cli.FileOrDash?,  // the diagram, which is otherwise read from standard input
-  shows_table: Bool,      // print the Routh table too
-  at: Ratio?,             // run the exact test at this one gain
+  file: cli.FileOrDash?,         // the diagram, which is otherwise read from standard input
+  shows_table: Bool,             // print the Routh table too
+  width: Width = default_width,  // the widest bracket for an irrational endpoint
+  at: Ratio?,                    // run the exact test at this gain, and don't look for ranges
 }
 
-Options is cli.Cli { file as "FILE", shows_table as "--table", at as "--at GAIN" }
+type Width = Ratio where it.sign() > 0, "must be above 0"
+
+const default_width = Ratio.of_int(1).div(Ratio.of_int(1_000_000))
+
+Options is cli.Cli {
+  file as "FILE", shows_table as "--table", width as "--width WIDTH", at as "--at GAIN"
+}
 
 type Outcome { sections: List<Text>, is_stable: Bool }
 
@@ -43,7 +51,9 @@ fn run(options: Options) -> Outcome {
     return Outcome { sections, is_stable: found is :stable }
   }
 
-  Outcome { sections, is_stable: true }
+  stable = ranges.stable(reduced, options.width)
+  sections.append(report.stable_ranges(stable, drawn.gain))
+  Outcome { sections, is_stable: not stable.is_empty() }
 }
 
 // Prints the message on standard error, with any control characters escaped, and returns the code.

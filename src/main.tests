@@ -2,9 +2,15 @@
 import server/scenarios { CommandResult, run_command, start_command, write_file }
 
 const mirror: Str = embed "../examples/mirror.txt"
+const conditional: Str = embed "../examples/conditional.txt"
 
 fn with_tool(scene: fn()) {
-  scenarios.run(main, autostart: false, files: [("mirror", mirror)], scene)
+  scenarios.run(
+    main,
+    autostart: false,
+    files: [("mirror", mirror), ("conditional", conditional)],
+    scene,
+  )
 }
 
 fn refused(message: Str) -> CommandResult {
@@ -16,11 +22,52 @@ test "the mirror drive, from a file or standard input" with scenarios {
     Characteristic polynomial:
       3 s^3 + 26 s^2 + 40 s + 40 K
 
+    Stable ranges:
+      0 < K < 26/3
+
+    Endpoints:
+      at K = 0, a root reaches s = 0, so an error never dies away
+      at K = 26/3 (8.666666...), the loop oscillates forever
+
     """
   with_tool(() => {
     expect run_command("mirror") == CommandResult { stdout }
     expect run_command("", input: mirror) == CommandResult { stdout }
     expect run_command("-", input: mirror) == CommandResult { stdout }
+  })
+}
+
+test "irrational endpoints are named, and bracketed as tightly as --width says" with scenarios {
+  expected = """
+    Stable ranges:
+      K_1 < K < K_2
+
+    Endpoints:
+      at K = K_1, the loop oscillates forever
+        4663/200 < K_1 < 5829/250
+        23.315 < K_1 < 23.316
+      at K = K_2, the loop oscillates forever
+        8921/250 < K_2 < 7137/200
+        35.684 < K_2 < 35.685
+
+    """
+  with_tool(() => {
+    expect run_command("conditional --width {each("1/1000", "1e-3", "0.005")}").stdout
+      .ends_with(expected)
+    expect run_command("conditional").stdout.contains("23.315341 < K_1 < 23.315342\n")
+    refusal = run_command("conditional --width {each("0", "-1")}")
+    expect refusal.exit_code == 2 and refusal.stderr.contains("must be above 0")
+  })
+}
+
+test "ranges may be unbounded, share an endpoint, or be missing" with scenarios {
+  with_tool(() => {
+    split = run_command("", input: "gain g\nblock a = (g^2 - 2)^2 / s <- -a")
+    expect split.stdout.contains("ranges:\n  g < g_1\n  g_1 < g < g_2\n  g > g_2\n\n")
+    all = run_command("", input: "gain K\nblock a = (K^2 + 1) / s <- -a")
+    expect all.exit_code == 0 and all.stdout.ends_with("Stable ranges:\n  every K\n")
+    nothing = run_command("", input: "gain K\nblock a = K / s^2 <- -a")
+    expect nothing.exit_code == 1 and nothing.stdout.ends_with("Stable ranges:\n  none\n")
   })
 }
 

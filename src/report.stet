@@ -2,6 +2,7 @@
 import unicode
 import ./notation
 import ./polynomial { Ring, Univariate }
+import ./ranges { Cause, Endpoint, Range }
 import ./ratio { Ratio }
 import ./reduction { Reduction }
 import ./routh { Entry, Table }
@@ -28,6 +29,62 @@ fn describe_entry(entry: Entry, gain: Str) -> Text {
   below = notation.in_gain(entry.denominator, gain)
   above = notation.as_factor(entry.numerator, gain)
   if below.contains(" ") { "{above} / ({below})" } else { "{above} / {below}" }
+}
+
+// An irrational endpoint goes by a name, so that no rounded number ever stands for a limit.
+pub fn stable_ranges(found: [Range], gain: Str) -> List<Text> {
+  if found.is_empty() { return [section("Stable ranges", ["none"])] }
+
+  var endpoints = List<Endpoint>()
+  for range in found {
+    for end in [range.low, range.high] {
+      if end is some(endpoint) { endpoints.push_unique(endpoint) }
+    }
+  }
+
+  names = Names { gain, irrational: endpoints.filter(endpoint => not endpoint.root.is_exact()) }
+  ranges_section = section("Stable ranges", found.map(range => describe_range(range, names)))
+  if endpoints.is_empty() { return [ranges_section] }
+  [ranges_section, section("Endpoints", endpoints.flat_map(end => describe_endpoint(end, names)))]
+}
+
+type Names { gain: Str, irrational: List<Endpoint> }
+
+fn Names.of(self, endpoint: Endpoint) -> Text {
+  if @irrational.find(endpoint) is some(at) { "{@gain}_{at + 1}" } else { "{endpoint.root.low}" }
+}
+
+fn describe_range(range: Range, names: Names) -> Text {
+  match (range.low, range.high) {
+    (some(low), some(high)) => "{names.of(low)} < {names.gain} < {names.of(high)}"
+    (some(low), none) => "{names.gain} > {names.of(low)}"
+    (none, some(high)) => "{names.gain} < {names.of(high)}"
+    (none, none) => "every {names.gain}"
+  }
+}
+
+fn describe_endpoint(endpoint: Endpoint, names: Names) -> List<Text> {
+  name = names.of(endpoint)
+  (low, high) = (endpoint.root.low, endpoint.root.high)
+  cause = describe_cause(endpoint.cause)
+  if not endpoint.root.is_exact() {
+    return [
+      "at {names.gain} = {name}, {cause}",
+      "  {low} < {name} < {high}",
+      "  {low.decimal()} < {name} < {high.decimal()}",
+    ]
+  }
+
+  decimal = low.decimal()
+  value: Text = if decimal == name { name } else { "{name} ({decimal})" }
+  ["at {names.gain} = {value}, {cause}"]
+}
+
+table describe_cause(cause: Cause) -> Str {
+  :divides_by_zero => "a block divides by zero"
+  :order_drops     => "the highest power of s drops out"
+  :drifts          => "a root reaches s = 0, so an error never dies away"
+  :oscillates      => "the loop oscillates forever"
 }
 
 pub fn exact_test(value: Ratio, verdict: Verdict, gain: Str) -> Text {

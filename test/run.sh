@@ -24,6 +24,8 @@ block drive = K / (s (s + 1) (s + 2)) <- -drive
 END
 expect_exit 0 "$PROGRAM" in
 expect_text out 's^3 + 3 s^2 + 2 s + K'
+expect_text out '0 < K < 6'
+expect_exit 1 "$PROGRAM" in --at 6
 
 expect_exit 2 "$PROGRAM" missing
 expect_text err 'no such file or folder'
