@@ -5,6 +5,7 @@ import cli
 import io
 import system
 import ./diagram
+import ./hidden
 import ./ranges
 import ./ratio { Ratio }
 import ./reduction
@@ -41,6 +42,8 @@ fn run(options: Options) -> Outcome {
   drawn = diagram.parse(bytes.utf8() else fail NotText {})
   reduced = reduction.reduce(drawn)
   var sections: List<Text> = [report.characteristic(reduced, drawn.gain)]
+  factors = hidden.factors(drawn, reduced.polynomial)
+  if not factors.is_empty() { sections.push(report.hidden_factors(factors, drawn.gain)) }
   if options.shows_table {
     sections.push(report.routh_table(Table.of(reduced.polynomial), drawn.gain))
   }

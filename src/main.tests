@@ -3,6 +3,7 @@ import server/scenarios { CommandResult, run_command, start_command, write_file 
 
 const mirror: Str = embed "../examples/mirror.txt"
 const conditional: Str = embed "../examples/conditional.txt"
+const cancelled: Str = embed "../examples/cancelled.txt"
 
 fn with_tool(scene: fn()) {
   scenarios.run(
@@ -68,6 +69,28 @@ test "ranges may be unbounded, share an endpoint, or be missing" with scenarios 
     expect all.exit_code == 0 and all.stdout.ends_with("Stable ranges:\n  every K\n")
     nothing = run_command("", input: "gain K\nblock a = K / s^2 <- -a")
     expect nothing.exit_code == 1 and nothing.stdout.ends_with("Stable ranges:\n  none\n")
+  })
+}
+
+test "an unstable factor that cancels is reported, and leaves no range" with scenarios {
+  stdout = """
+    Characteristic polynomial:
+      s^2 + (K + 1) s - K - 2
+
+    Hidden factors:
+      s - 1 cancels between filter and mirror, and is NOT STABLE
+
+    Stable ranges:
+      none
+
+    """
+  with_tool(() => {
+    expect run_command("", input: cancelled) == CommandResult { exit_code: 1, stdout }
+    expect run_command("--at 1", input: cancelled).stdout.contains("s - 1 cancels between")
+    expect run_command("", input: "gain K\nblock a = K (s + 1) / (s^2 + s) <- -a").stdout
+      .contains("  s + 1 cancels inside a, and is stable\n")
+    expect run_command("", input: "gain K\ninput r\nblock a = K / s <- r").stdout
+      .contains("  s is out of the gain's reach, and is NOT STABLE\n")
   })
 }
 

@@ -1,5 +1,6 @@
 // Puts what was found into words.
 import unicode
+import ./hidden { Factor, Stability }
 import ./notation
 import ./polynomial { Ring, Univariate }
 import ./ranges { Cause, Endpoint, Range }
@@ -10,6 +11,26 @@ import ./verdict { Verdict }
 
 pub fn characteristic(reduction: Reduction, gain: Str) -> Text {
   section("Characteristic polynomial", [notation.in_s(reduction.polynomial, gain)])
+}
+
+pub fn hidden_factors(factors: [Factor], gain: Str) -> Text {
+  section("Hidden factors", factors.map(factor => describe_factor(factor, gain)))
+}
+
+fn describe_factor(factor: Factor, gain: Str) -> Text {
+  origin: Text = match factor.origin {
+    :cancels(zero_of, pole_of) if zero_of == pole_of => "cancels inside {zero_of}"
+    :cancels(zero_of, pole_of) => "cancels between {zero_of} and {pole_of}"
+    :fixed => "is out of the gain's reach"
+  }
+
+  "{notation.in_s(factor.polynomial, gain)} {origin}, and {describe_stability(factor.stability)}"
+}
+
+table describe_stability(stability: Stability) -> Str {
+  :at_every_gain => "is stable"
+  :at_some_gains => "is NOT STABLE at some gains"
+  :at_no_gain    => "is NOT STABLE"
 }
 
 pub fn routh_table(routh: Table, gain: Str) -> Text {

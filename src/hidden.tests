@@ -1,0 +1,49 @@
+import ./helpers { Small, bivariate, diagram_of }
+
+fn factors_of(blocks: [Str]) -> List<Factor> {
+  drawn = diagram_of(blocks)
+  factors(drawn, reduction.reduce(drawn).polynomial)
+}
+
+fn cancels(text: Str, zero_of: Str, pole_of: Str, stability: Stability) -> Factor {
+  Factor { polynomial: bivariate(text), origin: :cancels(zero_of, pole_of), stability }
+}
+
+fn fixed(text: Str) -> Factor {
+  Factor { polynomial: bivariate(text), origin: :fixed, stability: :at_no_gain }
+}
+
+test "a cancelled factor is reported, and no gain is stable unless it is" (b: Small, c: Small) {
+  factor = each("s + {c}", "s^2 + {b} * s + {c}")
+  decays = c > 0 and (b > 0 or not factor.contains("^"))
+  (zero, pole) = ("3 ({factor}) / (s + 9)^2", "K / (0.5 ({factor}) (s + 7))")
+  (first, second, zero_of, pole_of) = each((zero, pole, "a", "c"), (pole, zero, "c", "a"))
+  feedback = each("- c", "")
+  drawn = diagram_of(["a = {first} <- r {feedback}", "b = 2 <- a", "c = {second} <- b"])
+  reduced = reduction.reduce(drawn)
+  expect factors(drawn, reduced.polynomial)
+    == [cancels(factor, zero_of, pole_of, if decays { :at_every_gain } else { :at_no_gain })]
+  expect ranges.stable(reduced, Ratio.of_int(1)).is_empty() == not decays
+}
+
+test "a factor may cancel inside one block, or hold the gain" {
+  expect factors_of(["a = K s / (s (s + 1)) <- r - a"]) == [cancels("s", "a", "a", :at_no_gain)]
+  expect factors_of(["a = (s - K) / (s + 1) <- r - b", "b = 1 / (s - K) <- a"])
+    == [cancels("s - K", "a", "b", :at_some_gains)]
+}
+
+test "a factor that no pair of blocks explains is still reported" {
+  parallel = ["a = 1 / (s - 1) <- c", "b = 1 / (s - 1) <- c", "c = K / (s + 1) <- r - a + b"]
+
+  // The paths leave c with no feedback.
+  expect factors_of(parallel) == [fixed("(s - 1)^2 (s + 1)")]
+  inner_loop = ["a = K (s - 2) / (s + 1) <- r - b", "b = 3 / (s + 1) <- a + b"]
+  expect factors_of(inner_loop) == [fixed("s - 2")]
+  unconnected = ["a = K (s - 1) / (s + 1) <- r - a", "b = 1 / (s - 1) <- r"]
+  expect factors_of(unconnected) == [fixed("s - 1")]
+}
+
+test "a pole that feedback moves, or that a zero only comes near, isn't cancelled" {
+  expect factors_of(["a = (s - 1) / (s + 1) <- r", "b = K / (s - 1) <- a - b"]) == []
+  expect factors_of(["a = K (s - 1.0001) / (s + 1) <- r - b", "b = 1 / (s - 1) <- a"]) == []
+}
