@@ -2,6 +2,7 @@
 // implementation serves both for polynomials in the gain and for those in s and the gain.
 import big { Integer }
 import ./integers
+import ./modular { Residue }
 
 // What a polynomial needs of its coefficients.
 pub trait Ring: Copy + Equal + Owned {
@@ -20,6 +21,9 @@ pub trait Ring: Copy + Equal + Owned {
 
   // Returns the greatest common divisor, which is never negative.
   gcd(self, other: Self) -> Self uses nothing
+
+  // Returns an image modulo a prime that respects sums and products.
+  residue(self) -> Residue uses nothing
 }
 
 pub Integer is Ring {
@@ -31,6 +35,7 @@ pub Integer is Ring {
   fn mul(self, other: Integer) -> Integer { @mul(other) }
   fn div_exact(self, divisor: Integer) -> Integer { integers.exact_quotient(self, divisor) }
   fn gcd(self, other: Integer) -> Integer { integers.gcd(self, other) }
+  fn residue(self) -> Residue { modular.residue(self) }
 }
 
 // The constant term comes first. The last coefficient is never zero, so the zero polynomial has
@@ -85,6 +90,8 @@ pub Polynomial<T: Ring> is Ring {
   fn gcd(self, other: Polynomial<T>) -> Polynomial<T> {
     @common_factor(other).scale(@content().gcd(other.content()))
   }
+
+  fn residue(self) -> Residue { modular.value_at_fixed_point(@residues()) }
 }
 
 pub fn Polynomial.of<T: Ring>(take coefficients: List<T>) -> Polynomial<T> {
@@ -139,6 +146,10 @@ pub fn Polynomial.primitive<T: Ring>(self) -> Polynomial<T> {
 
 // Returns the largest primitive polynomial that divides both, by Euclid's algorithm.
 pub fn Polynomial.common_factor<T: Ring>(self, other: Polynomial<T>) -> Polynomial<T> {
+  // Most pairs have no common factor, which is the slowest case, since the numbers grow at each
+  // step.
+  if modular.are_surely_coprime(@residues(), other.residues()) { return Polynomial<T>.of_int(1) }
+
   var a = @primitive(), b = other.primitive()
   while not b.is_zero() {
     remainder = a.scaled_remainder(b).primitive()
@@ -153,6 +164,10 @@ pub fn Polynomial.square_free<T: Ring>(self) -> Polynomial<T> {
   require not @is_zero()
 
   @primitive().div_exact(@common_factor(@derivative()))
+}
+
+fn Polynomial.residues<T: Ring>(self) -> List<Residue> {
+  @coefficients.map(coefficient => coefficient.residue())
 }
 
 // Returns the remainder of a division, times a constant that keeps fractions out of it.

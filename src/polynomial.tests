@@ -59,3 +59,9 @@ test "the greatest common divisor divides both, and has every shared factor" (
   expect common.div_exact(factor).mul(factor) == common
   expect not common.is_negative()
 }
+
+test "the shortcut isn't fooled by multiples of its prime" {
+  factor = univariate([1, 2_147_483_647])
+  expect factor.mul(univariate([1, 1])).common_factor(factor.mul(univariate([2, 1]))) == factor
+  expect univariate([0, 1]).common_factor(univariate([2_147_483_647, 1])) == univariate([1])
+}
