@@ -69,9 +69,13 @@ fn read_power(edit input: Scanner, gain: Str) -> Transfer {
 
   _ = input.skip_to_token()
   start = input.offset()
-  written = input.eat_while(digits_and_point).to_int()
-  exponent = u32.of(written else fail input.error_at(start, "expected a whole power, 0 or more"))
-  base.pow(exponent else fail input.error_at(start, "this power is too large"))
+  written = input.eat_while(digits_and_point)
+  if written.is_empty() or written.has('.') {
+    fail input.error_at(start, "expected a whole power, 0 or more")
+  }
+
+  if written.to_int() is some(n) and u32.of(n) is some(exponent) { return base.pow(exponent) }
+  fail input.error_at(start, "this power is too large")
 }
 
 fn read_operand(edit input: Scanner, gain: Str) -> Transfer {

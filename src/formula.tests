@@ -51,7 +51,7 @@ test "a mistake is named, with its column" {
   expect refusal("1 + Ks") == (5, "Ks is neither s nor the gain, K")
   expect refusal("1 / (s - s)") == (3, "this divides by zero")
   expect refusal(each("s^-1", "s^0.5")) == (3, "expected a whole power, 0 or more")
-  expect refusal("s^9999999999") == (3, "this power is too large")
+  expect refusal(each("s^9999999999", "s^99999999999999999999")) == (3, "this power is too large")
   expect refusal(each("2 * ", "2 * 1.2.3")) == (5, "expected a number, s, K or (")
   expect parse("(".repeat(600)) fails TooDeep {}
 }

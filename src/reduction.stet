@@ -12,7 +12,7 @@ pub data IllPosed {}
 
 pub IllPosed is Shown {
   fn text(self) -> Text {
-    "the diagram is ill-posed: whatever the gain, a loop passes fast signals back at a gain of exactly 1"
+    "the diagram is ill-posed: at every gain, a loop feeds fast signals back unchanged"
   }
 }
 
