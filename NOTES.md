@@ -15,3 +15,20 @@
 4. No gain that passes the exact test is left out of the ranges.
 5. An endpoint is either exact, or lies inside a bracket that's no wider than I asked for.
 6. No number that I type is rounded, and a formula that could be read two ways is refused.
+
+## Other rules
+- Every block counts, even one outside all loops. An unstable one leaves no stable range.
+- A gain that makes a block's denominator zero for every s is never stable.
+- A block may have more zeros than poles, as an ideal PID controller does.
+- Inside one block, sums and quotients of fractions are put over their least common denominator,
+  so `1/s + 1/s^2` has two poles. Nothing else cancels: `(s - 1) / (s - 1)` is unstable.
+- A cancellation is listed, stable or not, if one block's zero is a pole of a block before or after
+  it, or of itself, and is also a root of the characteristic polynomial. A near miss isn't one.
+- Other roots that no gain moves are listed as one factor, and only if it isn't stable.
+- The polynomial is scaled to the smallest whole numbers, with a positive leading term.
+- A bracket's ends are neighboring decimals. It's tighter than asked for where that keeps it clear
+  of the next gain at which the verdict could change.
+- The Routh table ends early at a row that starts with 0 at every gain.
+- A gain can't be named `s`, or `e` or `E` with or without digits, which would read as an exponent.
+- A power is a whole number from 0 to 2^32 - 1, a number's exponent fits in 32 bits, and a formula
+  nests at most 500 deep.
