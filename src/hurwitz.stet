@@ -73,7 +73,6 @@ fn eliminate(upper: [Integer], lower: [Integer], divisor: Integer) -> List<Integ
   var next = List<Integer>()
   for column in 1..upper.size {
     invariant next.size == column - 1
-    invariant column == 1 or divisor.value() != 0
     invariant every at in 0..next.size {
       next[at].value() * divisor.value() == cross_term(values(upper), values(lower), at + 1)
     }

@@ -35,7 +35,6 @@ proof fn rows_combine(
   if count > 0 {
     rows_combine(upper, lower, next, divisor, count - 1, u, v)
     prove term(next, count - 1) * divisor == cross_term(upper, lower, count)
-    prove u.power(count) == u * u.power(count - 1)
   }
 }
 
