@@ -79,7 +79,8 @@ A factor that cancels stays in the polynomial, so an unstable one leaves no stab
       none
 
 There's no limit on a diagram's size, but the exact numbers grow quickly. With three-digit decimals
-in every block, a loop of order 20 takes a fraction of a second, and one of order 50 up to about 20.
+in every block, a loop of order 20 takes a fraction of a second, and one of order 50 can take 20
+seconds.
 
 ## How far to trust it
 **Proved.** The exact test never passes a gain at which the polynomial has a root at s = 0, or a
