@@ -1,5 +1,6 @@
 import ./diagram { Block, Sign, Wire }
-import ./helpers { Smalls, bivariate, diagram_of, small_bivariate, univariate }
+import ./helpers { Smalls, bivariate, diagram_of, fraction, small_bivariate, univariate }
+import ./model
 import ./transfer { Transfer }
 
 fn polynomial_of(blocks: [Str]) -> Bivariate { reduce(diagram_of(blocks)).polynomial }
@@ -17,6 +18,12 @@ test "nested loops and parallel paths" {
     == bivariate("s (s + 1) + K s + 3")
 }
 
+test "two wires from one block add up" {
+  expect polynomial_of(["a = K / (s (s + 1) (s + 2)) <- r - a - a"])
+    == bivariate("s (s + 1) (s + 2) + 2 K")
+  expect polynomial_of(["a = K / s <- b - b - b", "b = 1 <- a + a + a"]) == bivariate("s + 3 K")
+}
+
 test "a factor that cancels, or is outside every loop, stays in the polynomial" {
   expect polynomial_of(["a = K (s - 1) / (s + 2) <- r - b", "b = 1 / (s - 1) <- a"])
     == bivariate("(s - 1) (s + 2 + K)")
@@ -30,6 +37,29 @@ test "a diagram that's ill-posed at every gain is refused" {
 }
 
 expect reduce(diagram_of(["a = 1 / ((2 K - 6) s) <- r - a"])).divisor == univariate([-3, 1])
+
+test "every block's divisor is kept" {
+  blocks = ["a = (s + 2) / (K (s + 1)) <- r - c", "b = 1 / (K - 3) <- a", "c = 1 <- b"]
+  expect reduce(diagram_of(blocks)).divisor == univariate([0, -3, 1])
+}
+
+test "the polynomial is the one that Mason's rule gives" (sketch: model.Sketch) {
+  parts = sketch.parts()
+  drawn = diagram.parse(model.text_of(parts))
+  if model.is_ill_posed(parts) {
+    expect reduce(drawn) fails IllPosed {}
+    return
+  }
+
+  // They may differ by a constant, but it's the same at every gain.
+  found = reduce(drawn).polynomial
+  found_top = model.with_gain(found, model.ordinary_gain).last_items(1)[0]
+  top = model.characteristic(parts, model.ordinary_gain).last_items(1)[0]
+  for gain in [model.ordinary_gain, fraction(0, 1), fraction(1, 1), fraction(-7, 2)] {
+    expect model.times(model.with_gain(found, gain), [top])
+      == model.times(model.characteristic(parts, gain), [found_top])
+  }
+}
 
 data Sketch { numerator: Grid, denominator: Grid, wires: List<(u8, Bool)> }
 type Grid = List<Smalls> where it.size <= 2

@@ -1,4 +1,6 @@
+import ./diagram
 import ./helpers { diagram_of, fraction }
+import ./model
 
 fn verdict_of(formula: Str, numerator: Int, denominator: Int = 1) -> Verdict {
   at(reduction.reduce(diagram_of(["a = {formula} <- r - a"])), fraction(numerator, denominator))
@@ -18,3 +20,21 @@ test "different powers of a fractional gain are scaled alike" {
 
 expect verdict_of("K (s + 2) / (s + 1)", -1) == :order_drops
 expect verdict_of("(s + 2) / (K (s + 1))", 0) == :divides_by_zero
+
+test "a block that divides by zero counts wherever it's written" {
+  (a, b) = ("a = (s + 2) / (K (s + 1)) <- r - b", "b = 1 <- a")
+  drawn = diagram_of(each([a, b], [b, a]))
+  expect at(reduction.reduce(drawn), fraction(0, 1)) == :divides_by_zero
+}
+
+test "the verdict on a diagram is the model's" (sketch: model.Sketch) {
+  parts = sketch.parts()
+  if model.is_ill_posed(parts) { return }
+  reduced = reduction.reduce(diagram.parse(model.text_of(parts)))
+  for halves in -4..=6 {
+    gain = fraction(halves, 2)
+    found = at(reduced, gain)
+    expect (gain, found is :stable) == (gain, model.settles(parts, gain))
+    expect (gain, found is :divides_by_zero) == (gain, model.divides_by_zero(parts, gain))
+  }
+}
