@@ -1,5 +1,7 @@
 // These tests run the real main on a simulated machine.
 import server/scenarios { CommandResult, run_command, start_command, write_file }
+import ./helpers { fraction }
+import ./model { Sketch }
 
 const mirror: Str = embed "../examples/mirror.txt"
 const conditional: Str = embed "../examples/conditional.txt"
@@ -69,6 +71,98 @@ test "ranges may be unbounded, share an endpoint, or be missing" with scenarios 
     expect all.exit_code == 0 and all.stdout.ends_with("Stable ranges:\n  every K\n")
     nothing = run_command("", input: "gain K\nblock a = K / s^2 <- -a")
     expect nothing.exit_code == 1 and nothing.stdout.ends_with("Stable ranges:\n  none\n")
+  })
+}
+
+// What a reader knows of a range's end. It's exact if `low` and `high` are the same.
+data PrintedEnd { low: Ratio, high: Ratio }
+data PrintedRange { from: PrintedEnd?, to: PrintedEnd? }
+
+fn printed_ranges(stdout: Str) -> List<PrintedRange> {
+  section = stdout.cut_text("Stable ranges:\n").1 else panic("there's always this section")
+  var found = List<PrintedRange>()
+  for line in section.cut_text("\n\n").0.lines() {
+    (from, to): (Str?, Str?) = match line.words().list() {
+      ["none"] => continue
+      ["every", "K"] => (none, none)
+      ["K", ">", low] => (low, none)
+      ["K", "<", high] => (none, high)
+      [low, "<", "K", "<", high] => (low, high)
+      else => panic("this isn't a range")
+    }
+
+    found.push(PrintedRange {
+      from: from.map(name => printed_end(name, stdout)),
+      to: to.map(name => printed_end(name, stdout)),
+    })
+  }
+
+  found
+}
+
+fn printed_end(name: Str, stdout: Str) -> PrintedEnd {
+  if Ratio.read(name) is some(exact) { return PrintedEnd { low: exact, high: exact } }
+
+  // A bracket is printed twice, as fractions and as decimals.
+  brackets = stdout.lines().filter_map(line => {
+    [low, "<", middle, "<", high] = line.words().list() else return none
+    if middle != name { return none }
+    PrintedEnd { low: try Ratio.read(low), high: try Ratio.read(high) }
+  })
+
+  expect brackets.size == 2 and brackets[0] == brackets[1]
+  brackets[0]
+}
+
+fn PrintedRange.holds(self, gain: Ratio) -> Bool {
+  is_too_low = @from is some(end) and (gain.is_below(end.high) or gain == end.low)
+  is_too_high = @to is some(end) and (end.low.is_below(gain) or gain == end.high)
+  not is_too_low and not is_too_high
+}
+
+test "the printed ranges hold just the gains at which the model settles" (sketch: Sketch)
+    with scenarios {
+  parts = sketch.parts()
+  with_tool(() => {
+    outcome = run_command("--width 1e-9", input: model.text_of(parts))
+    if model.is_ill_posed(parts) {
+      expect outcome.exit_code == 2 and outcome.stderr.contains("ill-posed")
+      return
+    }
+
+    found = printed_ranges(outcome.stdout)
+    expect outcome.exit_code == if found.is_empty() { 1 } else { 0 }
+
+    var gains = List.filled_by(13, at => fraction(at - 6, 2))
+    gains.extend([fraction(-1_000_000, 1), fraction(1_000_000, 1)])
+    hair = fraction(1, 1_000_000_000_000)
+    for end in found.flat_map(range => [range.from, range.to].filter_map(end => end)) {
+      expect not fraction(1, 1_000_000_000).is_below(end.high.sub(end.low))
+      gains.extend([end.low.sub(hair), end.low, end.high, end.high.add(hair)])
+    }
+
+    for gain in gains {
+      expect (gain, found.any(range => range.holds(gain))) == (gain, model.settles(parts, gain))
+    }
+  })
+}
+
+test "a wire that's drawn twice doubles the feedback" with scenarios {
+  with_tool(() => {
+    input = "gain K\ninput r\nblock a = K / (s (s + 1) (s + 2)) <- r - a - a"
+    expect run_command("", input: input).stdout.contains("Stable ranges:\n  0 < K < 3\n\n")
+  })
+}
+
+test "a gain that makes an earlier block divide by zero is left out" with scenarios {
+  with_tool(() => {
+    input = "gain K\ninput r\nblock a = (s + 2) / (K (s + 1)) <- r - b\nblock b = 1 <- a"
+    stdout = run_command("", input: input).stdout
+    expect stdout.contains("Stable ranges:\n  K < -2\n  -1 < K < 0\n  K > 0\n\n")
+    expect stdout.contains("  at K = 0, a block divides by zero\n")
+    at_zero = run_command("--at 0", input: input)
+    expect at_zero.exit_code == 1
+    expect at_zero.stdout.ends_with("  not stable: a block divides by zero\n")
   })
 }
 

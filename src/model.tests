@@ -46,14 +46,24 @@ pub fn Piece.at(self, gain: Ratio) -> InS {
 // A source that's past the last block wraps around.
 pub data Link { source: Source, adds: Bool }
 pub data Part { above: Pieces, below: Pieces, links: Links }
-pub data Sketch { first: Part, others: Parts }
+pub data Sketch { first: Part, others: Parts, has_outer_loop: Bool }
 
 pub type Source = Int where 0 <= it <= 5
 pub type Pieces = List<Piece> where it.size <= 2
-pub type Links = List<Link> where it.size <= 3
-pub type Parts = List<Part> where it.size <= 3
+pub type Links = List<Link> where it.size <= 4
+type Parts = List<Part> where it.size <= 3
 
-pub fn Sketch.parts(self) -> List<Part> { [@first] + @others }
+// Wires that are drawn at random seldom make a long loop, so one may be added around all blocks.
+pub fn Sketch.parts(self) -> List<Part> {
+  var parts = [@first] + @others
+  if not @has_outer_loop { return parts }
+  for at in 0..parts.size {
+    link = Link { source: if at == 0 { @others.size } else { at - 1 }, adds: at > 0 }
+    parts[at].links = [link] + parts[at].links.first_items(3)
+  }
+
+  parts
+}
 
 // The blocks are named b0, b1 and so on. Each has an input from outside too.
 pub fn text_of(parts: [Part]) -> Text {
