@@ -1,4 +1,5 @@
 import ./helpers { Small, bivariate, diagram_of }
+import ./model { Piece, Sketch, Source, ordinary_gain }
 
 fn factors_of(blocks: [Str]) -> List<Factor> {
   drawn = diagram_of(blocks)
@@ -46,4 +47,59 @@ test "a factor that no pair of blocks explains is still reported" {
 test "a pole that feedback moves, or that a zero only comes near, isn't cancelled" {
   expect factors_of(["a = (s - 1) / (s + 1) <- r", "b = K / (s - 1) <- a - b"]) == []
   expect factors_of(["a = K (s - 1.0001) / (s + 1) <- r - b", "b = 1 / (s - 1) <- a"]) == []
+}
+
+// A piece to multiply into one block's numerator and into another's denominator, or the same one's.
+data Match { piece: Piece, zero_at: Source, pole_at: Source }
+
+test "the cancellations in any diagram are the model's" (sketch: Sketch, planted: Match) {
+  var parts = sketch.parts()
+  edit above = parts[planted.zero_at % parts.size].above
+  above = [planted.piece] + above.first_items(1)
+  edit below = parts[planted.pole_at % parts.size].below
+  below = [planted.piece] + below.first_items(1)
+  if model.is_ill_posed(parts) { return }
+
+  drawn = diagram.parse(model.text_of(parts))
+  found = factors(drawn, reduction.reduce(drawn).polynomial)
+  characteristic = model.characteristic(parts, ordinary_gain)
+  for piece in Piece.all {
+    factor = piece.at(ordinary_gain)
+    if factor.size < 2 { continue }
+    is_mode = model.divides(factor, characteristic)
+    listed = found.filter(each => {
+      model.divides(factor, model.with_gain(each.polynomial, ordinary_gain))
+    })
+
+    for zero_at, zero in parts {
+      for pole_at, pole in parts {
+        cancels = is_mode
+          and zero.above.has(piece)
+          and pole.below.has(piece)
+          and (model.reaches(parts, zero_at, pole_at) or model.reaches(parts, pole_at, zero_at))
+        origin = Origin.cancels("b{zero_at}", "b{pole_at}")
+        expect (piece, origin, listed.any(each => each.origin == origin))
+          == (piece, origin, cancels)
+      }
+    }
+
+    // However it cancels, a mode that never dies away is named.
+    if is_mode and piece is :integrator | :grows | :rings {
+      expect listed.any(each => each.stability is :at_no_gain)
+    }
+  }
+
+  for factor in found {
+    if factor.origin is :fixed { continue }
+    pieces = Piece.all.filter(piece => {
+      model.divides(piece.at(ordinary_gain), model.with_gain(factor.polynomial, ordinary_gain))
+    })
+
+    expect factor.stability == stability_of(pieces)
+  }
+}
+
+fn stability_of(pieces: [Piece]) -> Stability {
+  if pieces.any(piece => piece is :integrator | :grows | :rings) { return :at_no_gain }
+  if pieces.any(piece => piece is :tuned_lag | :moving) { :at_some_gains } else { :at_every_gain }
 }

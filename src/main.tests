@@ -1,7 +1,7 @@
 // These tests run the real main on a simulated machine.
 import server/scenarios { CommandResult, run_command, start_command, write_file }
 import ./helpers { fraction }
-import ./model { Sketch }
+import ./model { Link, Sketch, Source }
 
 const mirror: Str = embed "../examples/mirror.txt"
 const conditional: Str = embed "../examples/conditional.txt"
@@ -185,6 +185,31 @@ test "an unstable factor that cancels is reported, and leaves no range" with sce
       .contains("  s + 1 cancels inside a, and is stable\n")
     expect run_command("", input: "gain K\ninput r\nblock a = K / s <- r").stdout
       .contains("  s is out of the gain's reach, and is NOT STABLE\n")
+  })
+}
+
+// Where to put two blocks in series: what feeds them, and which block they feed.
+data Placing { feed: Link, fed: Source, has_zero_first: Bool }
+
+test "an unstable pair is reported wherever it's put in a diagram" (
+  sketch: Sketch,
+  placing: Placing,
+) with scenarios {
+  parts = sketch.parts()
+  if model.is_ill_posed(parts) { return }
+  factor = each("s - 1", "s", "s^2 + 2", "s^2 - 3")
+  (zero, pole) = ("2 ({factor}) / (s + 7)^9", "1 / (0.1 ({factor}))")
+  (first, second) = if placing.has_zero_first { (zero, pole) } else { (pole, zero) }
+  fed = placing.fed % parts.size
+  sign = if placing.feed.adds { "+" } else { "-" }
+  input = model.text_of(parts).replace("<- r{fed}", "<- r{fed} + y")
+    + "block x = {first} <- {sign} b{placing.feed.source % parts.size}\nblock y = {second} <- x\n"
+
+  with_tool(() => {
+    outcome = run_command("", input: input)
+    pair = if placing.has_zero_first { "x and y" } else { "y and x" }
+    expect outcome.stdout.contains("\n  {factor} cancels between {pair}, and is NOT STABLE\n")
+    expect outcome.exit_code == 1 and outcome.stdout.ends_with("Stable ranges:\n  none\n")
   })
 }
 

@@ -135,7 +135,7 @@ pub fn settles(parts: [Part], gain: Ratio) -> Bool {
 
 // Routh's rule in its shortest form: take away the top term with a multiple of the terms of the
 // other parity, and see that the multiple is positive each time.
-fn has_only_decaying_roots(polynomial: [Ratio]) -> Bool {
+pub fn has_only_decaying_roots(polynomial: [Ratio]) -> Bool {
   var rest = copy polynomial
   while rest.size > 1 {
     top = rest.size - 1
@@ -149,6 +149,29 @@ fn has_only_decaying_roots(polynomial: [Ratio]) -> Bool {
   }
 
   true
+}
+
+// Says whether the output of one block comes to another, or they're the same block.
+pub fn reaches(parts: [Part], from: Int, to: Int) -> Bool {
+  var fed: List<Int> = [from]
+  for _ in parts {
+    for at, part in parts {
+      if part.links.any(link => fed.has(link.source % parts.size)) { fed.push_unique(at) }
+    }
+  }
+
+  fed.has(to)
+}
+
+pub fn divides(factor: [Ratio], polynomial: [Ratio]) -> Bool {
+  var rest = copy polynomial
+  while rest.size >= factor.size {
+    multiple = rest[rest.size - 1].div(factor[factor.size - 1])
+    term = List.filled(rest.size - factor.size, Ratio.of_int(0)) + [multiple.neg()]
+    rest = plus(rest, times(factor, term))
+  }
+
+  rest.is_empty()
 }
 
 pub fn product(pieces: [Piece], gain: Ratio) -> InS {
