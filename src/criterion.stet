@@ -1,0 +1,89 @@
+// Routh's criterion as a textbook has it, and what it says about a polynomial's roots. The
+// program's two tables are both proved against it. None of this runs.
+//
+// A polynomial is a list of terms, with the constant first. A row starts at its highest power.
+part proofs/criterion
+
+import ./complex { Complex, Point, complex_value }
+import ./evaluation { term }
+
+// Says that the first column of the Routh table has one sign, and no zero. A zero at the top of the
+// polynomial fails.
+pub spec fn passes(terms: [Int]) -> Bool {
+  order = terms.size - 1
+  sign = term(terms, order).sign()
+  sign != 0
+    and has_positive_pivots(
+      times(top_row(terms, order), sign),
+      times(top_row(terms, order - 1), sign),
+    )
+}
+
+// Says that `lower`, and each row that follows it, starts with a positive number.
+pub spec fn has_positive_pivots(upper: [Int], lower: [Int]) -> Bool {
+  decreases upper.size + lower.size
+
+  if upper.size == 0 or lower.size == 0 { return true }
+  lower[0] > 0 and has_positive_pivots(lower, next_row(upper, lower))
+}
+
+// Every other term, from `power` down.
+pub spec fn top_row(terms: [Int], power: Int) -> [Int] {
+  range_list(0, (power + 2) / 2).map(column => term(terms, power - 2 * column))
+}
+
+// A textbook divides this row by the positive pivot above it, which changes no sign.
+pub spec fn next_row(upper: [Int], lower: [Int]) -> [Int] {
+  range_list(0, upper.size - 1).map(column => cross_term(upper, lower, column + 1))
+}
+
+pub spec fn cross_term(upper: [Int], lower: [Int], column: Int) -> Int {
+  term(lower, 0) * term(upper, column) - term(upper, 0) * term(lower, column)
+}
+
+pub spec fn times(row: [Int], factor: Int) -> [Int] { row.map(entry => entry * factor) }
+
+// A whole number of any size.
+pub spec data Whole { value: Int }
+
+// Says that every root has a negative real part.
+//
+// A claim can only name fractions, and a root may be irrational. So this says more than that no
+// fraction is a root: in each half disc on the right, the value keeps some distance from zero.
+// Fractions come as close as you like to any root there, and their values would then be too small.
+pub spec fn decays(terms: [Int]) -> Bool {
+  every reach: Whole {
+    any limit: Whole { keeps_clear(terms, reach.value, limit.value) }
+  }
+}
+
+// Says that |p(s)|² >= 1 / limit, wherever |s|² <= reach and the real part of s isn't negative.
+pub spec fn keeps_clear(terms: [Int], reach: Int, limit: Int) -> Bool {
+  every s: Point {
+    if is_in_half_disc(s, reach) {
+      complex_value(terms, terms.size, s).norm() * limit
+        >= (s.bottom * s.bottom).power(terms.size - 1)
+    }
+  }
+}
+
+pub spec fn is_in_half_disc(s: Point, reach: Int) -> Bool {
+  s.bottom > 0 and s.top.re >= 0 and s.top.norm() <= reach * s.bottom * s.bottom
+}
+
+// The half of Routh's theorem that safety rests on.
+pub proof fn passing_decays(terms: [Int]) {
+  require passes(terms)
+  claim decays(terms)
+  claim term(terms, 0) != 0
+
+  prove every reach: Whole {
+    any limit: Whole { keeps_clear(terms, reach.value, limit.value) }
+  } by {
+    limit_exists(terms, reach.value, Whole { value: limit_of(terms, reach.value) })
+  }
+
+  zero = Point { top: Complex { re: 0, im: 0 }, bottom: 1 }
+  value_is_large(terms, 0, zero)
+  value_at_zero(terms, terms.size)
+}
