@@ -51,7 +51,7 @@ pub spec data Whole { value: Int }
 // A claim can only name fractions, and a root may be irrational. So this says more than that no
 // fraction is a root: in each half disc on the right, the value keeps some distance from zero.
 // Fractions come as close as you like to any root there, and their values would then be too small.
-pub spec fn decays(terms: [Int]) -> Bool {
+pub spec fn has_decaying_roots(terms: [Int]) -> Bool {
   every reach: Whole {
     any limit: Whole { keeps_clear(terms, reach.value, limit.value) }
   }
@@ -72,9 +72,9 @@ pub spec fn is_in_half_disc(s: Point, reach: Int) -> Bool {
 }
 
 // The half of Routh's theorem that safety rests on.
-pub proof fn passing_decays(terms: [Int]) {
+pub proof fn passing_means_decay(terms: [Int]) {
   require passes(terms)
-  claim decays(terms)
+  claim has_decaying_roots(terms)
   claim term(terms, 0) != 0
 
   prove every reach: Whole {
@@ -86,4 +86,59 @@ pub proof fn passing_decays(terms: [Int]) {
   zero = Point { top: Complex { re: 0, im: 0 }, bottom: 1 }
   value_is_large(terms, 0, zero)
   value_at_zero(terms, terms.size)
+}
+
+// Up to the third order, the criterion comes to the rules that engineers know by heart.
+pub proof fn low_orders(a: Int, b: Int, c: Int, d: Int) {
+  require a > 0
+  claim passes([a]) and passes([-a])
+  claim passes([b, a]) == (b > 0)
+  claim passes([c, b, a]) == (b > 0 and c > 0)
+  claim passes([d, c, b, a]) == (b > 0 and d > 0 and b * c > a * d)
+
+  prove times(top_row([b, a], 1), 1) == [a] and times(top_row([b, a], 0), 1) == [b]
+  prove times(top_row([c, b, a], 2), 1) == [a, c] and times(top_row([c, b, a], 1), 1) == [b]
+  prove next_row([a, c], [b]) == [b * c]
+  prove times(top_row([d, c, b, a], 3), 1) == [a, c]
+    and times(top_row([d, c, b, a], 2), 1) == [b, d]
+  prove next_row([a, c], [b, d]) == [b * c - a * d]
+  prove next_row([b, d], [b * c - a * d]) == [(b * c - a * d) * d]
+  prove has_positive_pivots([a], [b]) == (b > 0)
+  prove has_positive_pivots([b], [b * c]) == (b * c > 0)
+  prove has_positive_pivots([b * c - a * d], [(b * c - a * d) * d]) == ((b * c - a * d) * d > 0)
+}
+
+// Says that `next` is the row that follows these two, divided by `divisor`.
+pub spec fn follows(next: [Int], upper: [Int], lower: [Int], divisor: Int) -> Bool {
+  next.size == upper.size - 1
+    and every at in 0..next.size { next[at] * divisor == cross_term(upper, lower, at + 1) }
+}
+
+// A table may divide a row by any number, if it keeps track of the sign that each row is stored
+// with.
+pub proof fn division_keeps_verdict(
+  upper: [Int],
+  lower: [Int],
+  next: [Int],
+  divisor: Int,
+  upper_sign: Int,
+  lower_sign: Int,
+  next_sign: Int,
+) {
+  require lower.size > 0, follows(next, upper, lower, divisor)
+  require next_sign == 1 or next_sign == -1, upper_sign * lower_sign * next_sign * divisor > 0
+
+  spec signed_lower = times(lower, lower_sign)
+  claim has_positive_pivots(times(upper, upper_sign), signed_lower)
+    == (lower[0] * lower_sign > 0 and has_positive_pivots(signed_lower, times(next, next_sign)))
+
+  factor = upper_sign * lower_sign * next_sign * divisor
+  next_row_scales(upper, lower, upper_sign, lower_sign)
+  prove times(next_row(upper, lower), upper_sign * lower_sign)
+      == times(times(next, next_sign), factor) by {
+    cases next_sign == 1
+  }
+
+  prove times(signed_lower, 1) == signed_lower
+  scaling_keeps_verdict(signed_lower, times(next, next_sign), 1, factor)
 }

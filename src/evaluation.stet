@@ -79,3 +79,23 @@ pub spec fn values(numbers: [Integer]) -> [Int] { numbers.map(number => number.v
 pub spec fn vanishes(terms: [Int], u: Int, v: Int) -> Bool {
   scaled_value(terms, terms.size, u, v) == 0
 }
+
+// Counting zeros at the top only multiplies a value by a power of v.
+pub proof fn padding_scales(terms: [Int], count: Int, u: Int, v: Int) {
+  require count >= terms.size
+  decreases count
+  claim scaled_value(terms, count, u, v)
+    == scaled_value(terms, terms.size, u, v) * v.power(count - terms.size)
+
+  if count > terms.size { padding_scales(terms, count - 1, u, v) }
+}
+
+pub proof fn padding_keeps_sign(polynomial: Univariate, count: Int, x: Ratio) {
+  require count >= polynomial.coefficients.size
+
+  spec terms = values(polynomial.coefficients)
+  claim scaled_value(terms, count, x.numerator.value(), x.denominator.value()).sign()
+    == value_at(polynomial, x).sign()
+
+  padding_scales(terms, count, x.numerator.value(), x.denominator.value())
+}

@@ -1,11 +1,12 @@
 // The exact test: whether every root of a polynomial in s has a negative real part.
 //
-// It has its own Routh table, of plain integers, and so doesn't depend on the symbolic one. This
-// table starts from the constant term, which tests p(1/s). That has the same verdict, since a
-// number and its reciprocal lie on the same side of the imaginary axis.
+// It has its own Routh table, of plain integers, and so doesn't depend on the symbolic one.
 part proofs/hurwitz
 
 import big { Integer }
+import ./criterion {
+  cross_term, has_decaying_roots, follows, has_positive_pivots, passes, times, top_row,
+}
 import ./evaluation { scaled_value, term, values, vanishes }
 import ./integers { exact_quotient, integer }
 
@@ -21,29 +22,57 @@ pub spec fn alternate(terms: [Int], first: Int) -> [Int] {
 
 // The constant term comes first. A zero at the top fails the test.
 pub fn is_stable(coefficients: [Integer]) -> Bool {
-  // A loop that drifts or oscillates forever isn't stable.
-  claim if result { term(values(coefficients), 0) != 0 }
-  claim if result {
-    every u: Int, v: Int { not oscillates(values(coefficients), u, v) }
+  spec terms = values(coefficients)
+  claim result == passes(terms)
+
+  // A loop that grows, drifts or oscillates forever isn't stable.
+  claim if result { has_decaying_roots(terms) and term(terms, 0) != 0 } by {
+    criterion.passing_means_decay(terms)
   }
 
-  first = coefficients.first() else return false
-  if first.is_zero() { return false }
-  var upper = every_other(coefficients, 0), lower = every_other(coefficients, 1)
+  claim if result {
+    every u: Int, v: Int { not oscillates(terms, u, v) }
+  }
+
+  top = coefficients.last() else return false
+  if top.is_zero() { return false }
+  sign = top.sign()
+  order = coefficients.size - 1
+  var upper = every_other(coefficients, order), lower = every_other(coefficients, order - 1)
+  prove every u: Int, v: Int {
+    if oscillates(terms, u, v) {
+      vanishes(values(upper), v, -u) and vanishes(values(lower), v, -u)
+    }
+  } by {
+    top_row_vanishes(terms, order, u, v)
+    top_row_vanishes(terms, order - 1, u, v)
+  }
 
   // Dividing by the pivot from two steps before keeps the numbers small, and is always exact. The
   // first two divisors have the sign that every pivot has to have.
-  var divisor = integer(first.sign()), next_divisor = integer(first.sign())
+  var divisor = integer(sign), next_divisor = integer(sign)
   while lower.size > 0 {
     invariant upper.size > 0, lower.size <= upper.size <= lower.size + 1, upper[0].value() != 0
+    invariant divisor.value() * sign > 0, next_divisor.value() * sign > 0
+    invariant passes(terms)
+      == has_positive_pivots(times(values(upper), sign), times(values(lower), sign))
     invariant every u: Int, v: Int {
-      if oscillates(values(coefficients), u, v) {
-        vanishes(values(upper), -u, v) and vanishes(values(lower), -u, v)
+      if oscillates(terms, u, v) {
+        vanishes(values(upper), v, -u) and vanishes(values(lower), v, -u)
       }
     }
 
-    if lower[0].sign() != first.sign() { return false }
+    if lower[0].sign() != sign { return false }
     next = eliminate(upper, lower, divisor)
+    proof criterion.division_keeps_verdict(
+      values(upper),
+      values(lower),
+      values(next),
+      divisor.value(),
+      sign,
+      sign,
+      sign,
+    )
     divisor = replace(edit next_divisor, lower[0])
     upper = replace(edit lower, next)
   }
@@ -51,23 +80,23 @@ pub fn is_stable(coefficients: [Integer]) -> Bool {
   true
 }
 
-fn every_other(coefficients: [Integer], first: Size) -> List<Integer> {
-  require first <= 1
-  claim values(result) == alternate(values(coefficients), first)
+fn every_other(coefficients: [Integer], power: Int) -> List<Integer> {
+  require -1 <= power < coefficients.size
+  claim values(result) == top_row(values(coefficients), power)
 
-  List.filled_by((coefficients.size - first + 1) / 2, at => coefficients[first + 2 * at])
+  List.filled_by((power + 2) / 2, column => coefficients[power - 2 * column])
 }
 
 // Returns the row that follows these two.
 fn eliminate(upper: [Integer], lower: [Integer], divisor: Integer) -> List<Integer> {
   require 0 < lower.size <= upper.size
-  claim result.size == upper.size - 1
+  claim follows(values(result), values(upper), values(lower), divisor.value())
   claim every u: Int, v: Int {
-    if u != 0 and vanishes(values(upper), u, v) and vanishes(values(lower), u, v) {
-      vanishes(values(result), u, v)
+    if v != 0 and vanishes(values(upper), v, -u) and vanishes(values(lower), v, -u) {
+      vanishes(values(result), v, -u)
     }
   } by {
-    root_is_kept(values(upper), values(lower), values(result), divisor.value(), u, v)
+    root_is_kept(values(upper), values(lower), values(result), divisor.value(), v, -u)
   }
 
   var next = List<Integer>()

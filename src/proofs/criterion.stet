@@ -274,3 +274,28 @@ proof fn value_at_zero(terms: [Int], count: Int) {
 
   if count > 1 { value_at_zero(terms, count - 1) }
 }
+
+proof fn scaling_keeps_verdict(upper: [Int], lower: [Int], a: Int, b: Int) {
+  require a > 0, b > 0
+  decreases upper.size + lower.size
+  claim has_positive_pivots(times(upper, a), times(lower, b)) == has_positive_pivots(upper, lower)
+
+  if upper.size > 0 and lower.size > 0 {
+    next_row_scales(upper, lower, a, b)
+    scaling_keeps_verdict(lower, next_row(upper, lower), b, a * b)
+    prove (times(lower, b)[0] > 0) == (lower[0] > 0)
+  }
+}
+
+proof fn next_row_scales(upper: [Int], lower: [Int], a: Int, b: Int) {
+  claim next_row(times(upper, a), times(lower, b)) == times(next_row(upper, lower), a * b)
+
+  prove every at in 0..upper.size {
+    cross_term(times(upper, a), times(lower, b), at) == cross_term(upper, lower, at) * (a * b)
+  } by {
+    prove term(times(upper, a), at) == term(upper, at) * a
+    prove term(times(lower, b), at) == term(lower, at) * b
+    prove term(times(upper, a), 0) == term(upper, 0) * a
+    prove term(times(lower, b), 0) == term(lower, 0) * b
+  }
+}

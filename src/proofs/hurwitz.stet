@@ -1,8 +1,39 @@
 // Why a step of the Routh table can't lose a root that its two rows share.
 part of hurwitz
 
-spec fn cross_term(upper: [Int], lower: [Int], column: Int) -> Int {
-  term(lower, 0) * term(upper, column) - term(upper, 0) * term(lower, column)
+// A row starts at its highest power, so its roots are the reciprocals of those of its terms.
+proof fn top_row_vanishes(terms: [Int], power: Int, u: Int, v: Int) {
+  require terms.size > 0, terms.size - 2 <= power < terms.size
+  claim if oscillates(terms, u, v) { vanishes(top_row(terms, power), v, -u) }
+
+  if power >= 0 {
+    row = top_row(terms, power)
+    reversal_swaps(alternate(terms, power % 2), row, row.size, -u, v)
+  }
+}
+
+proof fn reversal_swaps(terms: [Int], row: [Int], count: Int, u: Int, v: Int) {
+  require 0 <= count <= terms.size, row.size == count
+  require every at in 0..count { row[at] == terms[count - 1 - at] }
+  decreases count
+  claim scaled_value(row, count, v, u) == scaled_value(terms, count, u, v)
+
+  if count > 0 {
+    reversal_swaps(terms, row[1..], count - 1, u, v)
+    first_term_splits_off(row, count, v, u)
+  }
+}
+
+proof fn first_term_splits_off(terms: [Int], count: Int, u: Int, v: Int) {
+  require 0 < count <= terms.size
+  decreases count
+  claim scaled_value(terms, count, u, v)
+    == terms[0] * v.power(count - 1) + u * scaled_value(terms[1..], count - 1, u, v)
+
+  if count > 1 {
+    first_term_splits_off(terms, count - 1, u, v)
+    prove term(terms[1..], count - 2) == term(terms, count - 1)
+  }
 }
 
 // A root other than 0 that two rows share is a root of the row that follows them.
@@ -13,7 +44,7 @@ proof fn root_is_kept(upper: [Int], lower: [Int], next: [Int], divisor: Int, u: 
   claim if u != 0 and vanishes(upper, u, v) and vanishes(lower, u, v) { vanishes(next, u, v) }
 
   rows_combine(upper, lower, next, divisor, next.size, u, v)
-  padding_keeps_root(lower, upper.size, u, v)
+  evaluation.padding_scales(lower, upper.size, u, v)
 }
 
 proof fn rows_combine(
@@ -36,12 +67,4 @@ proof fn rows_combine(
     rows_combine(upper, lower, next, divisor, count - 1, u, v)
     prove term(next, count - 1) * divisor == cross_term(upper, lower, count)
   }
-}
-
-proof fn padding_keeps_root(terms: [Int], count: Int, u: Int, v: Int) {
-  require count >= terms.size
-  decreases count
-  claim if vanishes(terms, u, v) { scaled_value(terms, count, u, v) == 0 }
-
-  if count > terms.size { padding_keeps_root(terms, count - 1, u, v) }
 }
