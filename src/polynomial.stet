@@ -1,20 +1,39 @@
 // Exact arithmetic on polynomials. A coefficient may be a polynomial itself, which is how one
 // implementation serves both for polynomials in the gain and for those in s and the gain.
 import big { Integer }
+import ./algebra { is_multiple, is_product, is_sum, product_term, whole_value }
+import ./evaluation { term }
 import ./integers
 import ./modular { Residue }
 
+// A whole number for each variable, from the outermost in. For a Bivariate that's s and the gain.
+pub spec data Place { numbers: List<Int> }
+
+pub spec fn Place.first(self) -> Int { term(@numbers, 0) }
+
+pub spec fn Place.rest(self) -> Place { Place { numbers: @numbers[min(1, @numbers.size)..] } }
+
 // What a polynomial needs of its coefficients.
 pub trait Ring: Copy + Equal + Owned {
+  spec at(self, place: Place) -> Int
+
   of_int(n: Int) -> Self uses nothing
+    claim every place: Place { result.at(place) == n }
+
   is_zero(self) -> Bool uses nothing
+    claim every place: Place { not result or @at(place) == 0 }
 
   // A polynomial is negative if its leading coefficient is.
   is_negative(self) -> Bool uses nothing
 
   add(self, other: Self) -> Self uses nothing
+    claim every place: Place { result.at(place) == @at(place) + other.at(place) }
+
   neg(self) -> Self uses nothing
+    claim every place: Place { result.at(place) == -@at(place) }
+
   mul(self, other: Self) -> Self uses nothing
+    claim every place: Place { result.at(place) == @at(place) * other.at(place) }
 
   // Divides by a known factor, and panics if it isn't one.
   div_exact(self, divisor: Self) -> Self uses nothing
@@ -27,6 +46,7 @@ pub trait Ring: Copy + Equal + Owned {
 }
 
 pub Integer is Ring {
+  spec fn at(self, _place: Place) -> Int { @value() }
   fn of_int(n: Int) -> Integer { Integer.from_int(n) }
   fn is_zero(self) -> Bool { @is_zero() }
   fn is_negative(self) -> Bool { @negative }
@@ -48,7 +68,18 @@ pub type Univariate = Polynomial<Integer>
 // A polynomial in s, whose coefficients are polynomials in the gain.
 pub type Bivariate = Polynomial<Univariate>
 
+// The coefficients' values at a place.
+pub spec fn Polynomial.terms<T: Ring>(self, place: Place) -> [Int] {
+  terms_of(@coefficients, place)
+}
+
+spec fn terms_of<T: Ring>(coefficients: [T], place: Place) -> [Int] {
+  coefficients.map(coefficient => coefficient.at(place))
+}
+
 pub Polynomial<T: Ring> is Ring {
+  spec fn at(self, place: Place) -> Int { whole_value(@terms(place.rest()), place.first()) }
+
   fn of_int(n: Int) -> Polynomial<T> { Polynomial.constant(T.of_int(n)) }
 
   fn is_zero(self) -> Bool { @coefficients.is_empty() }
@@ -56,35 +87,132 @@ pub Polynomial<T: Ring> is Ring {
   fn is_negative(self) -> Bool { @leading().is_negative() }
 
   fn add(self, other: Polynomial<T>) -> Polynomial<T> {
+    claim every place: Place {
+      is_sum(result.terms(place), @terms(place), other.terms(place))
+    }
+
+    claim result.coefficients.size <= max(@coefficients.size, other.coefficients.size)
+    claim every place: Place { result.at(place) == @at(place) + other.at(place) } by {
+      inner = place.rest()
+      algebra.whole_values_add(
+        result.terms(inner),
+        @terms(inner),
+        other.terms(inner),
+        place.first(),
+      )
+    }
+
     size = max(@coefficients.size, other.coefficients.size)
     Polynomial.of(List.filled_by(size, power => @coefficient(power).add(other.coefficient(power))))
   }
 
   fn neg(self) -> Polynomial<T> {
+    claim every place: Place { is_multiple(result.terms(place), @terms(place), -1) }
+    claim every place: Place { result.at(place) == -@at(place) } by {
+      algebra.whole_values_scale(
+        result.terms(place.rest()),
+        @terms(place.rest()),
+        -1,
+        place.first(),
+      )
+    }
+
     Polynomial { coefficients: @coefficients.map(coefficient => coefficient.neg()) }
   }
 
   fn mul(self, other: Polynomial<T>) -> Polynomial<T> {
-    var product = List.filled(@coefficients.size + other.coefficients.size, T.of_int(0))
+    claim every place: Place {
+      is_product(result.terms(place), @terms(place), other.terms(place))
+    }
+
+    claim result.coefficients.size <= max(@coefficients.size + other.coefficients.size - 1, 0)
+    claim every place: Place { result.at(place) == @at(place) * other.at(place) } by {
+      inner = place.rest()
+      algebra.whole_values_multiply(
+        result.terms(inner),
+        @terms(inner),
+        other.terms(inner),
+        place.first(),
+      )
+    }
+
+    size = max(@coefficients.size + other.coefficients.size - 1, 0)
+    var product = List.filled(size, T.of_int(0))
     for power, coefficient in @coefficients {
-      add_multiple(edit product[power..], other, coefficient)
+      invariant product.size == size
+      invariant every place: Place {
+        every at in 0..size {
+          product[at].at(place) == product_term(@terms(place), 0, power, other.terms(place), at)
+        }
+      }
+
+      add_multiple(edit product, power, other, coefficient)
+    }
+
+    prove every place: Place {
+      is_product(terms_of(product, place), @terms(place), other.terms(place))
+    } by {
+      algebra.product_is_whole(terms_of(product, place), @terms(place), other.terms(place))
     }
 
     Polynomial.of(product)
   }
 
   fn div_exact(self, divisor: Polynomial<T>) -> Polynomial<T> {
+    claim every place: Place {
+      is_product(@terms(place), result.terms(place), divisor.terms(place))
+    }
+
     if divisor.is_zero() { panic("a factor is never zero") }
 
-    var rest = copy @coefficients, quotient = List<T>()
-    for power in reverse 0..=@degree() - divisor.degree() {
-      term = rest[power + divisor.degree()].div_exact(divisor.leading())
-      add_multiple(edit rest[power..], divisor, term.neg())
-      quotient.push(term)
+    size = max(@degree() - divisor.degree() + 1, 0)
+    var rest = copy @coefficients, quotient = List.filled(size, T.of_int(0))
+    for power in reverse 0..size {
+      invariant rest.size == @coefficients.size, quotient.size == size
+      invariant every place: Place {
+        every at in 0..rest.size {
+          @coefficients[at].at(place) - rest[at].at(place)
+            == product_term(terms_of(quotient, place), power, size, divisor.terms(place), at)
+        }
+      }
+
+      spec before = quotient
+      quotient[power] = rest[power + divisor.degree()].div_exact(divisor.leading())
+      add_multiple(edit rest, power, divisor, quotient[power].neg())
+      prove every place: Place {
+        every at in 0..rest.size {
+          product_term(terms_of(quotient, place), power, size, divisor.terms(place), at)
+            == product_term(terms_of(before, place), power + 1, size, divisor.terms(place), at)
+              + quotient[power].at(place) * term(divisor.terms(place), at - power)
+        }
+      } by {
+        algebra.lowest_term_joins(
+          terms_of(quotient, place),
+          terms_of(before, place),
+          power,
+          size,
+          divisor.terms(place),
+          at,
+        )
+      }
     }
 
     if not rest.all(coefficient => coefficient.is_zero()) { panic("a factor leaves no remainder") }
-    Polynomial.of(quotient.reversed())
+    spec untrimmed = quotient
+    trimmed = Polynomial.of(quotient)
+    prove every place: Place {
+      is_product(@terms(place), trimmed.terms(place), divisor.terms(place))
+    } by {
+      algebra.product_is_whole(@terms(place), terms_of(untrimmed, place), divisor.terms(place))
+      algebra.trimming_keeps_product(
+        @terms(place),
+        terms_of(untrimmed, place),
+        trimmed.terms(place),
+        divisor.terms(place),
+      )
+    }
+
+    trimmed
   }
 
   fn gcd(self, other: Polynomial<T>) -> Polynomial<T> {
@@ -95,11 +223,31 @@ pub Polynomial<T: Ring> is Ring {
 }
 
 pub fn Polynomial.of<T: Ring>(take coefficients: List<T>) -> Polynomial<T> {
-  while coefficients.last() is some(last) and last.is_zero() { _ = coefficients.pop() }
+  claim result.coefficients.size <= coefficients.size
+  claim every place: Place {
+    is_multiple(result.terms(place), terms_of(coefficients, place), 1)
+  }
+
+  while coefficients.last() is some(last) and last.is_zero() {
+    invariant coefficients.is_prefix_of(old coefficients)
+    invariant every place: Place {
+      every at in coefficients.size..(old coefficients).size {
+        (old coefficients)[at].at(place) == 0
+      }
+    }
+
+    _ = coefficients.pop()
+  }
+
   Polynomial { coefficients }
 }
 
-pub fn Polynomial.constant<T: Ring>(take value: T) -> Polynomial<T> { Polynomial.of([value]) }
+pub fn Polynomial.constant<T: Ring>(take value: T) -> Polynomial<T> {
+  claim result.coefficients.size <= 1
+  claim every place: Place { term(result.terms(place), 0) == value.at(place) }
+
+  Polynomial.of([value])
+}
 
 pub fn Polynomial.variable<T: Ring>() -> Polynomial<T> { Polynomial.of([T.of_int(0), T.of_int(1)]) }
 
@@ -107,14 +255,34 @@ pub fn Polynomial.variable<T: Ring>() -> Polynomial<T> { Polynomial.of([T.of_int
 pub fn Polynomial.degree<T>(self) -> Int { @coefficients.size - 1 }
 
 pub fn Polynomial.coefficient<T: Ring>(self, power: Int) -> T {
+  claim every place: Place { result.at(place) == term(@terms(place), power) }
+
   @coefficients.get(power) else T.of_int(0)
 }
 
 pub fn Polynomial.leading<T: Ring>(self) -> T { @coefficient(@degree()) }
 
-pub fn Polynomial.sub<T: Ring>(self, other: Polynomial<T>) -> Polynomial<T> { @add(other.neg()) }
+pub fn Polynomial.sub<T: Ring>(self, other: Polynomial<T>) -> Polynomial<T> {
+  claim every place: Place {
+    is_sum(@terms(place), result.terms(place), other.terms(place))
+  }
+
+  claim every place: Place { result.at(place) == @at(place) - other.at(place) }
+
+  @add(other.neg())
+}
 
 pub fn Polynomial.scale<T: Ring>(self, factor: T) -> Polynomial<T> {
+  claim every place: Place {
+    is_multiple(result.terms(place), @terms(place), factor.at(place))
+  }
+
+  claim result.coefficients.size <= @coefficients.size
+  claim every place: Place { result.at(place) == @at(place) * factor.at(place.rest()) } by {
+    inner = place.rest()
+    algebra.whole_values_scale(result.terms(inner), @terms(inner), factor.at(inner), place.first())
+  }
+
   Polynomial.of(@coefficients.map(coefficient => coefficient.mul(factor)))
 }
 
@@ -175,17 +343,33 @@ fn Polynomial.scaled_remainder<T: Ring>(self, divisor: Polynomial<T>) -> Polynom
   var rest = copy self
   while rest.degree() >= divisor.degree() {
     var scaled = copy rest.scale(divisor.leading()).coefficients
-    add_multiple(edit scaled[rest.degree() - divisor.degree()..], divisor, rest.leading().neg())
+    add_multiple(edit scaled, rest.degree() - divisor.degree(), divisor, rest.leading().neg())
     rest = Polynomial.of(scaled)
   }
 
   rest
 }
 
-// Adds `polynomial` times `factor` to the start of `sum`.
-fn add_multiple<T: Ring>(edit sum: [T], polynomial: Polynomial<T>, factor: T) {
+// Adds `polynomial` times `factor` to `sum`, from the power `shift` up.
+fn add_multiple<T: Ring>(edit sum: [T], shift: Size, polynomial: Polynomial<T>, factor: T) {
+  claim every place: Place {
+    every at in 0..sum.size {
+      sum[at].at(place)
+        == (old sum)[at].at(place) + factor.at(place) * term(polynomial.terms(place), at - shift)
+    }
+  }
+
   if factor.is_zero() { return }
   for power, coefficient in polynomial.coefficients {
-    sum[power] = sum[power].add(coefficient.mul(factor))
+    invariant every at in 0..sum.size { shift <= at < shift + power or sum[at] == (old sum)[at] }
+    invariant every place: Place {
+      every at in shift..min(shift + power, sum.size) {
+        sum[at].at(place)
+          == (old sum)[at].at(place)
+            + factor.at(place) * polynomial.coefficients[at - shift].at(place)
+      }
+    }
+
+    sum[shift + power] = sum[shift + power].add(coefficient.mul(factor))
   }
 }
