@@ -1,7 +1,8 @@
 // The value of a polynomial at a fraction.
 import big { Integer }
+import ./algebra { is_product }
 import ./integers { integer }
-import ./polynomial { Bivariate, Univariate }
+import ./polynomial { Bivariate, Place, Ring, Univariate }
 import ./ratio { Ratio }
 
 // Returns the value at x, times a power of x's denominator that keeps it whole.
@@ -98,4 +99,37 @@ pub proof fn padding_keeps_sign(polynomial: Univariate, count: Int, x: Ratio) {
     == value_at(polynomial, x).sign()
 
   padding_scales(terms, count, x.numerator.value(), x.denominator.value())
+}
+
+// The coefficients of a polynomial in one variable are the same at any place.
+pub spec fn anywhere() -> Place { Place { numbers: [] } }
+
+pub spec fn numbers(polynomial: Univariate) -> [Int] {
+  claim result == polynomial.terms(anywhere())
+
+  values(polynomial.coefficients)
+}
+
+pub proof fn constant_value(polynomial: Univariate, n: Int, x: Ratio) {
+  require polynomial.coefficients.size <= 1, term(numbers(polynomial), 0) == n
+  claim value_at(polynomial, x) == n
+}
+
+pub proof fn signs_multiply(product: Univariate, a: Univariate, b: Univariate, x: Ratio) {
+  require is_product(numbers(product), numbers(a), numbers(b))
+  claim value_at(product, x).sign() == value_at(a, x).sign() * value_at(b, x).sign()
+
+  a_count = a.coefficients.size
+  b_count = product.coefficients.size + b.coefficients.size + 1
+  algebra.values_multiply(
+    numbers(product),
+    numbers(a),
+    numbers(b),
+    a_count,
+    b_count,
+    x.numerator.value(),
+    x.denominator.value(),
+  )
+  padding_keeps_sign(product, a_count + b_count - 1, x)
+  padding_keeps_sign(b, b_count, x)
 }

@@ -1,6 +1,10 @@
 // Reduces a diagram to its characteristic polynomial, whose roots are the modes of the whole loop.
-import ./diagram { Diagram }
-import ./polynomial { Bivariate, Polynomial, Ring, Univariate }
+part proofs/reduction
+
+import ./diagram { Block, Diagram }
+import ./evaluation { term, value_at }
+import ./polynomial { Bivariate, Place, Polynomial, Ring, Univariate }
+import ./ratio { Ratio }
 
 pub data Reduction {
   polynomial: Bivariate,
@@ -20,31 +24,122 @@ pub IllPosed is Shown {
 // determinant of those equations. Multiplying transfer functions together and simplifying would
 // give the same polynomial, less any factor that cancels. This way there's no ratio to simplify.
 pub fn reduce(diagram: Diagram) -> Reduction {
-  var order = 0, divisor = Univariate.of_int(1)
-  for block in diagram.blocks {
-    order += block.transfer.denominator.degree()
-    divisor = divisor.mul(block.transfer.denominator.content().primitive())
+  // The divisor is zero at the gains that make any of the blocks divide by zero, and at no others.
+  claim if succeeds {
+    every gain: Ratio {
+      (value_at(result.divisor, gain) == 0)
+        == any block in diagram.blocks { value_at(divisor_of(block), gain) == 0 }
+    }
   }
 
+  order = diagram.blocks.sum(block => block.transfer.denominator.degree())
   polynomial = determinant_up_to_sign(equations(diagram))
   if polynomial.degree() < order { fail IllPosed {} }
-  Reduction { polynomial: in_lowest_terms(polynomial), divisor }
+  Reduction { polynomial: in_lowest_terms(polynomial), divisor: shared_divisor(diagram.blocks) }
+}
+
+// Returns the factor of a block's denominator that has the gain and no s.
+fn divisor_of(block: Block) -> Univariate { block.transfer.denominator.content().primitive() }
+
+fn shared_divisor(blocks: [Block]) -> Univariate {
+  claim every gain: Ratio {
+    (value_at(result, gain) == 0) == any block in blocks { value_at(divisor_of(block), gain) == 0 }
+  }
+
+  var product = Univariate.of_int(1)
+  prove every gain: Ratio { value_at(product, gain) != 0 } by {
+    evaluation.constant_value(product, 1, gain)
+  }
+
+  for done, block in blocks {
+    invariant every gain: Ratio {
+      (value_at(product, gain) == 0)
+        == any at in 0..done { value_at(divisor_of(blocks[at]), gain) == 0 }
+    }
+
+    spec before = product
+    factor = divisor_of(block)
+    product = product.mul(factor)
+    prove every gain: Ratio {
+      value_at(product, gain).sign()
+        == value_at(before, gain).sign() * value_at(factor, gain).sign()
+    } by {
+      evaluation.signs_multiply(product, before, factor, gain)
+    }
+  }
+
+  product
+}
+
+// Values for s and the gain, and an output for each block.
+spec data Signals { place: Place, outputs: List<Int> }
+
+// How far the signals are from what a block says: denominator · output = numerator · input.
+spec fn imbalance(block: Block, at: Int, signals: Signals) -> Int {
+  input = block.wires.sum(wire => wire.sign * term(signals.outputs, wire.source))
+  block.transfer.denominator.at(signals.place) * term(signals.outputs, at)
+    - block.transfer.numerator.at(signals.place) * input
+}
+
+// The sum of a row's first `count` entries, each times the output of its column's block.
+spec fn row_total(row: [Bivariate], count: Int, signals: Signals) -> Int {
+  if count <= 0 or count > row.size { return 0 }
+  row_total(row, count - 1, signals)
+    + row[count - 1].at(signals.place) * term(signals.outputs, count - 1)
 }
 
 fn equations(diagram: Diagram) -> List<List<Bivariate>> {
-  var rows = List<List<Bivariate>>()
-  for at, block in diagram.blocks {
-    var row = List.filled(diagram.blocks.size, Bivariate.of_int(0))
-    row[at] = block.transfer.denominator
-    for wire in block.wires {
-      term = block.transfer.numerator.scale(Univariate.of_int(wire.sign))
-      row[wire.source] = row[wire.source].sub(term)
-    }
+  spec count = diagram.blocks.size
+  claim result.size == count and every row in result { row.size == count }
 
-    rows.push(row)
+  // Each row says what its block says, with every wire counted.
+  claim every at, block in diagram.blocks {
+    every signals: Signals {
+      row_total(result[at], count, signals) == imbalance(block, at, signals)
+    }
   }
 
-  rows
+  List.filled_by(diagram.blocks.size, at => equation(diagram.blocks[at], at, diagram.blocks.size))
+}
+
+fn equation(block: Block, at: Size, count: Size) -> List<Bivariate> {
+  claim result.size == count
+  claim every signals: Signals {
+    row_total(result, count, signals) == imbalance(block, at, signals)
+  }
+
+  var row = List.filled(count, Bivariate.of_int(0))
+  spec zeros = row
+  row[at] = block.transfer.denominator
+  prove every signals: Signals {
+    row_total(row, count, signals)
+      == block.transfer.denominator.at(signals.place) * term(signals.outputs, at)
+  } by {
+    zeros_total_nothing(zeros, count, signals)
+    one_entry_changes(zeros, row, at, count, signals)
+  }
+
+  for done, wire in block.wires {
+    invariant row.size == count
+    invariant every signals: Signals {
+      row_total(row, count, signals)
+        == imbalance(Block { ..block, wires: block.wires[..done] }, at, signals)
+    }
+
+    spec before = row
+    fed = block.transfer.numerator.scale(Univariate.of_int(wire.sign))
+    row[wire.source] = row[wire.source].sub(fed)
+    prove every signals: Signals {
+      row_total(row, count, signals)
+        == row_total(before, count, signals) - block.transfer.numerator.at(signals.place) * (
+          wire.sign * term(signals.outputs, wire.source)
+        )
+    } by {
+      one_entry_changes(before, row, wire.source, count, signals)
+    }
+  }
+
+  row
 }
 
 // This is Bareiss's elimination, in which every division is exact.
