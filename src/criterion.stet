@@ -142,3 +142,20 @@ pub proof fn division_keeps_verdict(
   prove times(signed_lower, 1) == signed_lower
   scaling_keeps_verdict(signed_lower, times(next, next_sign), 1, factor)
 }
+
+pub proof fn multiple_has_same_verdict(terms: [Int], factor: Int) {
+  require factor > 0
+  claim passes(times(terms, factor)) == passes(terms)
+
+  order = terms.size - 1
+  sign = term(terms, order).sign()
+  prove term(times(terms, factor), order).sign() == sign
+  top_row_scales(terms, order, factor, sign)
+  top_row_scales(terms, order - 1, factor, sign)
+  scaling_keeps_verdict(
+    times(top_row(terms, order), sign),
+    times(top_row(terms, order - 1), sign),
+    factor,
+    factor,
+  )
+}

@@ -3,7 +3,7 @@ import big { Integer }
 import ./algebra { is_product }
 import ./integers { integer }
 import ./polynomial { Bivariate, Place, Ring, Univariate }
-import ./ratio { Ratio }
+import ./ratio { Ratio, lies_below }
 
 // Returns the value at x, times a power of x's denominator that keeps it whole.
 pub fn scaled_value_at(polynomial: Univariate, x: Ratio) -> Integer {
@@ -132,4 +132,37 @@ pub proof fn signs_multiply(product: Univariate, a: Univariate, b: Univariate, x
   )
   padding_keeps_sign(product, a_count + b_count - 1, x)
   padding_keeps_sign(b, b_count, x)
+}
+
+// Widening a fraction multiplies the scaled value by a power of the same factor.
+pub proof fn widening_scales(terms: [Int], count: Int, u: Int, v: Int, factor: Int) {
+  decreases count
+  claim scaled_value(terms, count, u * factor, v * factor)
+    == scaled_value(terms, count, u, v) * factor.power(count - 1)
+
+  if count > 1 {
+    widening_scales(terms, count - 1, u, v, factor)
+    power_of_product(u, factor, count - 1)
+  }
+}
+
+pub proof fn equal_numbers_have_one_sign(polynomial: Univariate, x: Ratio, y: Ratio) {
+  require not lies_below(x, y), not lies_below(y, x)
+  claim value_at(polynomial, x).sign() == value_at(polynomial, y).sign()
+
+  terms = numbers(polynomial)
+  widening_scales(
+    terms,
+    terms.size,
+    x.numerator.value(),
+    x.denominator.value(),
+    y.denominator.value(),
+  )
+  widening_scales(
+    terms,
+    terms.size,
+    y.numerator.value(),
+    y.denominator.value(),
+    x.denominator.value(),
+  )
 }

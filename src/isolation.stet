@@ -1,6 +1,7 @@
 // Separates the real roots of a polynomial, by bisection and Descartes' rule of signs.
 import ./evaluation { sign_at }
 import ./integers { integer }
+import ./interval { Interval }
 import ./polynomial { Polynomial, Ring, Univariate }
 import ./ratio { Ratio }
 import ./root { Root }
@@ -42,18 +43,7 @@ fn root_bound(polynomial: Univariate) -> Ratio {
 
 // Returns a limit on the number of roots strictly between the ends. A limit of 0 or 1 is exact.
 fn most_roots_between(polynomial: Univariate, low: Ratio, high: Ratio) -> Int {
-  // Substituting (low + high·x) / (1 + x) moves those roots, and no others, to the positive axis.
-  scale = low.denominator.div_exact(low.denominator.gcd(high.denominator)).mul(high.denominator)
-  whole_scale = Ratio.whole(scale)
-  top = Polynomial.of([low.mul(whole_scale).numerator, high.mul(whole_scale).numerator])
-  bottom = Polynomial.of([scale, scale])
-
-  var moved = Univariate.of_int(0), bottom_power = Univariate.of_int(1)
-  for coefficient in reverse polynomial.coefficients {
-    moved = top.mul(moved).add(bottom_power.scale(coefficient))
-    bottom_power = bottom.mul(bottom_power)
-  }
-
+  moved = Interval { low, high }.move_to_positive_axis(polynomial)
   signs = moved.coefficients.map(coefficient => coefficient.sign()).filter(sign => sign != 0)
   signs.chunks_by(sign => sign).size - 1
 }

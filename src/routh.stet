@@ -1,5 +1,11 @@
 // The Routh table, with the gain kept as a symbol.
+part proofs/routh
+
+import ./algebra { is_product, is_sum }
+import ./criterion { follows, has_positive_pivots, passes, times, top_row }
+import ./evaluation { most_terms, numbers, scaled_value, terms_at }
 import ./polynomial { Bivariate, Ring, Univariate }
+import ./ratio { Ratio }
 
 // To keep fractions out, each row from the third on is stored times the first entry of the stored
 // row above it. The first column then holds the leading coefficient and the Hurwitz determinants.
@@ -14,17 +20,20 @@ pub data Entry { numerator: Univariate, denominator: Univariate }
 pub fn Table.of(polynomial: Bivariate) -> Table {
   require not polynomial.is_zero()
 
+  // At every gain, the signs in the first column give the exact test's verdict.
+  claim every gain: Ratio {
+    passes(terms_at(polynomial, gain))
+      == (result.is_clear_at(gain, 1) or result.is_clear_at(gain, -1))
+  } by {
+    column_gives_verdict(result, polynomial, gain)
+  }
+
   order = polynomial.degree()
   var rows = List<List<Univariate>>()
-  for power in reverse 0..=order {
-    row = List.filled_by(power / 2 + 1, column => {
-      if rows.size < 2 {
-        polynomial.coefficient(power - 2 * column)
-      } else {
-        eliminate(rows, column)
-      }
-    })
+  for at in 0..order + 1 {
+    invariant rows.size == at, is_table_so_far(rows, polynomial)
 
+    row = next_row(rows, polynomial)
     is_stuck = row[0].is_zero()
     rows.push(row)
     if is_stuck { break }
@@ -33,13 +42,58 @@ pub fn Table.of(polynomial: Bivariate) -> Table {
   Table { order, rows }
 }
 
-// Returns an entry of the row that follows `rows`.
-fn eliminate(rows: [List<Univariate>], column: Size) -> Univariate {
-  upper = rows[rows.size - 2]
-  lower = rows[rows.size - 1]
-  var cross = lower[0].mul(upper[column + 1])
-  if lower.get(column + 1) is some(below) { cross = cross.sub(upper[0].mul(below)) }
-  if rows.size < 4 { cross } else { cross.div_exact(rows[rows.size - 3][0]) }
+// Says that at this gain, each pivot has the sign that it would in a stable polynomial whose
+// leading coefficient has this sign.
+pub spec fn Table.is_clear_at(self, gain: Ratio, leading_sign: Int) -> Bool {
+  every at, row in @rows {
+    row.size > 0 and evaluation.value_at(row[0], gain).sign() == pivot_sign(at, leading_sign)
+  }
+}
+
+// Negating the polynomial leaves the determinants of even size as they were.
+pub fn pivot_sign(row: Size, leading_sign: Int) -> Int {
+  if row > 0 and row % 2 == 0 { 1 } else { leading_sign }
+}
+
+fn next_row(rows: [List<Univariate>], polynomial: Bivariate) -> List<Univariate> {
+  require rows.size <= polynomial.degree()
+  claim is_next_row(result, rows, polynomial)
+
+  power = polynomial.degree() - rows.size
+  if rows.size < 2 {
+    return List.filled_by(power / 2 + 1, column => polynomial.coefficients[power - 2 * column])
+  }
+
+  divisor = if rows.size < 4 { Univariate.of_int(1) } else { rows[rows.size - 3][0] }
+  List.filled_by(power / 2 + 1, column => {
+    eliminate(rows[rows.size - 2], rows[rows.size - 1], column + 1, divisor)
+  })
+}
+
+// Returns an entry of the row that follows these two.
+fn eliminate(
+  upper: [Univariate],
+  lower: [Univariate],
+  column: Size,
+  divisor: Univariate,
+) -> Univariate {
+  claim is_eliminated(numbers(result), upper, lower, column, numbers(divisor))
+
+  kept = lower[0].mul(upper[column])
+  removed = upper[0].mul(lower.get(column) else Univariate.of_int(0))
+  cross = kept.sub(removed)
+  entry = cross.div_exact(divisor)
+  proof samples_agree(
+    numbers(entry),
+    upper,
+    lower,
+    column,
+    numbers(divisor),
+    numbers(kept),
+    numbers(removed),
+    numbers(cross),
+  )
+  entry
 }
 
 // Returns true if the first column has an entry that's zero at every gain, so that none is stable.

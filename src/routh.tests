@@ -1,5 +1,4 @@
 import ./helpers { Small, Smalls, bivariate, small_bivariate }
-import ./ratio { Ratio }
 
 type Grid = List<Smalls> where it.size <= 8
 

@@ -299,3 +299,11 @@ proof fn next_row_scales(upper: [Int], lower: [Int], a: Int, b: Int) {
     prove term(times(lower, b), 0) == term(lower, 0) * b
   }
 }
+
+proof fn top_row_scales(terms: [Int], power: Int, a: Int, b: Int) {
+  claim times(top_row(times(terms, a), power), b) == times(times(top_row(terms, power), b), a)
+
+  prove every column in 0..(power + 2) / 2 {
+    term(times(terms, a), power - 2 * column) == term(terms, power - 2 * column) * a
+  }
+}
