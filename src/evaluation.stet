@@ -166,3 +166,16 @@ pub proof fn equal_numbers_have_one_sign(polynomial: Univariate, x: Ratio, y: Ra
     x.denominator.value(),
   )
 }
+
+// Horner's rule.
+pub proof fn first_term_splits_off(terms: [Int], count: Int, u: Int, v: Int) {
+  require 0 < count <= terms.size
+  decreases count
+  claim scaled_value(terms, count, u, v)
+    == terms[0] * v.power(count - 1) + u * scaled_value(terms[1..], count - 1, u, v)
+
+  if count > 1 {
+    first_term_splits_off(terms, count - 1, u, v)
+    prove term(terms[1..], count - 2) == term(terms, count - 1)
+  }
+}

@@ -95,36 +95,39 @@ fn substitute(polynomial: Univariate, top: Line, bottom: Line) -> Univariate {
 
   top_factor = Polynomial.of([top.constant, top.slope])
   bottom_factor = Polynomial.of([bottom.constant, bottom.slope])
-  var total = Polynomial.of(List<Integer>()), top_power = Univariate.of_int(1)
-  for count, coefficient in polynomial.coefficients {
-    invariant total.coefficients.size <= count, top_power.coefficients.size <= count + 1
+  var total = Polynomial.of(List<Integer>()), bottom_power = Univariate.of_int(1)
+  for at, coefficient in reverse polynomial.coefficients {
+    spec done = polynomial.coefficients.size - at
+
+    invariant total.coefficients.size <= done, bottom_power.coefficients.size <= done + 1
     invariant every x: Fraction {
-      x.of(total, count) == scaled_value(numbers(polynomial), count, x.on(top), x.on(bottom))
-        and x.of(top_power, count + 1) == x.on(top).power(count)
+      x.of(total, done) == scaled_value(numbers(polynomial)[at..], done, x.on(top), x.on(bottom))
+        and x.of(bottom_power, done + 1) == x.on(bottom).power(done)
     }
 
-    spec (total_before, power_before) = (total, top_power)
-    carried = total.mul(bottom_factor)
-    added = top_power.scale(coefficient)
+    spec (total_before, power_before, count) =
+      (total, bottom_power, polynomial.coefficients.size - at)
+    carried = total.mul(top_factor)
+    added = bottom_power.scale(coefficient)
     total = carried.add(added)
-    top_power = top_power.mul(top_factor)
+    bottom_power = bottom_power.mul(bottom_factor)
     prove every x: Fraction {
-      x.of(total, count + 1)
-          == x.of(total_before, count) * x.on(bottom)
-            + x.of(power_before, count + 1) * coefficient.value()
-        and x.of(top_power, count + 2) == x.of(power_before, count + 1) * x.on(top)
+      x.of(total, count) == scaled_value(numbers(polynomial)[at..], count, x.on(top), x.on(bottom))
+        and x.of(bottom_power, count + 1) == x.on(bottom).power(count)
     } by {
-      line_multiplies(carried, total_before, bottom_factor, bottom, count, x)
-      line_multiplies(top_power, power_before, top_factor, top, count + 1, x)
+      line_multiplies(carried, total_before, top_factor, top, count - 1, x)
+      line_multiplies(bottom_power, power_before, bottom_factor, bottom, count, x)
       algebra.values_scale(
         numbers(added),
         numbers(power_before),
         coefficient.value(),
-        count + 1,
+        count,
         x.u,
         x.v,
       )
-      algebra.values_add(numbers(total), numbers(carried), numbers(added), count + 1, x.u, x.v)
+      algebra.values_add(numbers(total), numbers(carried), numbers(added), count, x.u, x.v)
+      evaluation.first_term_splits_off(numbers(polynomial)[at..], count, x.on(top), x.on(bottom))
+      prove numbers(polynomial)[at..][1..] == numbers(polynomial)[at + 1..]
     }
   }
 

@@ -20,19 +20,7 @@ proof fn reversal_swaps(terms: [Int], row: [Int], count: Int, u: Int, v: Int) {
 
   if count > 0 {
     reversal_swaps(terms, row[1..], count - 1, u, v)
-    first_term_splits_off(row, count, v, u)
-  }
-}
-
-proof fn first_term_splits_off(terms: [Int], count: Int, u: Int, v: Int) {
-  require 0 < count <= terms.size
-  decreases count
-  claim scaled_value(terms, count, u, v)
-    == terms[0] * v.power(count - 1) + u * scaled_value(terms[1..], count - 1, u, v)
-
-  if count > 1 {
-    first_term_splits_off(terms, count - 1, u, v)
-    prove term(terms[1..], count - 2) == term(terms, count - 1)
+    evaluation.first_term_splits_off(row, count, v, u)
   }
 }
 
