@@ -52,7 +52,7 @@ pub fn Interval.keeps_sign(self, polynomial: Univariate, sign: Int) -> Bool {
 }
 
 // This is the easy half of Descartes' rule of signs.
-fn Interval.plainly_keeps_sign(self, polynomial: Univariate, sign: Int) -> Bool {
+pub fn Interval.plainly_keeps_sign(self, polynomial: Univariate, sign: Int) -> Bool {
   claim if result { @has_sign(polynomial, sign) }
 
   if @low is none and @high is none { return false }
@@ -135,7 +135,7 @@ fn substitute(polynomial: Univariate, top: Line, bottom: Line) -> Univariate {
 }
 
 // Returns a number inside the interval. Any would be sound, and a short one keeps the sums quick.
-fn Interval.middle(self) -> Ratio {
+pub fn Interval.middle(self) -> Ratio {
   one = Ratio.of_int(1)
   match (@low, @high) {
     (none, none) => Ratio.of_int(0)

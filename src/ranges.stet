@@ -2,14 +2,19 @@
 //
 // The roots in s move continuously with the gain. So the verdict can only change at a *critical*
 // gain, where a root touches the imaginary axis or passes through infinity, or where a block has no
-// meaning. No critical gain is stable, and between two of them, one exact test decides for all.
+// meaning. No critical gain is stable, and between two of them, one gain decides for all.
+//
+// That argument isn't proved, so each range that it finds has to pass a check that is.
+import ./criterion { has_decaying_roots }
+import ./evaluation { sign_at, terms_at, value_at }
+import ./interval { Interval }
 import ./isolation
 import ./polynomial { Ring, Univariate }
-import ./ratio { Ratio, spans_at_most }
+import ./ratio { Ratio, lies_below, spans_at_most }
 import ./reduction { Reduction }
 import ./root { Root }
-import ./routh { Table }
-import ./verdict
+import ./routh { Table, pivot_sign }
+import ./verdict { is_stable_at }
 
 // A range never includes its ends. An end that's none is at infinity.
 pub data Range { low: Endpoint?, high: Endpoint? }
@@ -26,21 +31,121 @@ pub fn stable(reduction: Reduction, width: Ratio) -> List<Range> {
   require width.sign() > 0
   claim every range in result { is_tight(range.low, width) and is_tight(range.high, width) }
 
+  // Every gain inside a range passes the exact test, and so nothing grows or oscillates there.
+  claim every range in result { is_stable_across(reduction, range) }
+  claim every range in result {
+    every gain: Ratio {
+      if range.holds(gain) { has_decaying_roots(terms_at(reduction.polynomial, gain)) }
+    }
+  } by {
+    criterion.passing_means_decay(terms_at(reduction.polynomial, gain))
+  }
+
   routh = Table.of(reduction.polynomial)
   if routh.has_zero_pivot() { return [] }
   critical = critical_gains(boundaries(reduction, routh))
 
   var ranges = List<Range>()
   for gap in 0..=critical.size {
-    if verdict.at(reduction, sample(critical, gap)) is not :stable { continue }
-    ranges.push(Range {
-      low: tighten(critical, gap - 1, width),
-      high: tighten(critical, gap, width),
-    })
+    if not routh.passes_at(sample(critical, gap)) { continue }
+    range = Range { low: tighten(critical, gap - 1, width), high: tighten(critical, gap, width) }
+    if not range.is_clear(reduction.divisor, routh) { panic("no critical gain is inside a range") }
+    ranges.push(range)
   }
 
   ranges
 }
+
+// Says that the report shows this gain to be in the range. That leaves out an exact end, and takes
+// in the inner end of a bracket.
+pub spec fn Range.holds(self, gain: Ratio) -> Bool {
+  is_above_low = @low is not some(end)
+    or (lies_below(end.root.low, gain) and not lies_below(gain, end.root.high))
+  is_below_high = @high is not some(end)
+    or (lies_below(gain, end.root.high) and not lies_below(end.root.low, gain))
+  is_above_low and is_below_high
+}
+
+pub spec fn is_stable_across(reduction: Reduction, range: Range) -> Bool {
+  every gain: Ratio {
+    if range.holds(gain) { is_stable_at(reduction, gain) }
+  }
+}
+
+// Returns true only if, at every gain in the range, the divisor isn't zero and each pivot has the
+// right sign.
+fn Range.is_clear(self, divisor: Univariate, routh: Table) -> Bool {
+  claim if result {
+    every gain: Ratio {
+      if @holds(gain) {
+        value_at(divisor, gain) != 0 and (routh.is_clear_at(gain, 1) or routh.is_clear_at(gain, -1))
+      }
+    }
+  }
+
+  pivots = routh.pivots()
+  inside = @inner().middle()
+  (divisor_sign, leading_sign) = (sign_at(divisor, inside), sign_at(pivots[0], inside))
+  if divisor_sign == 0 or leading_sign == 0 or not @keeps_sign(divisor, divisor_sign) {
+    return false
+  }
+
+  for row, pivot in pivots {
+    invariant every gain: Ratio {
+      if @holds(gain) {
+        every at in 0..row {
+          value_at(pivots[at], gain).sign() == pivot_sign(at, leading_sign)
+        }
+      }
+    }
+
+    if not @keeps_sign(pivot, pivot_sign(row, leading_sign)) { return false }
+  }
+
+  true
+}
+
+fn Range.keeps_sign(self, polynomial: Univariate, sign: Int) -> Bool {
+  claim every gain: Ratio {
+    if result and @holds(gain) { value_at(polynomial, gain).sign() == sign }
+  } by {
+    if @low is some(end) and not lies_below(end.root.high, gain) {
+      evaluation.equal_numbers_have_one_sign(polynomial, gain, end.root.high)
+    }
+
+    if @high is some(end) and not lies_below(gain, end.root.low) {
+      evaluation.equal_numbers_have_one_sign(polynomial, gain, end.root.low)
+    }
+  }
+
+  // A tight bracket's ends are long, and slow to work with. Most pivots have no root near them.
+  if @surroundings().plainly_keeps_sign(polynomial, sign) { return true }
+
+  if @low is some(end) and not end.root.is_exact() and sign_at(polynomial, end.root.high) != sign {
+    return false
+  }
+
+  if @high is some(end) and not end.root.is_exact() and sign_at(polynomial, end.root.low) != sign {
+    return false
+  }
+
+  @inner().keeps_sign(polynomial, sign)
+}
+
+// Returns a slightly larger interval whose ends are short.
+fn Range.surroundings(self) -> Interval {
+  claim every gain: Ratio {
+    if @holds(gain) { result.holds(gain) }
+  }
+
+  step = Ratio.of_int(1).div(Ratio.of_int(1 << 30))
+  Interval {
+    low: if @low is some(end) { end.root.low.round_down(step) } else { none },
+    high: if @high is some(end) { end.root.high.neg().round_down(step).neg() } else { none },
+  }
+}
+
+fn Range.inner(self) -> Interval { Interval { low: @low?.root.high, high: @high?.root.low } }
 
 pub spec fn is_tight(end: Endpoint?, width: Ratio) -> Bool {
   if end is some(endpoint) {

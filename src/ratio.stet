@@ -80,11 +80,16 @@ pub fn Ratio.midpoint(self, other: Ratio) -> Ratio { @add(other).div(Ratio.of_in
 // Returns the largest multiple of `step` that isn't above this number.
 pub fn Ratio.round_down(self, step: Ratio) -> Ratio {
   require step.sign() > 0
+  claim not lies_below(self, result)
 
-  steps = @div(step)
-  division =
-    steps.numerator.div_rem_floor(steps.denominator) else panic("a denominator is positive")
-  Ratio.whole(division.quotient).mul(step)
+  (top, bottom) = (@numerator.mul(step.denominator), @denominator.mul(step.numerator))
+  steps = (top.div_rem_floor(bottom) else panic("a denominator is positive")).quotient
+  prove steps.value() * bottom.value() <= top.value()
+  rounded = Ratio.of(steps.mul(step.numerator), step.denominator)
+  proof mul_monotonic(steps.value() * bottom.value(), top.value(), rounded.denominator.value())
+  prove rounded.numerator.value() * @denominator.value() * step.denominator.value()
+    == steps.value() * bottom.value() * rounded.denominator.value()
+  rounded
 }
 
 pub Ratio is Shown, FromText {

@@ -3,7 +3,7 @@ part proofs/routh
 
 import ./algebra { is_product, is_sum }
 import ./criterion { follows, has_positive_pivots, passes, times, top_row }
-import ./evaluation { most_terms, numbers, scaled_value, terms_at }
+import ./evaluation { most_terms, numbers, scaled_value, sign_at, terms_at }
 import ./polynomial { Bivariate, Ring, Univariate }
 import ./ratio { Ratio }
 
@@ -49,6 +49,22 @@ pub spec fn Table.is_clear_at(self, gain: Ratio, leading_sign: Int) -> Bool {
     row.size > 0 and evaluation.value_at(row[0], gain).sign() == pivot_sign(at, leading_sign)
   }
 }
+
+// Returns the exact test's verdict, more quickly than building another table would.
+pub fn Table.passes_at(self, gain: Ratio) -> Bool {
+  claim result == (@is_clear_at(gain, 1) or @is_clear_at(gain, -1))
+
+  leading_sign = sign_at(@rows[0][0], gain)
+  if leading_sign == 0 { return false }
+  for at, row in @rows {
+    if sign_at(row[0], gain) != pivot_sign(at, leading_sign) { return false }
+  }
+
+  true
+}
+
+// Returns the stored first entry of each row.
+pub fn Table.pivots(self) -> List<Univariate> { @rows.map(row => row[0]) }
 
 // Negating the polynomial leaves the determinants of even size as they were.
 pub fn pivot_sign(row: Size, leading_sign: Int) -> Int {
