@@ -2,9 +2,12 @@
 //
 // This only explains. The ranges come from the whole polynomial, which has these factors whether or
 // not they're found here.
+part proofs/hidden
+
 import graph
-import ./diagram { Diagram }
-import ./evaluation { most_terms }
+import ./criterion { passes }
+import ./diagram { Block, Diagram }
+import ./evaluation { most_terms, terms_at }
 import ./polynomial { Bivariate, Polynomial, Ring, Univariate }
 import ./ranges
 import ./ratio { Ratio }
@@ -20,6 +23,9 @@ pub type Stability = at_every_gain | at_some_gains | at_no_gain
 
 // Returns every cancellation, and then what's left of the fixed factor if that's not stable.
 pub fn factors(drawn: Diagram, characteristic: Bivariate) -> List<Factor> {
+  claim lists_cancellations(result, drawn, characteristic)
+  claim every factor in result { is_fairly_judged(factor.polynomial, factor.stability) }
+
   var found = cancellations(drawn, characteristic), fixed = fixed_factor(characteristic)
   for factor in found {
     fixed = fixed.div_exact(fixed.common_factor(factor.polynomial))
@@ -32,28 +38,108 @@ pub fn factors(drawn: Diagram, characteristic: Bivariate) -> List<Factor> {
   found
 }
 
-fn cancellations(drawn: Diagram, characteristic: Bivariate) -> List<Factor> {
-  upstream = List.filled_by(drawn.blocks.size, at => {
-    graph.reachable<Size>([at], block => drawn.blocks[block].wires.map(wire => wire.source))
-  })
+// Blocks, each of which feeds the one before it.
+pub spec data Route { blocks: List<Int> }
 
+pub spec fn Route.leads(self, drawn: Diagram, from: Int, to: Int) -> Bool {
+  @blocks.first() == to
+    and @blocks.last() == from
+    and every at in 1..@blocks.size { feeds(drawn, @blocks[at], @blocks[at - 1]) }
+}
+
+spec fn feeds(drawn: Diagram, from: Int, to: Int) -> Bool {
+  drawn.blocks.get(to) is some(block) and any wire in block.wires { wire.source == from }
+}
+
+// Says that whatever cancels between two blocks is listed, however far one is from the other.
+pub spec fn lists_cancellations(
+  found: [Factor],
+  drawn: Diagram,
+  characteristic: Bivariate,
+) -> Bool {
+  every zero_at, zero in drawn.blocks {
+    every pole_at, pole in drawn.blocks {
+      every route: Route {
+        if route.leads(drawn, zero_at, pole_at) or route.leads(drawn, pole_at, zero_at) {
+          lists_pair(found, zero, pole, characteristic)
+        }
+      }
+    }
+  }
+}
+
+spec fn lists_pair(found: [Factor], zero: Block, pole: Block, characteristic: Bivariate) -> Bool {
+  cancelled(zero, pole, characteristic) is not some(polynomial) or any factor in found {
+    factor.polynomial == polynomial and factor.origin == :cancels(zero.name, pole.name)
+  }
+}
+
+// Says that a factor is only called stable if it passes the exact test at every gain.
+pub spec fn is_fairly_judged(factor: Bivariate, verdict: Stability) -> Bool {
+  verdict is not :at_every_gain or every gain: Ratio { passes(terms_at(factor, gain)) }
+}
+
+fn cancellations(drawn: Diagram, characteristic: Bivariate) -> List<Factor> {
+  claim lists_cancellations(result, drawn, characteristic)
+  claim every factor in result { is_fairly_judged(factor.polynomial, factor.stability) }
+
+  upstream = List.filled_by(drawn.blocks.size, at => upstream_of(drawn, at))
   var found = List<Factor>()
   for zero_at, zero in drawn.blocks {
-    if zero.transfer.numerator.degree() < 1 { continue }
-    for pole_at, pole in drawn.blocks {
-      if not upstream[zero_at].has(pole_at) and not upstream[pole_at].has(zero_at) { continue }
-      shared = zero.transfer.numerator.common_factor(pole.transfer.denominator)
-      if shared.degree() < 1 { continue }
+    invariant every factor in found { is_fairly_judged(factor.polynomial, factor.stability) }
+    invariant every i in 0..zero_at {
+      every j in 0..drawn.blocks.size {
+        if upstream[i].has(j) or upstream[j].has(i) {
+          lists_pair(found, drawn.blocks[i], drawn.blocks[j], characteristic)
+        }
+      }
+    }
 
-      // A pole that some other path moves isn't cancelled, even if it matches a zero.
-      factor = characteristic.common_factor(shared)
-      if factor.degree() < 1 { continue }
+    spec earlier = found
+    for pole_at, pole in drawn.blocks {
+      invariant earlier.is_prefix_of(found)
+      invariant every factor in found { is_fairly_judged(factor.polynomial, factor.stability) }
+      invariant every j in 0..pole_at {
+        if upstream[zero_at].has(j) or upstream[j].has(zero_at) {
+          lists_pair(found, zero, drawn.blocks[j], characteristic)
+        }
+      }
+
+      if not upstream[zero_at].has(pole_at) and not upstream[pole_at].has(zero_at) { continue }
+      factor = cancelled(zero, pole, characteristic) else continue
       origin = Origin.cancels(zero.name, pole.name)
       found.push(Factor { polynomial: factor, origin, stability: stability(factor) })
     }
   }
 
   found
+}
+
+// Returns a block, and all whose outputs come to it.
+fn upstream_of(drawn: Diagram, block: Size) -> Set<Size> {
+  claim every from in 0..drawn.blocks.size {
+    every route: Route {
+      if route.leads(drawn, from, block) { result.has(from) }
+    }
+  } by {
+    route_stays_inside(drawn, result, route, route.blocks.size - 1)
+  }
+
+  sources = drawn.blocks.map(each => each.wires.map(wire => wire.source))
+  found = graph.reachable<Size>([block], at => sources.get(at) else [])
+  prove is_closed(drawn, found)
+  found
+}
+
+// Returns what one block's zeros share with another's poles and with the characteristic polynomial.
+fn cancelled(zero: Block, pole: Block, characteristic: Bivariate) -> Bivariate? {
+  if zero.transfer.numerator.degree() < 1 { return none }
+  shared = zero.transfer.numerator.common_factor(pole.transfer.denominator)
+  if shared.degree() < 1 { return none }
+
+  // A pole that some other path moves isn't cancelled, even if it matches a zero.
+  factor = characteristic.common_factor(shared)
+  if factor.degree() < 1 { none } else { factor }
 }
 
 // Returns the largest factor that doesn't hold the gain.
@@ -68,6 +154,8 @@ fn fixed_factor(characteristic: Bivariate) -> Bivariate {
 }
 
 fn stability(factor: Bivariate) -> Stability {
+  claim is_fairly_judged(factor, result)
+
   alone = Reduction { polynomial: factor, divisor: Univariate.of_int(1) }
   first = ranges.stable(alone, Ratio.of_int(1)).first() else return :at_no_gain
   if first.low is none and first.high is none { :at_every_gain } else { :at_some_gains }
