@@ -39,7 +39,20 @@ NotText is Shown {
 
 fn run(options: Options) -> Outcome {
   bytes = io.reader_or_stdin(options.file?.path()).read_all()
-  drawn = diagram.parse(bytes.utf8() else fail NotText {})
+  analyze(diagram.parse(bytes.utf8() else fail NotText {}), options)
+}
+
+fn analyze(drawn: diagram.Diagram, options: Options) -> Outcome {
+  // The hidden factors are in the report whatever the options, and whatever the verdict.
+  claim if succeeds and reduction.reduce(drawn) returns reduced {
+    found = hidden.factors(drawn, reduced.polynomial)
+    found.is_empty() or result.sections.has(report.hidden_factors(found, drawn.gain))
+  }
+
+  claim if succeeds and reduction.reduce(drawn) returns reduced and options.at is some(gain) {
+    result.is_stable == verdict.is_stable_at(reduced, gain)
+  }
+
   reduced = reduction.reduce(drawn)
   var sections: List<Text> = [report.characteristic(reduced, drawn.gain)]
   factors = hidden.factors(drawn, reduced.polynomial)

@@ -14,10 +14,16 @@ pub fn characteristic(reduction: Reduction, gain: Str) -> Text {
 }
 
 pub fn hidden_factors(factors: [Factor], gain: Str) -> Text {
+  claim every factor in factors { result.contains(describe_factor(factor, gain)) }
+
   section("Hidden factors", factors.map(factor => describe_factor(factor, gain)))
 }
 
 fn describe_factor(factor: Factor, gain: Str) -> Text {
+  claim factor.stability is :at_every_gain
+    or result.ends_with("is NOT STABLE")
+    or result.ends_with("is NOT STABLE at some gains")
+
   origin: Text = match factor.origin {
     :cancels(zero_of, pole_of) if zero_of == pole_of => "cancels inside {zero_of}"
     :cancels(zero_of, pole_of) => "cancels between {zero_of} and {pole_of}"
@@ -120,5 +126,14 @@ table describe_verdict(verdict: Verdict) -> Str {
 }
 
 fn section(title: Str, lines: [Text]) -> Text {
-  "{title}:\n" + lines.map(line => "  {line}\n").join("")
+  claim every line in lines { result.contains(line) }
+
+  var text = "{title}:\n"
+  for done, line in lines {
+    invariant every at in 0..done { text.contains(lines[at]) }
+
+    text.add("  {line}\n")
+  }
+
+  text
 }
