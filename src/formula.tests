@@ -1,5 +1,8 @@
-import ./helpers { univariate }
+import ./helpers { Small, fraction, univariate }
+import ./integers { integer }
+import ./model
 import ./polynomial { Bivariate, Polynomial }
+import ./ratio { Ratio }
 
 fn parse(text: Str) -> Transfer {
   var input = scan.new(text)
@@ -54,4 +57,76 @@ test "a mistake is named, with its column" {
   expect refusal(each("s^9999999999", "s^99999999999999999999")) == (3, "this power is too large")
   expect refusal(each("2 * ", "2 * 1.2.3")) == (5, "expected a number, s, K or (")
   expect parse("(".repeat(600)) fails TooDeep {}
+}
+
+// Each step wraps the formula so far, and so builds one that nests deeply.
+type Operand = s | gain | number(units: u32, places: Places, exponent: Small)
+type Places = Int where 0 <= it <= 25
+
+type Step =
+  | plus(Operand)
+  | minus(Operand)
+  | times(Operand)
+  | over(Operand)
+  | under(Operand)
+  | negated
+  | squared
+
+type Steps = List<Step> where it.size <= 6
+
+const some_s = fraction(101, 103)
+
+fn ten_to(power: Int) -> Ratio {
+  size = Ratio.whole(integer(10).pow(power.abs()))
+  if power < 0 { Ratio.of_int(1).div(size) } else { size }
+}
+
+fn Operand.written(self) -> (Text, Ratio) {
+  match self {
+    :s => ("s", some_s)
+    :gain => ("K", model.ordinary_gain)
+    :number(units, places, exponent) => {
+      var text = "{units}".pad_start(places + 1, '0')
+      if places > 0 { text.insert(text.size - places, ".") }
+      if exponent != 0 { text.add("e{exponent}") }
+      (text, Ratio.of_int(units).mul(ten_to(exponent - places)))
+    }
+  }
+}
+
+fn value_of(polynomial: Bivariate) -> Ratio {
+  var total = Ratio.of_int(0)
+  for term in reverse model.with_gain(polynomial, model.ordinary_gain) {
+    total = total.mul(some_s).add(term)
+  }
+
+  total
+}
+
+test "a formula has exactly the value that's written" (first: Operand, steps: Steps) {
+  var (text, value) = first.written()
+  for step in steps {
+    (other_text, other) = match step {
+      :plus(operand) | :minus(operand) | :times(operand) | :over(operand) | :under(operand) =>
+        operand.written()
+      :negated | :squared => ("", value)
+    }
+
+    if (step is :over(_) and other.sign() == 0) or (step is :under(_) and value.sign() == 0) {
+      continue
+    }
+
+    (text, value) = match step {
+      :plus(_) => ("{text} + {other_text}", value.add(other))
+      :minus(_) => ("{text} - {other_text}", value.sub(other))
+      :times(_) => ("{other_text} ({text})", other.mul(value))
+      :over(_) => ("({text}) / {other_text}", value.div(other))
+      :under(_) => ("{other_text} / ({text})", other.div(value))
+      :negated => ("-({text})", value.neg())
+      :squared => ("({text})^2", value.mul(value))
+    }
+  }
+
+  transfer = parse(text)
+  expect (text, value_of(transfer.numerator).div(value_of(transfer.denominator))) == (text, value)
 }
