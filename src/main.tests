@@ -183,6 +183,8 @@ test "an unstable factor that cancels is reported, and leaves no range" with sce
     expect run_command("--at 1", input: cancelled).stdout.contains("s - 1 cancels between")
     expect run_command("", input: "gain K\nblock a = K (s + 1) / (s^2 + s) <- -a").stdout
       .contains("  s + 1 cancels inside a, and is stable\n")
+    expect run_command("", input: "gain K\nblock a = (s - K) / (s - K) <- -a").stdout
+      .contains("  s - K cancels inside a, and is NOT STABLE at some gains\n")
     expect run_command("", input: "gain K\ninput r\nblock a = K / s <- r").stdout
       .contains("  s is out of the gain's reach, and is NOT STABLE\n")
   })
@@ -237,6 +239,9 @@ test "--at tests one gain, and exits with 1 if it isn't stable" with scenarios {
     limit = run_command("mirror --at {each("26/3", "-1/3")}")
     expect limit.exit_code == 1
     expect limit.stdout.ends_with("  not stable: some disturbance never dies away\n")
+    drops = run_command("--at -1", input: "gain K\nblock a = K (s + 2) / (s + 1) <- -a")
+    expect drops.exit_code == 1
+    expect drops.stdout.ends_with("  not stable: the highest power of s drops out\n")
     expect run_command("mirror --at 1/0").exit_code == 2
   })
 }

@@ -10,3 +10,6 @@ test "what's written reads back the same" (grid: SmallGrid) {
   polynomial = small_bivariate(grid)
   expect bivariate(in_s(polynomial, "K")) == polynomial
 }
+
+expect as_factor(univariate([0, 3]), "K") == "3 K"
+expect as_factor(univariate([1, 3]), "K") == "(3 K + 1)"

@@ -127,6 +127,9 @@ test "the check refuses a bracket whose inner end isn't stable" {
     root,
     cause: :oscillates,
   })
+
+  expect not passes_check("(K - 7) / s", Endpoint { root, cause: :drifts }, none)
+  expect passes_check("(K - 6.5) / s", Endpoint { root, cause: :drifts }, none)
 }
 
 test "ranges that are tiny, huge or very tightly bracketed pass the check" {

@@ -27,6 +27,11 @@ expect_text out 's^3 + 3 s^2 + 2 s + K'
 expect_text out '0 < K < 6'
 expect_exit 1 "$PROGRAM" in --at 6
 
+if [ -e /dev/full ]; then
+  expect_exit 3 sh -c '"$PROGRAM" in > /dev/full'
+  expect_text err 'the output is incomplete'
+fi
+
 expect_exit 2 "$PROGRAM" missing
 expect_text err 'no such file or folder'
 
