@@ -34,10 +34,7 @@ pub proof fn values_add(sum: [Int], a: [Int], b: [Int], count: Int, u: Int, v: I
   claim scaled_value(sum, count, u, v)
     == scaled_value(a, count, u, v) + scaled_value(b, count, u, v)
 
-  if count > 0 {
-    values_add(sum, a, b, count - 1, u, v)
-    prove term(sum, count - 1) == term(a, count - 1) + term(b, count - 1)
-  }
+  if count > 0 { values_add(sum, a, b, count - 1, u, v) }
 }
 
 pub proof fn values_scale(multiple: [Int], a: [Int], factor: Int, count: Int, u: Int, v: Int) {
@@ -45,10 +42,7 @@ pub proof fn values_scale(multiple: [Int], a: [Int], factor: Int, count: Int, u:
   decreases count
   claim scaled_value(multiple, count, u, v) == scaled_value(a, count, u, v) * factor
 
-  if count > 0 {
-    values_scale(multiple, a, factor, count - 1, u, v)
-    prove term(multiple, count - 1) == term(a, count - 1) * factor
-  }
+  if count > 0 { values_scale(multiple, a, factor, count - 1, u, v) }
 }
 
 pub proof fn values_multiply(
@@ -66,12 +60,8 @@ pub proof fn values_multiply(
 
   count = a_count + b_count - 1
   whole = first_terms_times(a, a_count, b, count)
-  prove every power in 0..count { term(product, power) == term(whole, power) } by {
-    zeros_add_nothing(a, a, a_count, b, power)
-    product_ends(a, a.size, b, power)
-  }
+  prove every power in 0..count { term(product, power) == term(whole, power) }
 
-  equal_terms(product, whole, count, u, v)
   first_terms_multiply(a, a_count, b, b_count, u, v)
 }
 
@@ -82,8 +72,6 @@ pub proof fn whole_values_add(sum: [Int], a: [Int], b: [Int], x: Int) {
   count = sum.size + a.size + b.size
   values_add(sum, a, b, count, x, 1)
   padding_keeps_whole_value(sum, count, x)
-  padding_keeps_whole_value(a, count, x)
-  padding_keeps_whole_value(b, count, x)
 }
 
 pub proof fn whole_values_scale(multiple: [Int], a: [Int], factor: Int, x: Int) {
@@ -93,7 +81,6 @@ pub proof fn whole_values_scale(multiple: [Int], a: [Int], factor: Int, x: Int) 
   count = multiple.size + a.size
   values_scale(multiple, a, factor, count, x, 1)
   padding_keeps_whole_value(multiple, count, x)
-  padding_keeps_whole_value(a, count, x)
 }
 
 pub proof fn whole_values_multiply(product: [Int], a: [Int], b: [Int], x: Int) {
@@ -103,7 +90,6 @@ pub proof fn whole_values_multiply(product: [Int], a: [Int], b: [Int], x: Int) {
   b_count = product.size + b.size + 1
   values_multiply(product, a, b, a.size, b_count, x, 1)
   padding_keeps_whole_value(product, a.size + b_count - 1, x)
-  padding_keeps_whole_value(b, b_count, x)
 }
 
 proof fn padding_keeps_whole_value(terms: [Int], count: Int, x: Int) {
@@ -180,23 +166,11 @@ pub proof fn product_is_whole(product: [Int], a: [Int], b: [Int]) {
   require a.size == 0 or product.size >= a.size + b.size - 1
   require every power in 0..product.size { product[power] == product_term(a, 0, a.size, b, power) }
   claim is_product(product, a, b)
-
-  prove every power in product.size..product.size + a.size + b.size {
-    product_term(a, 0, a.size, b, power) == 0
-  } by {
-    product_ends(a, a.size, b, power)
-  }
 }
 
 pub proof fn trimming_keeps_product(product: [Int], a: [Int], trimmed: [Int], b: [Int]) {
   require is_product(product, a, b), is_multiple(trimmed, a, 1), trimmed.size <= a.size
   claim is_product(product, trimmed, b)
-
-  prove every power in 0..product.size + a.size + b.size {
-    product_term(a, 0, a.size, b, power) == product_term(trimmed, 0, trimmed.size, b, power)
-  } by {
-    zeros_add_nothing(trimmed, a, a.size, b, power)
-  }
 }
 
 // `a` may differ from `before` at `from`, but not above it.
@@ -214,12 +188,4 @@ proof fn product_ends(a: [Int], used: Int, b: [Int], power: Int) {
   claim if power >= used + b.size - 1 { product_term(a, 0, used, b, power) == 0 }
 
   if used > 0 { product_ends(a, used - 1, b, power) }
-}
-
-proof fn zeros_add_nothing(a: [Int], padded: [Int], used: Int, b: [Int], power: Int) {
-  require every at in 0..used { term(padded, at) == term(a, at) }
-  decreases used
-  claim product_term(padded, 0, used, b, power) == product_term(a, 0, min(used, a.size), b, power)
-
-  if used > 0 { zeros_add_nothing(a, padded, used - 1, b, power) }
 }

@@ -83,8 +83,6 @@ pub proof fn passing_means_decay(terms: [Int]) {
     limit_exists(terms, reach.value, Whole { value: limit_of(terms, reach.value) })
   }
 
-  zero = Point { top: Complex { re: 0, im: 0 }, bottom: 1 }
-  value_is_large(terms, 0, zero)
   value_at_zero(terms, terms.size)
 }
 
@@ -149,7 +147,6 @@ pub proof fn multiple_has_same_verdict(terms: [Int], factor: Int) {
 
   order = terms.size - 1
   sign = term(terms, order).sign()
-  prove term(times(terms, factor), order).sign() == sign
   top_row_scales(terms, order, factor, sign)
   top_row_scales(terms, order - 1, factor, sign)
   scaling_keeps_verdict(

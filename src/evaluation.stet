@@ -97,8 +97,6 @@ pub proof fn padding_keeps_sign(polynomial: Univariate, count: Int, x: Ratio) {
   spec terms = values(polynomial.coefficients)
   claim scaled_value(terms, count, x.numerator.value(), x.denominator.value()).sign()
     == value_at(polynomial, x).sign()
-
-  padding_scales(terms, count, x.numerator.value(), x.denominator.value())
 }
 
 // The coefficients of a polynomial in one variable are the same at any place.
@@ -174,8 +172,5 @@ pub proof fn first_term_splits_off(terms: [Int], count: Int, u: Int, v: Int) {
   claim scaled_value(terms, count, u, v)
     == terms[0] * v.power(count - 1) + u * scaled_value(terms[1..], count - 1, u, v)
 
-  if count > 1 {
-    first_term_splits_off(terms, count - 1, u, v)
-    prove term(terms[1..], count - 2) == term(terms, count - 1)
-  }
+  if count > 1 { first_term_splits_off(terms, count - 1, u, v) }
 }

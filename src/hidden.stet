@@ -127,7 +127,6 @@ fn upstream_of(drawn: Diagram, block: Size) -> Set<Size> {
 
   sources = drawn.blocks.map(each => each.wires.map(wire => wire.source))
   found = graph.reachable<Size>([block], at => sources.get(at) else [])
-  prove is_closed(drawn, found)
   found
 }
 

@@ -127,7 +127,6 @@ fn substitute(polynomial: Univariate, top: Line, bottom: Line) -> Univariate {
       )
       algebra.values_add(numbers(total), numbers(carried), numbers(added), count, x.u, x.v)
       evaluation.first_term_splits_off(numbers(polynomial)[at..], count, x.on(top), x.on(bottom))
-      prove numbers(polynomial)[at..][1..] == numbers(polynomial)[at + 1..]
     }
   }
 

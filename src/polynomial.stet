@@ -15,6 +15,7 @@ pub spec fn Place.rest(self) -> Place { Place { numbers: @numbers[min(1, @number
 
 // What a polynomial needs of its coefficients.
 pub trait Ring: Copy + Equal + Owned {
+  // The value when each variable is given a number, which is what the claims below are about.
   spec at(self, place: Place) -> Int
 
   of_int(n: Int) -> Self uses nothing
@@ -139,7 +140,6 @@ pub Polynomial<T: Ring> is Ring {
     size = max(@coefficients.size + other.coefficients.size - 1, 0)
     var product = List.filled(size, T.of_int(0))
     for power, coefficient in @coefficients {
-      invariant product.size == size
       invariant every place: Place {
         every at in 0..size {
           product[at].at(place) == product_term(@terms(place), 0, power, other.terms(place), at)
@@ -168,7 +168,6 @@ pub Polynomial<T: Ring> is Ring {
     size = max(@degree() - divisor.degree() + 1, 0)
     var rest = copy @coefficients, quotient = List.filled(size, T.of_int(0))
     for power in reverse 0..size {
-      invariant rest.size == @coefficients.size, quotient.size == size
       invariant every place: Place {
         every at in 0..rest.size {
           @coefficients[at].at(place) - rest[at].at(place)
@@ -228,16 +227,7 @@ pub fn Polynomial.of<T: Ring>(take coefficients: List<T>) -> Polynomial<T> {
     is_multiple(result.terms(place), terms_of(coefficients, place), 1)
   }
 
-  while coefficients.last() is some(last) and last.is_zero() {
-    invariant coefficients.is_prefix_of(old coefficients)
-    invariant every place: Place {
-      every at in coefficients.size..(old coefficients).size {
-        (old coefficients)[at].at(place) == 0
-      }
-    }
-
-    _ = coefficients.pop()
-  }
+  while coefficients.last() is some(last) and last.is_zero() { _ = coefficients.pop() }
 
   Polynomial { coefficients }
 }

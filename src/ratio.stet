@@ -84,11 +84,8 @@ pub fn Ratio.round_down(self, step: Ratio) -> Ratio {
 
   (top, bottom) = (@numerator.mul(step.denominator), @denominator.mul(step.numerator))
   steps = (top.div_rem_floor(bottom) else panic("a denominator is positive")).quotient
-  prove steps.value() * bottom.value() <= top.value()
   rounded = Ratio.of(steps.mul(step.numerator), step.denominator)
   proof mul_monotonic(steps.value() * bottom.value(), top.value(), rounded.denominator.value())
-  prove rounded.numerator.value() * @denominator.value() * step.denominator.value()
-    == steps.value() * bottom.value() * rounded.denominator.value()
   rounded
 }
 

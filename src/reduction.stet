@@ -120,7 +120,6 @@ fn equation(block: Block, at: Size, count: Size) -> List<Bivariate> {
   }
 
   for done, wire in block.wires {
-    invariant row.size == count
     invariant every signals: Signals {
       row_total(row, count, signals)
         == imbalance(Block { ..block, wires: block.wires[..done] }, at, signals)

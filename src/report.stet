@@ -129,11 +129,7 @@ fn section(title: Str, lines: [Text]) -> Text {
   claim every line in lines { result.contains(line) }
 
   var text = "{title}:\n"
-  for done, line in lines {
-    invariant every at in 0..done { text.contains(lines[at]) }
-
-    text.add("  {line}\n")
-  }
+  for line in lines { text.add("  {line}\n") }
 
   text
 }

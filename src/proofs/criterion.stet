@@ -56,8 +56,6 @@ proof fn limit_exists(terms: [Int], reach: Int, found: Whole) {
   } by {
     value_is_large(terms, reach, s)
   }
-
-  prove keeps_clear(terms, reach, found.value)
 }
 
 proof fn value_is_large(terms: [Int], reach: Int, s: Point) {
@@ -95,10 +93,7 @@ proof fn sum_is_large(
   require sum.times(sign) == a.add(b.times(d))
   claim sum.norm() * limit >= (d * d).power(power)
 
-  prove sum.norm() == a.norm() + d * d * b.norm() + 2 * d * a.dot(b) by { cases sign == 1 }
-
-  mul_nonnegative(d, a.dot(b))
-  mul_monotonic(a.norm() + d * d * b.norm(), sum.norm(), limit)
+  prove sum.norm() == a.norm() + d * d * b.norm() + 2 * d * a.dot(b)
 }
 
 // Says that from `column` on, the row has every other term from `power` down, times `sign`.
@@ -127,7 +122,6 @@ proof fn rows_add_up(
 
   if power >= 0 {
     rows_add_up(terms, sign, lower, lower_at, upper, upper_at + 1, power - 1, s)
-    prove term(upper, upper_at) == term(terms, power) * sign
   }
 }
 
@@ -143,10 +137,7 @@ proof fn rows_are_sound(upper: [Int], lower: [Int], power: Int, reach: Int, s: P
     limit_below(upper, lower, power, reach),
   )
 
-  if power == 0 {
-    prove row_value(upper, 0, power, s) == Complex { re: upper[0], im: 0 }
-    prove row_value(lower, 0, power - 1, s) == Complex { re: 0, im: 0 }
-  } else {
+  if power > 0 {
     next = next_row(upper, lower)
     rows_are_sound(lower, next, power - 1, reach, s)
     tails_combine(upper, lower, 0, power - 2, s)
@@ -186,7 +177,6 @@ proof fn tails_combine(upper: [Int], lower: [Int], column: Int, power: Int, s: P
   if power >= 0 {
     tails_combine(upper, lower, column + 1, power - 2, s)
     prove term(next_row(upper, lower), column) == cross_term(upper, lower, column + 1)
-    if power == 0 { prove term(lower, column + 1) == 0 }
   }
 }
 
@@ -209,10 +199,7 @@ proof fn step_is_sound(
   angle_is_kept(a, b, c, a_pivot, b_pivot, s)
   size_is_kept(a, b, c, a_pivot, b_pivot, s, reach)
   below = b.norm() + square * c.norm()
-  above = a.norm() + square * b.norm()
   mul_monotonic(square.power(power - 1), below * limit, square)
-  mul_monotonic(square * below, above * step_limit(a_pivot, b_pivot, reach), limit)
-  prove square.power(power) == square.power(power - 1) * square
 }
 
 proof fn angle_is_kept(a: Complex, b: Complex, c: Complex, a_pivot: Int, b_pivot: Int, s: Point) {
@@ -222,8 +209,6 @@ proof fn angle_is_kept(a: Complex, b: Complex, c: Complex, a_pivot: Int, b_pivot
 
   square = s.bottom * s.bottom
   prove a.dot(b) * b_pivot == a_pivot * s.top.re * b.norm() + square * b.dot(c)
-  mul_nonnegative(a_pivot * s.top.re, b.norm())
-  mul_nonnegative(square, b.dot(c))
 }
 
 proof fn size_is_kept(
@@ -259,6 +244,7 @@ proof fn difference_is_small(a: Complex, b: Complex, difference: Complex) {
   require a == b.add(difference)
   claim difference.norm() <= 2 * a.norm() + 2 * b.norm()
 
+  // This is the gap between the two sides.
   prove a.add(b).norm() >= 0
 }
 
@@ -283,7 +269,6 @@ proof fn scaling_keeps_verdict(upper: [Int], lower: [Int], a: Int, b: Int) {
   if upper.size > 0 and lower.size > 0 {
     next_row_scales(upper, lower, a, b)
     scaling_keeps_verdict(lower, next_row(upper, lower), b, a * b)
-    prove (times(lower, b)[0] > 0) == (lower[0] > 0)
   }
 }
 
@@ -294,9 +279,6 @@ proof fn next_row_scales(upper: [Int], lower: [Int], a: Int, b: Int) {
     cross_term(times(upper, a), times(lower, b), at) == cross_term(upper, lower, at) * (a * b)
   } by {
     prove term(times(upper, a), at) == term(upper, at) * a
-    prove term(times(lower, b), at) == term(lower, at) * b
-    prove term(times(upper, a), 0) == term(upper, 0) * a
-    prove term(times(lower, b), 0) == term(lower, 0) * b
   }
 }
 

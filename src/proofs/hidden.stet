@@ -15,8 +15,5 @@ proof fn route_stays_inside(drawn: Diagram, blocks: Set<Size>, route: Route, ste
   decreases step
   claim blocks.has(route.blocks[step])
 
-  if step > 0 {
-    route_stays_inside(drawn, blocks, route, step - 1)
-    prove feeds(drawn, route.blocks[step], route.blocks[step - 1])
-  }
+  if step > 0 { route_stays_inside(drawn, blocks, route, step - 1) }
 }

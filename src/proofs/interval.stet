@@ -68,9 +68,9 @@ proof fn sign_is_moved(
   }
 
   factor = top.slope.value() * bottom.constant.value() - top.constant.value() * bottom.slope.value()
-  prove source.u > 0 and source.v > 0
+
+  // The substitution gives x with its top and bottom both multiplied by one positive number.
   prove source.on(top) == u * factor and source.on(bottom) == v * factor
-  prove source.on(bottom) > 0
   prove factor > 0
   count = polynomial.coefficients.size
   evaluation.widening_scales(numbers(polynomial), count, u, v, factor)
@@ -90,8 +90,5 @@ proof fn terms_give_sign(terms: [Int], count: Int, u: Int, v: Int, sign: Int) {
     scaled_value(terms, count, u, v) != 0
   }
 
-  if count > 0 {
-    terms_give_sign(terms, count - 1, u, v, sign)
-    prove evaluation.term(terms, count - 1) * sign >= 0
-  }
+  if count > 0 { terms_give_sign(terms, count - 1, u, v, sign) }
 }

@@ -128,8 +128,6 @@ proof fn samples_agree(
     algebra.values_multiply(cross, entry, divisor, x.count, x.count, x.u, x.v)
     algebra.values_add(kept, cross, removed, 2 * x.count - 1, x.u, x.v)
   }
-
-  unfold is_eliminated(entry, upper, lower, column, divisor)
 }
 
 proof fn sampled_row_follows(rows: [List<Univariate>], polynomial: Bivariate, x: Sample, at: Int) {
@@ -146,9 +144,7 @@ proof fn sampled_row_follows(rows: [List<Univariate>], polynomial: Bivariate, x:
   prove is_next_row(upper, rows[..at - 2], polynomial)
     and is_next_row(rows[at], rows[..at], polynomial)
   prove fits(upper, x.count) and fits(lower, x.count) and fits(rows[at], x.count)
-  prove divisor.size <= x.count by {
-    if at >= 4 { prove fits(rows[at - 3], x.count) }
-  }
+  prove divisor.size <= x.count
 
   evaluation.padding_scales([], x.count, x.u, x.v)
   prove every column in 0..rows[at].size {
@@ -156,10 +152,6 @@ proof fn sampled_row_follows(rows: [List<Univariate>], polynomial: Bivariate, x:
       == criterion.cross_term(x.of_row(rows, at - 2), x.of_row(rows, at - 1), column + 1)
   } by {
     prove is_eliminated(numbers(rows[at][column]), upper, lower, column + 1, divisor)
-    unfold is_eliminated(numbers(rows[at][column]), upper, lower, column + 1, divisor)
-    prove is_eliminated_at(x, numbers(rows[at][column]), upper, lower, column + 1, divisor)
-    prove evaluation.term(x.of_row(rows, at - 2), 0) == x.of(entry_at(upper, 0))
-    prove evaluation.term(x.of_row(rows, at - 1), 0) == x.of(entry_at(lower, 0))
     prove evaluation.term(x.of_row(rows, at - 2), column + 1) == x.of(entry_at(upper, column + 1))
     prove evaluation.term(x.of_row(rows, at - 1), column + 1) == x.of(entry_at(lower, column + 1))
   }
@@ -198,16 +190,12 @@ proof fn rest_of_column_decides(
 
   if at == rows.size { return }
   (upper, lower) = (x.of_row(rows, at - 1), x.of_row(rows, at))
-  prove is_next_row(rows[at - 1], rows[..at - 1], polynomial)
-    and is_next_row(rows[at], rows[..at], polynomial)
-  prove upper.size > 0 and lower.size > 0 and lower[0] == x.of(entry_at(rows[at], 0))
   if lower[0].sign() != stored_sign(at, sign) { return }
 
   rest_of_column_decides(rows, polynomial, x, sign, at + 1)
   evaluation.padding_scales([], x.count, x.u, x.v)
   evaluation.padding_scales([1], x.count, x.u, x.v)
   divisor = x.of(divisor_after(rows[..at + 1]))
-  prove divisor.sign() == if at < 3 { 1 } else { stored_sign(at - 2, sign) }
   if at + 1 < rows.size { sampled_row_follows(rows, polynomial, x, at + 1) }
   criterion.division_keeps_verdict(
     upper,
@@ -229,7 +217,6 @@ proof fn sampled_column_gives_verdict(rows: [List<Univariate>], polynomial: Biva
 
   order = terms.size - 1
   prove is_next_row(rows[0], rows[..0], polynomial)
-  prove terms[order] == x.of(entry_at(rows[0], 0))
   if terms[order] == 0 { return }
 
   evaluation.padding_scales([], x.count, x.u, x.v)
@@ -256,22 +243,16 @@ proof fn column_gives_verdict(table: Table, polynomial: Bivariate, gain: Ratio) 
   factor = x.v.power(x.count - most)
   prove every at in 0..terms.size { terms[at] == terms_at(polynomial, gain)[at] * factor } by {
     in_gain = numbers(polynomial.coefficients[at])
-    evaluation.padding_scales(in_gain, x.count, x.u, x.v)
     evaluation.padding_scales(in_gain, most, x.u, x.v)
     power_of_sum(x.v, most - in_gain.size, x.count - most)
   }
 
-  prove terms == times(terms_at(polynomial, gain), factor)
   criterion.multiple_has_same_verdict(terms_at(polynomial, gain), factor)
   sampled_column_gives_verdict(rows, polynomial, x)
   prove every at in 0..rows.size {
     rows[at].size > 0
       and x.of(entry_at(rows[at], 0)).sign() == evaluation.value_at(rows[at][0], gain).sign()
   } by {
-    prove is_next_row(rows[at], rows[..at], polynomial) and fits(rows[at], x.count)
     evaluation.padding_keeps_sign(rows[at][0], x.count, gain)
   }
-
-  prove table.is_clear_at(gain, 1) == has_good_pivots(rows, 0, rows.size, x, 1)
-  prove table.is_clear_at(gain, -1) == has_good_pivots(rows, 0, rows.size, x, -1)
 }
