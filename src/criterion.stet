@@ -156,3 +156,13 @@ pub proof fn multiple_has_same_verdict(terms: [Int], factor: Int) {
     factor,
   )
 }
+
+// A test of `has_decaying_roots` itself: it notices √2, the root of s² - 2 that grows.
+pub proof fn irrational_root_is_noticed() {
+  claim not has_decaying_roots([-2, 0, 1])
+
+  reach = Whole { value: 3 }
+  prove every limit: Whole { not keeps_clear([-2, 0, 1], reach.value, limit.value) } by {
+    near_root_is_too_small(limit.value)
+  }
+}

@@ -289,3 +289,30 @@ proof fn top_row_scales(terms: [Int], power: Int, a: Int, b: Int) {
     term(times(terms, a), power - 2 * column) == term(terms, power - 2 * column) * a
   }
 }
+
+// Fractions that come ever closer to √2, from Pell's equation.
+spec fn near_root_of_two(steps: Int) -> Point {
+  decreases steps
+  claim result.bottom > max(steps, 0) and result.top.re > 0 and result.top.im == 0
+  claim result.top.re * result.top.re == 2 * result.bottom * result.bottom + 1
+
+  if steps <= 0 { return Point { top: Complex { re: 3, im: 0 }, bottom: 2 } }
+  last = near_root_of_two(steps - 1)
+  Point {
+    top: Complex { re: 3 * last.top.re + 4 * last.bottom, im: 0 },
+    bottom: 2 * last.top.re + 3 * last.bottom,
+  }
+}
+
+proof fn near_root_is_too_small(limit: Int) {
+  claim not keeps_clear([-2, 0, 1], 3, limit)
+
+  s = near_root_of_two(limit)
+  prove is_in_half_disc(s, 3)
+  prove s.top.power(2) == s.top.mul(s.top) by { unfold s.top.power(2) 3 }
+  prove complex_value([-2, 0, 1], 3, s) == Complex { re: 1, im: 0 } by {
+    unfold complex_value([-2, 0, 1], 3, s) 4
+  }
+
+  prove (s.bottom * s.bottom).power(2) > limit by { unfold (s.bottom * s.bottom).power(2) 3 }
+}
