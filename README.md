@@ -83,18 +83,47 @@ in every block, a loop of order 20 takes a fraction of a second, and one of orde
 seconds.
 
 ## How far to trust it
-**Proved.** The exact test never passes a gain at which the polynomial has a root at s = 0, or a
-pair at ±jω where ω² is rational. Other frequencies, and roots that grow, are only tested.
+The proofs are about every gain that's a fraction, which is every gain that you can type. They say
+what an answer is, and not that one always comes. Those about stability start from the
+characteristic polynomial: that it's the polynomial of your diagram is proved only in part.
 
-**Checked on every run.** Each bracket is no wider than was asked for, and the polynomial that
-defines its endpoint changes sign across it. An exact endpoint is a root of that polynomial. That
-it's the right polynomial, and the right root, is only tested.
+**Proved.**
+- The exact test passes a gain just when the polynomial meets Routh's criterion there, and no
+  block's divisor (see below) is zero. Up to the third order, the criterion is proved to
+  come to the familiar rules on the coefficients.
+- At a gain that passes, every root has a negative real part. So nothing grows, drifts or
+  oscillates forever, at any frequency, rational or not.
+- At every gain, the first column of the symbolic Routh table gives the verdict of Routh's
+  criterion. That's the table as it's stored. Putting it in lowest terms for `--table` is only
+  tested.
+- Each equation that's built from the diagram says what its block says, with every wire counted,
+  even two from the same block. Reading the diagram and taking the equations' determinant are only
+  tested.
+- A block's divisor is the factor of its denominator that has no s, and every block's is taken into
+  account. Finding that factor is only tested.
+- Wherever a block's output comes to another block, by however long a path, the two are searched
+  for a factor that cancels, and so is each block by itself. A factor that's found is in the report,
+  whatever the options. It's marked NOT STABLE unless it passes the exact test at every gain. The
+  search for two polynomials' common factor is only tested.
 
-**Only tested,** by examples and generated inputs:
-- The ranges hold every gain that passes the exact test, and no other. The program runs that test
-  once between each two gains where the verdict could change, and relies on Orlando's formula and
-  Descartes' rule of signs to find them all.
-- The exact test agrees with roots that are known in advance, and the symbolic Routh table with
-  the textbook's method.
-- An unstable factor that cancels is reported.
-- Reading the diagram, reducing it and printing the report.
+**Checked on every run,** by checks that are proved. If one failed, the program would crash, or in
+rare cases run forever, but it wouldn't print the range.
+- Every gain inside a range called stable passes the exact test. The check covers the whole range,
+  and not samples from it. At an irrational endpoint it reaches as far as the inner end of the
+  bracket, and includes it. It says nothing about the gains inside a bracket.
+- Each bracket is no wider than was asked for, and the polynomial that defines its endpoint changes
+  sign across it. An exact endpoint is a root of that polynomial. That it's the right polynomial,
+  and the right root, is only tested.
+
+**Only tested,** by examples and generated inputs. The generated diagrams have up to four blocks,
+wired in any way. They're compared with a plain model that works by Mason's rule, in
+src/model.tests.
+- The polynomial is the diagram's, so it keeps each factor that cancels, and no gain is stable if it
+  makes a block divide by zero.
+- No stable gain is left out of the ranges. That relies on Orlando's formula and Descartes' rule of
+  signs to find each gain where the verdict could change. So does the belief that the checks above
+  never fail.
+- Routh's criterion passes every polynomial whose roots all have negative real parts.
+- The factors that cancel are the model's, and an unstable one is reported and leaves no range,
+  wherever it's put in a diagram.
+- Numbers and formulas are read exactly, and the printed ranges are the ones that were checked.
