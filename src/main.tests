@@ -190,6 +190,14 @@ test "an unstable factor that cancels is reported, and leaves no range" with sce
   })
 }
 
+test "a comment that ends in a lone CR doesn't hide the next block" with scenarios {
+  with_tool(() => {
+    input = "gain K\nblock a = K / s <- -a  # the drive\rblock b = 1 / (s - 1) <- a\n"
+    outcome = run_command("", input: input)
+    expect outcome.exit_code == 1 and outcome.stdout.ends_with("Stable ranges:\n  none\n")
+  })
+}
+
 // Where to put two blocks in series: what feeds them, and which block they feed.
 data Placing { feed: Link, fed: Source, has_zero_first: Bool }
 
