@@ -20,6 +20,31 @@ test "wires connect blocks in either order" {
   expect diagram.blocks[1].wires == [Wire { source: 0, sign: -1 }, Wire { source: 1, sign: 1 }]
 }
 
+// Everything after which Unicode says that a new line must begin.
+table LineEnd  | written: Str {
+  line_feed    | "\n"
+  both         | "\r\n"
+  lone_return  | "\r"
+  vertical_tab | "\u{B}"
+  form_feed    | "\u{C}"
+  next_line    | "\u{85}"
+  line         | "\u{2028}"
+  paragraph    | "\u{2029}"
+}
+
+data Ending { end: LineEnd, has_comment: Bool }
+
+test "each line counts, however the one before it ends" (endings: [Ending; 6]) {
+  var text = ""
+  for at, line in sample.lines() {
+    ending = endings[at]
+    text.add("{line}{if ending.has_comment { " # a note" } else { " " }}{ending.end.written}")
+  }
+
+  expect parse(text) == parse(sample)
+  expect refusal(text + "blok").starts_with("line 7, column 1: ")
+}
+
 test "a mistake is named, with its place" {
   expect refusal(each("", "gain K\ninput r")) == "the diagram has no blocks"
   expect refusal("gain K\n  blok a") == "line 2, column 3: a line begins with gain, input or block"
