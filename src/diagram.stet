@@ -42,7 +42,7 @@ type LooseWire { source: Text, sign: Sign, block: Size, line: Int, column: Int }
 
 pub fn parse(text: Str) -> Diagram {
   var draft = Draft {}
-  for index, line in text.trim_prefix("\u{FEFF}").lines() {
+  for index, line in with_plain_line_ends(text).lines() {
     var input = scan.new(line, scan.Comments { line: "#" })
     if input.skip_to_token() is none { continue }
     draft.read_statement(edit input, index + 1) catch e {
@@ -54,6 +54,14 @@ pub fn parse(text: Str) -> Diagram {
   }
 
   draft.connect()
+}
+
+// An editor may show a new line after any of these, so a comment mustn't run on past one.
+const line_ends: List<Text> = ["\r\n", "\r", "\u{B}", "\u{C}", "\u{85}", "\u{2028}", "\u{2029}"]
+
+fn with_plain_line_ends(take text: Text) -> Text {
+  for end in line_ends { text = text.replace(end, "\n") }
+  text
 }
 
 fn Draft.read_statement(edit self, edit input: Scanner, line: Int) {
