@@ -166,6 +166,16 @@ test "a gain that makes an earlier block divide by zero is left out" with scenar
   })
 }
 
+test "a gain that divides by zero below the line is left out" with scenarios {
+  with_tool(() => {
+    input = "gain K\nblock a = 1 / (s + 1) / (1 + 1 / K) <- -a"
+    stdout = run_command("", input: input).stdout
+    expect stdout.contains("Stable ranges:\n  K < -1\n  -1/2 < K < 0\n  K > 0\n\n")
+    expect run_command("--at 0", input: input).stdout
+      .ends_with("  not stable: a block divides by zero\n")
+  })
+}
+
 test "an unstable factor that cancels is reported, and leaves no range" with scenarios {
   stdout = """
     Characteristic polynomial:
