@@ -38,3 +38,73 @@ test "the verdict on a diagram is the model's" (sketch: model.Sketch) {
     expect (gain, found is :divides_by_zero) == (gain, model.divides_by_zero(parts, gain))
   }
 }
+
+// A formula in postfix order. An operation with too few operands before it is skipped.
+type Symbol = gain | s | one | two | plus | minus | times | over | squared | to_power_zero
+type Symbols = List<Symbol> where it.size <= 12
+
+// The value is none if working it out divides by zero.
+data Worked { text: Text, value: Ratio? }
+
+// No short formula is zero here, unless it's zero at every s.
+const ordinary_s = fraction(1_000_003, 1_000_033)
+
+fn work_out(symbols: [Symbol], gain: Ratio) -> Worked {
+  var stack: List<Worked> = [Worked { text: "K", value: gain }]
+  for symbol in symbols {
+    match symbol {
+      :gain => stack.push(Worked { text: "K", value: gain })
+      :s => stack.push(Worked { text: "s", value: ordinary_s })
+      :one => stack.push(Worked { text: "1", value: fraction(1, 1) })
+      :two => stack.push(Worked { text: "2", value: fraction(2, 1) })
+      :squared | :to_power_zero => {
+        edit top = stack[stack.size - 1]
+        top.text = "({top.text})^{if symbol is :squared { 2 } else { 0 }}"
+        top.value = top.value.map(x => if symbol is :squared { x.mul(x) } else { fraction(1, 1) })
+      }
+      :plus | :minus | :times | :over => if stack.size > 1 { join_last_two(edit stack, symbol) }
+    }
+  }
+
+  while stack.size > 1 { join_last_two(edit stack, :over) }
+  stack[0]
+}
+
+fn join_last_two(edit stack: List<Worked>, operation: Symbol) {
+  right = stack.remove(stack.size - 1)
+  left = stack.remove(stack.size - 1)
+  sign = match operation {
+    :plus => "+"
+    :minus => "-"
+    :times => "*"
+    else => "/"
+  }
+
+  text = "({left.text}) {sign} ({right.text})"
+  stack.push(Worked { text, value: apply(operation, left.value, right.value) })
+}
+
+fn apply(operation: Symbol, left: Ratio?, right: Ratio?) -> Ratio? {
+  (x, y) = (try left, try right)
+  match operation {
+    :plus => x.add(y)
+    :minus => x.sub(y)
+    :times => x.mul(y)
+    else => if y.sign() == 0 { none } else { x.div(y) }
+  }
+}
+
+test "a block divides by zero just where working out its formula by hand would" (symbols: Symbols) {
+  written = work_out(symbols, model.ordinary_gain)
+  if written.value is none {
+    expect diagram_of(["a = {written.text} <- r"]) fails diagram.Mistake.at(_, _, _)
+    return
+  }
+
+  reduced = reduction.reduce(diagram_of(["a = {written.text} <- r"]))
+  for halves in -4..=4 {
+    gain = fraction(halves, 2)
+    expect (written.text, gain, at(reduced, gain) is :divides_by_zero)
+      == (written.text, gain, work_out(symbols, gain).value is none)
+  }
+}
