@@ -18,7 +18,8 @@
 
 ## Other rules
 - Every block counts, even one outside all loops. An unstable one leaves no stable range.
-- A gain that makes a block's denominator zero for every s is never stable.
+- A gain is never stable if any part of a formula then divides by zero for every s, even a part that
+  could be simplified away: `1 / (1 / K)` leaves out K = 0.
 - A block may have more zeros than poles, as an ideal PID controller does.
 - Inside one block, sums and quotients of fractions are put over their least common denominator,
   so `1/s + 1/s^2` has two poles. Nothing else cancels: `(s - 1) / (s - 1)` is unstable.

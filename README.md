@@ -99,8 +99,8 @@ characteristic polynomial: that it's the polynomial of your diagram is proved on
 - Each equation that's built from the diagram says what its block says, with every wire counted,
   even two from the same block. Reading the diagram and taking the equations' determinant are only
   tested.
-- A block's divisor is the factor of its denominator that has no s, and every block's is taken into
-  account. Finding that factor is only tested.
+- A block's divisor is zero at the gains that make its formula divide by zero, and every block's is
+  taken into account. Working it out from the formula is only tested.
 - Wherever a block's output comes to another block, by however long a path, the two are searched
   for a factor that cancels, and so is each block by itself. A factor that's found is in the report,
   whatever the options. It's marked NOT STABLE unless it passes the exact test at every gain. The

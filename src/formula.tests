@@ -14,7 +14,7 @@ fn parse(text: Str) -> Transfer {
 fn in_s(coefficients: [Int]) -> Bivariate { Polynomial.of(coefficients.map(n => univariate([n]))) }
 
 fn over(numerator: [Int], denominator: [Int]) -> Transfer {
-  Transfer { numerator: in_s(numerator), denominator: in_s(denominator) }
+  Transfer { numerator: in_s(numerator), denominator: in_s(denominator), divisor: univariate([1]) }
 }
 
 fn refusal(text: Str) -> (Int, Text) {

@@ -5,6 +5,7 @@ import ./diagram { Block, Diagram }
 import ./evaluation { term, value_at }
 import ./polynomial { Bivariate, Place, Polynomial, Ring, Univariate }
 import ./ratio { Ratio }
+import ./transfer
 
 pub data Reduction {
   polynomial: Bivariate,
@@ -28,7 +29,7 @@ pub fn reduce(diagram: Diagram) -> Reduction {
   claim if succeeds {
     every gain: Ratio {
       (value_at(result.divisor, gain) == 0)
-        == any block in diagram.blocks { value_at(divisor_of(block), gain) == 0 }
+        == any block in diagram.blocks { block.transfer.divides_by_zero_at(gain) }
     }
   }
 
@@ -38,12 +39,9 @@ pub fn reduce(diagram: Diagram) -> Reduction {
   Reduction { polynomial: in_lowest_terms(polynomial), divisor: shared_divisor(diagram.blocks) }
 }
 
-// Returns the factor of a block's denominator that has the gain and no s.
-fn divisor_of(block: Block) -> Univariate { block.transfer.denominator.content().primitive() }
-
 fn shared_divisor(blocks: [Block]) -> Univariate {
   claim every gain: Ratio {
-    (value_at(result, gain) == 0) == any block in blocks { value_at(divisor_of(block), gain) == 0 }
+    (value_at(result, gain) == 0) == any block in blocks { block.transfer.divides_by_zero_at(gain) }
   }
 
   var product = Univariate.of_int(1)
@@ -54,18 +52,10 @@ fn shared_divisor(blocks: [Block]) -> Univariate {
   for done, block in blocks {
     invariant every gain: Ratio {
       (value_at(product, gain) == 0)
-        == any at in 0..done { value_at(divisor_of(blocks[at]), gain) == 0 }
+        == any at in 0..done { blocks[at].transfer.divides_by_zero_at(gain) }
     }
 
-    spec before = product
-    factor = divisor_of(block)
-    product = product.mul(factor)
-    prove every gain: Ratio {
-      value_at(product, gain).sign()
-        == value_at(before, gain).sign() * value_at(factor, gain).sign()
-    } by {
-      evaluation.signs_multiply(product, before, factor, gain)
-    }
+    product = transfer.join_divisors(product, block.transfer.divisor)
   }
 
   product

@@ -82,6 +82,7 @@ test "elimination agrees with expansion by minors, however blocks are wired" (sk
     transfer = Transfer {
       numerator: small_bivariate(sketch.numerator),
       denominator: if denominator.is_zero() { Bivariate.of_int(1) } else { denominator },
+      divisor: univariate([1]),
     }
 
     wires = sketch.wires.map(((source, adds)) => {
