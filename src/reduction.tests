@@ -36,6 +36,13 @@ test "a diagram that's ill-posed at every gain is refused" {
   expect polynomial_of([block]) fails IllPosed {}
 }
 
+test "an ideal PD block in another loop doesn't excuse an ill-posed one" {
+  expect polynomial_of([
+    "a = (s + 2) / (s + 1) <- r + a",
+    "b = K (s + 1) <- a - b",
+  ]) fails IllPosed {}
+}
+
 expect reduce(diagram_of(["a = 1 / ((2 K - 6) s) <- r - a"])).divisor == univariate([-3, 1])
 
 test "every block's divisor is kept" {
