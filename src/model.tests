@@ -117,9 +117,14 @@ fn closing(parts: [Part], start: Int, block: Int, free: [Int], gain: Ratio) -> I
   times(product(parts[block].above, gain), total)
 }
 
+// Each block is judged along with those that share a loop with it.
 pub fn is_ill_posed(parts: [Part]) -> Bool {
-  poles = parts.sum(part => product(part.below, ordinary_gain).size - 1)
-  characteristic(parts, ordinary_gain).size - 1 < poles
+  all = List.filled_by(parts.size, at => at)
+  all.any(block => {
+    group = all.filter(other => reaches(parts, block, other) and reaches(parts, other, block))
+    poles = group.sum(at => product(parts[at].below, ordinary_gain).size - 1)
+    over_loops(parts, group, ordinary_gain).size - 1 < poles
+  })
 }
 
 pub fn divides_by_zero(parts: [Part], gain: Ratio) -> Bool {

@@ -68,6 +68,22 @@ test "the polynomial is the one that Mason's rule gives" (sketch: model.Sketch) 
   }
 }
 
+fn is_refused(text: Str) -> Bool {
+  _ = reduce(diagram.parse(text)) catch IllPosed {} { return true }
+  false
+}
+
+// This needs no model of what's ill-posed, and so can't share a mistake with one.
+test "two diagrams in series are ill-posed just if one of them is" (
+  first: model.Sketch,
+  second: model.Sketch,
+) {
+  (before, after) = (model.text_of(first.parts()), model.text_of(second.parts()))
+  renamed = after.trim_prefix("gain K\n").replace(" b", " c").replace(" r", " q")
+  joined = before + renamed.replace("<- q0", "<- b0")
+  expect is_refused(joined) == (is_refused(before) or is_refused(after))
+}
+
 data Sketch { numerator: Grid, denominator: Grid, wires: List<(u8, Bool)> }
 type Grid = List<Smalls> where it.size <= 2
 type Sketches = List<Sketch> where it.size <= 4
