@@ -21,6 +21,8 @@
 - A gain is never stable if any part of a formula then divides by zero for every s, even a part that
   could be simplified away: `1 / (1 / K)` leaves out K = 0.
 - A block may have more zeros than poles, as an ideal PID controller does.
+- Blocks that feed each other are a group. A diagram is ill-posed if some group's own polynomial has
+  fewer roots than its blocks have poles, whatever the other groups hold.
 - Inside one block, sums and quotients of fractions are put over their least common denominator,
   so `1/s + 1/s^2` has two poles. Nothing else cancels: `(s - 1) / (s - 1)` is unstable.
 - A cancellation is listed, stable or not, if one block's zero is a pole of a block before or after

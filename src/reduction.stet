@@ -1,6 +1,7 @@
 // Reduces a diagram to its characteristic polynomial, whose roots are the modes of the whole loop.
 part proofs/reduction
 
+import graph
 import ./diagram { Block, Diagram }
 import ./evaluation { term, value_at }
 import ./polynomial { Bivariate, Place, Polynomial, Ring, Univariate }
@@ -33,10 +34,29 @@ pub fn reduce(diagram: Diagram) -> Reduction {
     }
   }
 
-  order = diagram.blocks.sum(block => block.transfer.denominator.degree())
-  polynomial = determinant_up_to_sign(equations(diagram))
-  if polynomial.degree() < order { fail IllPosed {} }
+  // Each group is judged by itself. Otherwise one with more zeros than poles could make up for the
+  // power of s that another has lost.
+  rows = equations(diagram)
+  var polynomial = Bivariate.of_int(1)
+  for group in feedback_groups(diagram) {
+    order = group.sum(at => diagram.blocks[at].transfer.denominator.degree())
+    factor = determinant_up_to_sign(group.map(row => group.map(column => rows[row][column])))
+    if factor.degree() < order { fail IllPosed {} }
+    polynomial = polynomial.mul(factor)
+  }
+
   Reduction { polynomial: in_lowest_terms(polynomial), divisor: shared_divisor(diagram.blocks) }
+}
+
+// Puts blocks together if each one's output comes to the other. No loop passes through two groups,
+// so the whole determinant is the product of theirs.
+fn feedback_groups(diagram: Diagram) -> List<List<Size>> {
+  var wires = List<(Size, Size)>()
+  for at, block in diagram.blocks {
+    for wire in block.wires { wires.push((wire.source, at)) }
+  }
+
+  graph.strongly_connected_components<Size>(List.filled_by(diagram.blocks.size, at => at), wires)
 }
 
 fn shared_divisor(blocks: [Block]) -> Univariate {
