@@ -22,3 +22,11 @@ chain 30 '(0.N3 s + 1) / (1.N7 s + 1)' > leads
 "$PROGRAM" leads --table > out
 [ "$(grep -cE '^  s\^[0-9]+ +\|' out)" = 31 ]
 grep -qF '  -1 < K < K_' out
+
+# Two equal axes square the polynomial, so the table's entries have large common factors.
+chain 12 '(0.N31 s + 1) / (1.N79 s + 1)' > axis
+{ cat axis; sed '1d; s/b\([0-9]\)/c\1/g' axis; } > axes
+timeout 30 "$PROGRAM" axes --table > out
+[ "$(grep -cE '^  s\^[0-9]+ +\|' out)" = 25 ]
+"$PROGRAM" axis > alone
+[ "$(sed -n '/^Stable ranges/,/^$/p' out)" = "$(sed -n '/^Stable ranges/,/^$/p' alone)" ]
