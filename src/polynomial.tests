@@ -1,4 +1,6 @@
+import random
 import ./helpers { Small, SmallGrid, small_bivariate, univariate }
+import ./integers { integer }
 
 // Adds up the terms in machine integers.
 fn value_at(p: Bivariate, s: Int, gain: Int) -> Int {
@@ -58,6 +60,63 @@ test "the greatest common divisor divides both, and has every shared factor" (
   expect a.div_exact(common).mul(common) == a and b.div_exact(common).mul(common) == b
   expect common.div_exact(factor).mul(factor) == common
   expect not common.is_negative()
+}
+
+// Euclid's algorithm, which is plain, but slow once the numbers are large.
+fn by_euclid<T: Ring>(a: Polynomial<T>, b: Polynomial<T>) -> Polynomial<T> {
+  if b.is_zero() { return a.primitive() }
+  var rest = copy a
+  while rest.degree() >= b.degree() {
+    top_term = Polynomial<T>.variable().pow(rest.degree() - b.degree()).scale(rest.leading())
+    rest = rest.scale(b.leading()).sub(b.mul(top_term))
+  }
+
+  by_euclid(b, rest.primitive())
+}
+
+test "the common factor is the one that Euclid's algorithm finds" (
+  first: SmallGrid,
+  second: SmallGrid,
+  third: SmallGrid,
+) {
+  a = small_bivariate(first).mul(small_bivariate(third))
+  b = small_bivariate(second).mul(small_bivariate(third))
+  expect a.common_factor(b) == by_euclid(a, b)
+}
+
+type Numbers = List<Int> where it.size <= 5
+
+test "the common factor is Euclid's with large numbers too" (
+  first: Numbers,
+  second: Numbers,
+  third: Numbers,
+) {
+  a = univariate(first).mul(univariate(third))
+  b = univariate(second).mul(univariate(third))
+  expect a.common_factor(b) == by_euclid(a, b)
+}
+
+fn huge_univariate(edit rng: random.Rng, degree: Size) -> Univariate {
+  Polynomial.of(List.filled_by(degree + 1, _ => {
+    big.Nat.from_bytes(rng.bytes(200))
+      .to_integer()
+      .mul(integer(if rng.chance(0.5) { 1 } else { -1 }))
+  }))
+}
+
+// These are the sizes of a Routh table's last rows. A slow method runs into the limit on steps.
+test "a factor of any size is found quickly in huge polynomials" {
+  var rng = random.new(1)
+  factor = match each(0..3) {
+    0 => Univariate.variable().pow(9)
+    1 => huge_univariate(edit rng, 1).primitive()
+    else => huge_univariate(edit rng, 30).primitive()
+  }
+
+  (a, b) = (huge_univariate(edit rng, 80), huge_univariate(edit rng, 79))
+  expect a.mul(factor).common_factor(b.mul(factor)) == factor
+  expect a.mul(factor).mul(factor).square_free().degree()
+    == a.degree() + factor.square_free().degree()
 }
 
 test "the shortcut isn't fooled by multiples of its prime" {
