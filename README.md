@@ -80,7 +80,8 @@ A factor that cancels stays in the polynomial, so an unstable one leaves no stab
 
 There's no limit on a diagram's size, but the exact numbers grow quickly. With three-digit decimals
 in every block, a loop of order 20 takes a fraction of a second, and one of order 50 can take 20
-seconds.
+seconds. It's slower if the gain is in several places: ten loops of order 3 that share it take a few
+seconds, and twenty take many minutes.
 
 ## How far to trust it
 The proofs are about every gain that's a fraction, which is every gain that you can type. They say

@@ -44,6 +44,18 @@ pub trait Ring: Copy + Equal + Owned {
 
   // Returns an image modulo a prime that respects sums and products.
   residue(self) -> Residue uses nothing
+
+  // Returns true if there's no variable in it.
+  is_number(self) -> Bool uses nothing
+
+  // Returns how many bits the largest number in it takes.
+  bit_length(self) -> Size uses nothing
+
+  // Multiplies by 2^bits.
+  shift_up(self, bits: Size) -> Self uses nothing
+
+  // Divides each number in it by 2^bits, and rounds to the nearest whole one.
+  shift_down(self, bits: Size) -> Self uses nothing
 }
 
 pub Integer is Ring {
@@ -57,6 +69,10 @@ pub Integer is Ring {
   fn div_exact(self, divisor: Integer) -> Integer { integers.exact_quotient(self, divisor) }
   fn gcd(self, other: Integer) -> Integer { integers.gcd(self, other) }
   fn residue(self) -> Residue { modular.residue(self) }
+  fn is_number(self) -> Bool { true }
+  fn bit_length(self) -> Size { @magnitude.bit_length() }
+  fn shift_up(self, bits: Size) -> Integer { @shl(bits) }
+  fn shift_down(self, bits: Size) -> Integer { @shl(1).shr(bits).add_int(1).shr(1) }
 }
 
 // The constant term comes first. The last coefficient is never zero, so the zero polynomial has
@@ -219,6 +235,20 @@ pub Polynomial<T: Ring> is Ring {
   }
 
   fn residue(self) -> Residue { modular.value_at_fixed_point(@residues()) }
+
+  fn is_number(self) -> Bool { @degree() < 1 and @leading().is_number() }
+
+  fn bit_length(self) -> Size {
+    @coefficients.map(coefficient => coefficient.bit_length()).max() else 0
+  }
+
+  fn shift_up(self, bits: Size) -> Polynomial<T> {
+    Polynomial.of(@coefficients.map(coefficient => coefficient.shift_up(bits)))
+  }
+
+  fn shift_down(self, bits: Size) -> Polynomial<T> {
+    Polynomial.of(@coefficients.map(coefficient => coefficient.shift_down(bits)))
+  }
 }
 
 pub fn Polynomial.of<T: Ring>(take coefficients: List<T>) -> Polynomial<T> {
@@ -302,19 +332,61 @@ pub fn Polynomial.primitive<T: Ring>(self) -> Polynomial<T> {
   Polynomial.of(@coefficients.map(coefficient => coefficient.div_exact(divisor)))
 }
 
-// Returns the largest primitive polynomial that divides both, by Euclid's algorithm.
+// Returns the largest primitive polynomial that divides both.
+//
+// Euclid's algorithm takes minutes on a large Routh table, as its numbers grow at every step. So
+// this puts a large power of two in for the variable, and reads the factor from the digits of the
+// two values' greatest common divisor (the method of Char, Geddes and Gonnet).
 pub fn Polynomial.common_factor<T: Ring>(self, other: Polynomial<T>) -> Polynomial<T> {
-  // Most pairs have no common factor, which is the slowest case, since the numbers grow at each
-  // step.
+  // Most pairs have no common factor, and this is far quicker at showing it.
   if modular.are_surely_coprime(@residues(), other.residues()) { return Polynomial<T>.of_int(1) }
 
-  var a = @primitive(), b = other.primitive()
-  while not b.is_zero() {
-    remainder = a.scaled_remainder(b).primitive()
-    a = replace(edit b, remainder)
+  (a, b) = (@primitive(), other.primitive())
+  if a.is_zero() { return b }
+  if b.is_zero() { return a }
+
+  // The values may share more than the polynomials do, but by less than a large enough power.
+  var bits: Size = max(a.bit_length(), b.bit_length()) + 2
+  loop {
+    guess = Polynomial.of_digits(a.at_power_of_two(bits).gcd(b.at_power_of_two(bits)), bits)
+    factor = guess.primitive()
+
+    // The value of a missed factor would divide the guess's content. A number that fits in one
+    // digit is too small for that, since the power is over twice the size of any root.
+    if guess.content().is_number()
+        and factor.surely_divides(a, bits)
+        and factor.surely_divides(b, bits) {
+      return factor
+    }
+
+    bits *= 2
+  }
+}
+
+// Returns the value at 2^bits.
+fn Polynomial.at_power_of_two<T: Ring>(self, bits: Size) -> T {
+  var total = T.of_int(0)
+  for coefficient in reverse @coefficients { total = total.shift_up(bits).add(coefficient) }
+  total
+}
+
+// Undoes `at_power_of_two`, if every number in the polynomial is less than half of 2^bits in size.
+fn Polynomial.of_digits<T: Ring>(take value: T, bits: Size) -> Polynomial<T> {
+  var digits = List<T>()
+  while not value.is_zero() {
+    higher = value.shift_down(bits)
+    digits.push(value.add(higher.shift_up(bits).neg()))
+    value = higher
   }
 
-  a
+  Polynomial.of(digits)
+}
+
+// Takes a polynomial whose value at 2^bits is a multiple of this one's. It may return false for a
+// true multiple, if the quotient's numbers are too large for that many bits.
+fn Polynomial.surely_divides<T: Ring>(self, multiple: Polynomial<T>, bits: Size) -> Bool {
+  quotient = multiple.at_power_of_two(bits).div_exact(@at_power_of_two(bits))
+  @mul(Polynomial.of_digits(quotient, bits)) == multiple
 }
 
 // Returns a primitive polynomial with the same roots, none of which is repeated.
@@ -326,18 +398,6 @@ pub fn Polynomial.square_free<T: Ring>(self) -> Polynomial<T> {
 
 fn Polynomial.residues<T: Ring>(self) -> List<Residue> {
   @coefficients.map(coefficient => coefficient.residue())
-}
-
-// Returns the remainder of a division, times a constant that keeps fractions out of it.
-fn Polynomial.scaled_remainder<T: Ring>(self, divisor: Polynomial<T>) -> Polynomial<T> {
-  var rest = copy self
-  while rest.degree() >= divisor.degree() {
-    var scaled = copy rest.scale(divisor.leading()).coefficients
-    add_multiple(edit scaled, rest.degree() - divisor.degree(), divisor, rest.leading().neg())
-    rest = Polynomial.of(scaled)
-  }
-
-  rest
 }
 
 // Adds `polynomial` times `factor` to `sum`, from the power `shift` up.
