@@ -62,6 +62,10 @@ test "a mistake is named, with its place" {
   expect refusal("gain K\nblock a = " + "(".repeat(600)).ends_with("this is nested too deeply")
 }
 
+test "a gain that would make 2e1s mean two things is refused" {
+  expect refusal("gain e1s\nblock a = 2e1s <- a") == "line 1, column 6: a gain can't be named e1s"
+}
+
 test "damaged input is read or refused, and never panics" (position: u16, new_byte: u8?) {
   var bytes = copy sample.bytes
   index = Int(position) % bytes.size
