@@ -50,6 +50,14 @@ test "a formula that could be read two ways is refused" {
   expect can_name_gain("eta")
 }
 
+test "a number straight before the gain multiplies it, whatever name the gain may have" {
+  name = each("e", "E", "s", "k") + each("", "1", "e", "s", "_") + each("", "2", "e", "s", "_")
+  if not can_name_gain(name) { return }
+  var input = scan.new("2{name}+3")
+  expect read(edit input, name) == parse("2 * K + 3")
+  input.expect_end()
+}
+
 test "a mistake is named, with its column" {
   expect refusal("1 + Ks") == (5, "Ks is neither s nor the gain, K")
   expect refusal("1 / (s - s)") == (3, "this divides by zero")
