@@ -33,6 +33,6 @@
   of the next gain at which the verdict could change.
 - The Routh table ends early at a row that starts with 0 at every gain.
 - A line, and so a comment, ends at any of Unicode's line breaks, such as a lone CR or a form feed.
-- A gain can't be named `s`, or `e` or `E` with or without digits, which would read as an exponent.
+- A gain can't be named `s`, `e` or `E`, or begin like an exponent, as `e3` and `E2x` do.
 - A power is a whole number from 0 to 2^32 - 1, a number's exponent fits in 32 bits, and a formula
   nests at most 500 deep.

@@ -27,9 +27,10 @@ pub fn read_name(edit input: Scanner) -> Text? {
   Text(input.eat_chars_while(c => unicode.is_letter(c) or c.is_digit() or c == '_'))
 }
 
-// A gain named e or e3 would make `2e+3` or `2e3` mean two things.
+// A gain named e, e3 or e3s would make `2e+3`, `2e3` or `2e3s` mean two things.
 pub fn can_name_gain(name: Str) -> Bool {
-  name != "s" and name.trim_chars(digits).lower_ascii() != "e"
+  if name.bytes is ['e' | 'E'] | ['e' | 'E', '0'..='9', ..] { return false }
+  name != "s"
 }
 
 fn is_name_next(edit input: Scanner) -> Bool {

@@ -47,7 +47,7 @@ test "a formula that could be read two ways is refused" {
   expect refusal(each("1 / s (s + 1)", "1/2s", "1 / -s K", "1/s^2 K")).1.contains("above or below")
   expect parse(each("s^2^3", "1 000", "s 2", "0,5")) fails scan.ParseError { .. }
   expect not can_name_gain(each("s", "e", "E", "e3"))
-  expect can_name_gain("eta")
+  expect can_name_gain(each("eta", "es", "E_1", "eé", "K1"))
 }
 
 test "a number straight before the gain multiplies it, whatever name the gain may have" {
