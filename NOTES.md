@@ -7,6 +7,18 @@
   ill-posed at every gain is refused.
 - **Do negative gains count?** Yes. The ranges cover every real gain.
 - **Is time continuous?** Yes. Blocks are in s, and there are no sampled blocks or pure delays.
+- **Should a quotient inside one block keep a pole that both its sides have?** It doesn't, so that a
+  closed loop can be written as `G / (1 + G)`. But `K / (s - 1) / ((s + 2) / (s - 1))` then loses
+  `s - 1` with no warning, and has a stable range, while the same thing written as a product has
+  none. The alternative is to warn of it, which would also warn of most closed loops written so.
+- **Should a factor be named if it cancels at just one gain?** It isn't: a zero `s - K` and a pole
+  `s - 1` aren't listed, even with `--at 1`. Nor is a factor that holds the gain and cancels across
+  parallel paths. Those gains are still never called stable.
+- **Which blocks should be blamed if two have the same pole?** A zero that matches a pole is listed
+  if any block leaves that root in the polynomial. So a pair whose pole has been moved by feedback
+  may be named in place of a third block that's the real cause. The verdict is the same.
+- **Should a huge diagram be refused?** None is. A slip such as `s^4000000000` or `1e2000000000`
+  runs until it's stopped or memory runs out.
 
 ## Rules that must always hold
 1. Every gain inside a range called stable passes the exact test.

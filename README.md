@@ -105,7 +105,8 @@ characteristic polynomial: that it's the polynomial of your diagram is proved on
 - Wherever a block's output comes to another block, by however long a path, the two are searched
   for a factor that cancels, and so is each block by itself. A factor that's found is in the report,
   whatever the options. It's marked NOT STABLE unless it passes the exact test at every gain. The
-  search for two polynomials' common factor is only tested.
+  search for two polynomials' common factor is only tested, and it doesn't look for a zero and a
+  pole that meet at just one gain.
 
 **Checked on every run,** by checks that are proved. If one failed, the program would crash, or in
 rare cases run forever, but it wouldn't print the range.
@@ -127,4 +128,7 @@ src/model.tests.
 - Routh's criterion passes every polynomial whose roots all have negative real parts.
 - The factors that cancel are the model's, and an unstable one is reported and leaves no range,
   wherever it's put in a diagram.
-- Numbers and formulas are read exactly, and the printed ranges are the ones that were checked.
+- An ill-posed loop is refused, whatever comes before or after it.
+- Every line of the diagram counts, and numbers and formulas are read exactly.
+- The whole report is printed, with the right exit code. Its ranges are the ones that were checked,
+  at the width that you gave.
