@@ -108,11 +108,6 @@ pub spec fn numbers(polynomial: Univariate) -> [Int] {
   values(polynomial.coefficients)
 }
 
-pub proof fn constant_value(polynomial: Univariate, n: Int, x: Ratio) {
-  require polynomial.coefficients.size <= 1, term(numbers(polynomial), 0) == n
-  claim value_at(polynomial, x) == n
-}
-
 pub proof fn signs_multiply(product: Univariate, a: Univariate, b: Univariate, x: Ratio) {
   require is_product(numbers(product), numbers(a), numbers(b))
   claim value_at(product, x).sign() == value_at(a, x).sign() * value_at(b, x).sign()

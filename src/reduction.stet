@@ -65,9 +65,7 @@ fn shared_divisor(blocks: [Block]) -> Univariate {
   }
 
   var product = Univariate.of_int(1)
-  prove every gain: Ratio { value_at(product, gain) != 0 } by {
-    evaluation.constant_value(product, 1, gain)
-  }
+  prove every gain: Ratio { value_at(product, gain) != 0 }
 
   for done, block in blocks {
     invariant every gain: Ratio {

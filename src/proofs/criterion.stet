@@ -277,8 +277,6 @@ proof fn next_row_scales(upper: [Int], lower: [Int], a: Int, b: Int) {
 
   prove every at in 0..upper.size {
     cross_term(times(upper, a), times(lower, b), at) == cross_term(upper, lower, at) * (a * b)
-  } by {
-    prove term(times(upper, a), at) == term(upper, at) * a
   }
 }
 
@@ -308,11 +306,5 @@ proof fn near_root_is_too_small(limit: Int) {
   claim not keeps_clear([-2, 0, 1], 3, limit)
 
   s = near_root_of_two(limit)
-  prove is_in_half_disc(s, 3)
-  prove s.top.power(2) == s.top.mul(s.top) by { unfold s.top.power(2) 3 }
-  prove complex_value([-2, 0, 1], 3, s) == Complex { re: 1, im: 0 } by {
-    unfold complex_value([-2, 0, 1], 3, s) 4
-  }
-
-  prove (s.bottom * s.bottom).power(2) > limit by { unfold (s.bottom * s.bottom).power(2) 3 }
+  prove complex_value([-2, 0, 1], 3, s) == Complex { re: 1, im: 0 }
 }
