@@ -37,6 +37,8 @@ pub fn bivariate(text: Str) -> Bivariate {
 }
 
 // The gain is K, the input is r, and each block is written without the word `block`.
-pub fn diagram_of(blocks: [Str]) -> Diagram {
-  diagram.parse("gain K\ninput r\n" + blocks.map(block => "block {block}\n").join(""))
+pub fn diagram_text(blocks: [Str]) -> Text {
+  "gain K\ninput r\n" + blocks.map(block => "block {block}\n").join("")
 }
+
+pub fn diagram_of(blocks: [Str]) -> Diagram { diagram.parse(diagram_text(blocks)) }

@@ -1,6 +1,6 @@
 // These tests run the real main on a simulated machine.
 import server/scenarios { CommandResult, run_command, start_command, write_file }
-import ./helpers { fraction }
+import ./helpers { diagram_text, fraction }
 import ./model { Link, Sketch, Source }
 
 const mirror: Str = embed "../examples/mirror.txt"
@@ -197,6 +197,97 @@ test "an unstable factor that cancels is reported, and leaves no range" with sce
       .contains("  s - K cancels inside a, and is NOT STABLE at some gains\n")
     expect run_command("", input: "gain K\ninput r\nblock a = K / s <- r").stdout
       .contains("  s is out of the gain's reach, and is NOT STABLE\n")
+  })
+}
+
+test "a sound drive isn't blamed for a meter's pole" with scenarios {
+  input = diagram_text([
+    "amp = K <- r - motor - tacho",
+    "motor = 1 / (s (s + 1)) <- amp",
+    "tacho = 0.5 s <- motor",
+    "meter = 1 / s <- r",
+  ])
+  stdout = """
+    Characteristic polynomial:
+      2 s^3 + (K + 2) s^2 + 2 K s
+
+    Hidden factors:
+      s is out of the gain's reach, and is NOT STABLE
+
+    Stable ranges:
+      none
+
+    """
+  with_tool(() => {
+    expect run_command("", input: input) == CommandResult { exit_code: 1, stdout }
+  })
+}
+
+test "a sound drive isn't blamed for what cancels in another" with scenarios {
+  input = diagram_text([
+    "amp = K <- r - motor - tacho",
+    "motor = 1 / (s (s + 1)) <- amp",
+    "tacho = 0.5 s <- motor",
+    "washout = K s / (s + 2) <- r - tilt",
+    "tilt = 1 / (s (s + 3)) <- washout",
+  ])
+  stdout = """
+    Characteristic polynomial:
+      2 s^5 + (K + 12) s^4 + (9 K + 22) s^3 + (K^2 + 18 K + 12) s^2 + (2 K^2 + 12 K) s
+
+    Hidden factors:
+      s cancels between washout and tilt, and is NOT STABLE
+
+    Stable ranges:
+      none
+
+    """
+  with_tool(() => {
+    expect run_command("", input: input) == CommandResult { exit_code: 1, stdout }
+  })
+}
+
+test "a zero cancels a pole in another group, but not one that feedback moves" with scenarios {
+  input = diagram_text([
+    "filter = (s - 1) / (s + 4) <- r",
+    "drive = K / (s - 1) <- filter - drive",
+    "mirror = 1 / (s - 1) <- drive",
+  ])
+  stdout = """
+    Characteristic polynomial:
+      s^3 + (K + 2) s^2 + (3 K - 7) s - 4 K + 4
+
+    Hidden factors:
+      s - 1 cancels between filter and mirror, and is NOT STABLE
+
+    Stable ranges:
+      none
+
+    """
+  with_tool(() => {
+    expect run_command("", input: input) == CommandResult { exit_code: 1, stdout }
+  })
+}
+
+test "a stable pole that feedback moves isn't listed either" with scenarios {
+  input = diagram_text([
+    "filter = (s + 1) / (s + 4) <- r",
+    "drive = K / (s + 1) <- filter - drive",
+    "gauge = 1 / (s + 1) <- r",
+  ])
+  stdout = """
+    Characteristic polynomial:
+      s^3 + (K + 6) s^2 + (5 K + 9) s + 4 K + 4
+
+    Stable ranges:
+      K > -1
+
+    Endpoints:
+      at K = -1, a root reaches s = 0, so an error never dies away
+
+    """
+  with_tool(() => {
+    expect run_command("", input: input) == CommandResult { stdout }
   })
 }
 
