@@ -1,5 +1,5 @@
 import ./helpers { Small, bivariate, diagram_of }
-import ./model { Piece, Sketch, Source, ordinary_gain }
+import ./model { Link, Part, Piece, Sketch, Source, ordinary_gain }
 
 fn factors_of(blocks: [Str]) -> List<Factor> {
   drawn = diagram_of(blocks)
@@ -52,12 +52,28 @@ test "a pole that feedback moves, or that a zero only comes near, isn't cancelle
 // A piece to multiply into one block's numerator and into another's denominator, or the same one's.
 data Match { piece: Piece, zero_at: Source, pole_at: Source }
 
-test "the cancellations in any diagram are the model's" (sketch: Sketch, planted: Match) {
+fn with_match(sketch: Sketch, planted: Match) -> List<Part> {
   var parts = sketch.parts()
   edit above = parts[planted.zero_at % parts.size].above
   above = [planted.piece] + above.first_items(1)
   edit below = parts[planted.pole_at % parts.size].below
   below = [planted.piece] + below.first_items(1)
+
+  // Wires that are drawn at random seldom lead from the zero to a loop that moves the pole.
+  if each(false, true) {
+    added: List<Link> = [
+      Link { source: planted.zero_at, adds: true },
+      Link { source: planted.pole_at, adds: false },
+    ]
+    edit links = parts[planted.pole_at % parts.size].links
+    links = added + links.first_items(2)
+  }
+
+  parts
+}
+
+test "the cancellations in any diagram are the model's" (sketch: Sketch, planted: Match) {
+  parts = with_match(sketch, planted)
   if model.is_ill_posed(parts) { return }
 
   drawn = diagram.parse(model.text_of(parts))
@@ -73,9 +89,9 @@ test "the cancellations in any diagram are the model's" (sketch: Sketch, planted
 
     for zero_at, zero in parts {
       for pole_at, pole in parts {
-        cancels = is_mode
-          and zero.above.has(piece)
+        cancels = zero.above.has(piece)
           and pole.below.has(piece)
+          and model.divides(factor, model.group_polynomial(parts, pole_at, ordinary_gain))
           and (model.reaches(parts, zero_at, pole_at) or model.reaches(parts, pole_at, zero_at))
         origin = Origin.cancels("b{zero_at}", "b{pole_at}")
         expect (piece, origin, listed.any(each => each.origin == origin))
@@ -102,4 +118,48 @@ test "the cancellations in any diagram are the model's" (sketch: Sketch, planted
 fn stability_of(pieces: [Piece]) -> Stability {
   if pieces.any(piece => piece is :integrator | :grows | :rings) { return :at_no_gain }
   if pieces.any(piece => piece is :tuned_lag | :moving) { :at_some_gains } else { :at_every_gain }
+}
+
+fn cancellations_in(text: Str) -> List<Factor> {
+  drawn = diagram.parse(text)
+  factors(drawn, reduction.reduce(drawn).polynomial).filter(factor => factor.origin is not :fixed)
+}
+
+// This needs no model of what cancels, and so can't share a mistake with one.
+test "a block that feeds no other never changes what cancels between them" (
+  sketch: Sketch,
+  planted: Match,
+  feed: Link,
+) {
+  parts = with_match(sketch, planted)
+  if model.is_ill_posed(parts) { return }
+
+  // The meter has every pole that another block could have, twice.
+  poles = Piece.all.map(piece => "({piece.formula})^2").join(" ")
+  input = each("r0", "b{feed.source % parts.size}", "b{feed.source % parts.size} - meter")
+  meter = "block meter = ({planted.piece.formula}) / ({poles}) <- {input}\n"
+  between_others = cancellations_in(model.text_of(parts) + meter).filter(factor => {
+    factor.origin is not :cancels("meter", _) | :cancels(_, "meter")
+  })
+
+  expect between_others == cancellations_in(model.text_of(parts))
+}
+
+type Repeats = Int where 0 <= it <= 3
+
+test "a repeated factor is listed only as often as the pole's own group keeps it" (
+  zeros: Repeats,
+  poles: Repeats,
+  kept: Repeats,
+  elsewhere: Repeats,
+) {
+  found = factors_of([
+    "filter = (s - 1)^{zeros} / (s + 4) <- r",
+    "drive = K / (s - 1)^{poles} <- filter - sensor",
+    "sensor = (s - 1)^{kept} / (s + 5)^3 <- drive",
+    "meter = 1 / (s - 1)^{elsewhere} <- r",
+  ])
+  times = min(zeros, min(poles, kept))
+  expect found.first_where(factor => factor.origin == :cancels("filter", "drive"))?.polynomial
+    == if times == 0 { none } else { bivariate("(s - 1)^{times}") }
 }

@@ -117,13 +117,21 @@ fn closing(parts: [Part], start: Int, block: Int, free: [Int], gain: Ratio) -> I
   times(product(parts[block].above, gain), total)
 }
 
-// Each block is judged along with those that share a loop with it.
-pub fn is_ill_posed(parts: [Part]) -> Bool {
+// Returns a block, and those that share a loop with it.
+fn group_of(parts: [Part], block: Int) -> List<Int> {
   all = List.filled_by(parts.size, at => at)
-  all.any(block => {
-    group = all.filter(other => reaches(parts, block, other) and reaches(parts, other, block))
-    poles = group.sum(at => product(parts[at].below, ordinary_gain).size - 1)
-    over_loops(parts, group, ordinary_gain).size - 1 < poles
+  all.filter(other => reaches(parts, block, other) and reaches(parts, other, block))
+}
+
+// Returns the polynomial that a block's group would have by itself.
+pub fn group_polynomial(parts: [Part], block: Int, gain: Ratio) -> InS {
+  over_loops(parts, group_of(parts, block), gain)
+}
+
+pub fn is_ill_posed(parts: [Part]) -> Bool {
+  List.filled_by(parts.size, at => at).any(block => {
+    poles = group_of(parts, block).sum(at => product(parts[at].below, ordinary_gain).size - 1)
+    group_polynomial(parts, block, ordinary_gain).size - 1 < poles
   })
 }
 
