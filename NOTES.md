@@ -14,31 +14,32 @@
 - **Should a factor be named if it cancels at just one gain?** It isn't: a zero `s - K` and a pole
   `s - 1` aren't listed, even with `--at 1`. Nor is a factor that holds the gain and cancels across
   parallel paths. Those gains are still never called stable.
-- **Which blocks should be blamed if two have the same pole?** A zero that matches a pole is listed
-  if any block leaves that root in the polynomial. So a pair whose pole has been moved by feedback
-  may be named in place of a third block that's the real cause. The verdict is the same.
 - **Should a huge diagram be refused?** None is. A slip such as `s^4000000000` or `1e2000000000`
   runs until it's stopped or memory runs out.
 
 ## Rules that must always hold
 1. Every gain inside a range called stable passes the exact test.
 2. A loop that oscillates forever is never called stable.
-3. An unstable factor that cancels between two blocks is still reported.
+3. An unstable factor that cancels between two blocks is still reported, whichever groups they're in.
 4. No gain that passes the exact test is left out of the ranges.
 5. An endpoint is either exact, or lies inside a bracket that's no wider than I asked for.
 6. No number that I type is rounded, and a formula that could be read two ways is refused.
+7. Adding a block that feeds none of the others never changes which cancellations are listed between
+   the others.
 
 ## Other rules
 - Every block counts, even one outside all loops. An unstable one leaves no stable range.
 - A gain is never stable if any part of a formula then divides by zero for every s, even a part that
   could be simplified away: `1 / (1 / K)` leaves out K = 0.
 - A block may have more zeros than poles, as an ideal PID controller does.
-- Blocks that feed each other are a group. A diagram is ill-posed if some group's own polynomial has
-  fewer roots than its blocks have poles, whatever the other groups hold.
+- Blocks that feed each other are a group, and a block outside every loop is a group by itself.
+- A diagram is ill-posed if some group's own polynomial has fewer roots than its blocks have poles,
+  whatever the other groups hold.
 - Inside one block, sums and quotients of fractions are put over their least common denominator,
   so `1/s + 1/s^2` has two poles. Nothing else cancels: `(s - 1) / (s - 1)` is unstable.
 - A cancellation is listed, stable or not, if one block's zero is a pole of a block before or after
-  it, or of itself, and is also a root of the characteristic polynomial. A near miss isn't one.
+  it, or of itself, and only so far as their shared factor divides the polynomial of the pole's own
+  group. The zero may be in another group. A near miss isn't one.
 - Other roots that no gain moves are listed as one factor, and only if it isn't stable.
 - The polynomial is scaled to the smallest whole numbers, with a positive leading term.
 - A bracket's ends are neighboring decimals. It's tighter than asked for where that keeps it clear

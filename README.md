@@ -78,6 +78,11 @@ A factor that cancels stays in the polynomial, so an unstable one leaves no stab
     Stable ranges:
       none
 
+Blocks that feed each other are a *group*, and a block outside every loop is a group by itself. A
+zero and a pole are listed only so far as their factor stays in the polynomial of the pole's own
+group. Within one group the wrong pair may still be named: if two of its blocks have the same pole,
+and feedback moves only one of them, a zero is listed with both. The ranges are right either way.
+
 There's no limit on a diagram's size, but the exact numbers grow quickly. With three-digit decimals
 in every block, a loop of order 20 takes a fraction of a second, and one of order 50 can take 20
 seconds. It's slower if the gain is in several places: ten loops of order 3 that share it take a few
@@ -127,7 +132,8 @@ src/model.tests.
   never fail.
 - Routh's criterion passes every polynomial whose roots all have negative real parts.
 - The factors that cancel are the model's, and an unstable one is reported and leaves no range,
-  wherever it's put in a diagram.
+  wherever it's put in a diagram. A block that feeds no other never changes what's listed between
+  them.
 - An ill-posed loop is refused, whatever comes before or after it.
 - Every line of the diagram counts, and numbers and formulas are read exactly.
 - The whole report is printed, with the right exit code. Its ranges are the ones that were checked,

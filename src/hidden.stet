@@ -11,7 +11,7 @@ import ./evaluation { most_terms, terms_at }
 import ./polynomial { Bivariate, Polynomial, Ring, Univariate }
 import ./ranges
 import ./ratio { Ratio }
-import ./reduction { Reduction }
+import ./reduction { Group, Reduction }
 
 pub data Factor { polynomial: Bivariate, origin: Origin, stability: Stability }
 
@@ -22,11 +22,11 @@ pub type Origin = cancels(zero_of: Text, pole_of: Text) | fixed
 pub type Stability = at_every_gain | at_some_gains | at_no_gain
 
 // Returns every cancellation, and then what's left of the fixed factor if that's not stable.
-pub fn factors(drawn: Diagram, characteristic: Bivariate) -> List<Factor> {
-  claim lists_cancellations(result, drawn, characteristic)
+pub fn factors(drawn: Diagram, reduced: Reduction) -> List<Factor> {
+  claim lists_cancellations(result, drawn, reduced)
   claim every factor in result { is_fairly_judged(factor.polynomial, factor.stability) }
 
-  var found = cancellations(drawn, characteristic), fixed = fixed_factor(characteristic)
+  var found = cancellations(drawn, reduced), fixed = fixed_factor(reduced.polynomial)
   for factor in found {
     fixed = fixed.div_exact(fixed.common_factor(factor.polynomial))
   }
@@ -52,24 +52,20 @@ spec fn feeds(drawn: Diagram, from: Int, to: Int) -> Bool {
 }
 
 // Says that whatever cancels between two blocks is listed, however far one is from the other.
-pub spec fn lists_cancellations(
-  found: [Factor],
-  drawn: Diagram,
-  characteristic: Bivariate,
-) -> Bool {
+pub spec fn lists_cancellations(found: [Factor], drawn: Diagram, reduced: Reduction) -> Bool {
   every zero_at, zero in drawn.blocks {
     every pole_at, pole in drawn.blocks {
       every route: Route {
         if route.leads(drawn, zero_at, pole_at) or route.leads(drawn, pole_at, zero_at) {
-          lists_pair(found, zero, pole, characteristic)
+          lists_pair(found, zero, pole, reduced.group_of(pole_at))
         }
       }
     }
   }
 }
 
-spec fn lists_pair(found: [Factor], zero: Block, pole: Block, characteristic: Bivariate) -> Bool {
-  cancelled(zero, pole, characteristic) is not some(polynomial) or any factor in found {
+spec fn lists_pair(found: [Factor], zero: Block, pole: Block, pole_group: Group) -> Bool {
+  cancelled(zero, pole, pole_group) is not some(polynomial) or any factor in found {
     factor.polynomial == polynomial and factor.origin == :cancels(zero.name, pole.name)
   }
 }
@@ -79,8 +75,8 @@ pub spec fn is_fairly_judged(factor: Bivariate, verdict: Stability) -> Bool {
   verdict is not :at_every_gain or every gain: Ratio { passes(terms_at(factor, gain)) }
 }
 
-fn cancellations(drawn: Diagram, characteristic: Bivariate) -> List<Factor> {
-  claim lists_cancellations(result, drawn, characteristic)
+fn cancellations(drawn: Diagram, reduced: Reduction) -> List<Factor> {
+  claim lists_cancellations(result, drawn, reduced)
   claim every factor in result { is_fairly_judged(factor.polynomial, factor.stability) }
 
   upstream = List.filled_by(drawn.blocks.size, at => upstream_of(drawn, at))
@@ -90,7 +86,7 @@ fn cancellations(drawn: Diagram, characteristic: Bivariate) -> List<Factor> {
     invariant every i in 0..zero_at {
       every j in 0..drawn.blocks.size {
         if upstream[i].has(j) or upstream[j].has(i) {
-          lists_pair(found, drawn.blocks[i], drawn.blocks[j], characteristic)
+          lists_pair(found, drawn.blocks[i], drawn.blocks[j], reduced.group_of(j))
         }
       }
     }
@@ -101,12 +97,12 @@ fn cancellations(drawn: Diagram, characteristic: Bivariate) -> List<Factor> {
       invariant every factor in found { is_fairly_judged(factor.polynomial, factor.stability) }
       invariant every j in 0..pole_at {
         if upstream[zero_at].has(j) or upstream[j].has(zero_at) {
-          lists_pair(found, zero, drawn.blocks[j], characteristic)
+          lists_pair(found, zero, drawn.blocks[j], reduced.group_of(j))
         }
       }
 
       if not upstream[zero_at].has(pole_at) and not upstream[pole_at].has(zero_at) { continue }
-      factor = cancelled(zero, pole, characteristic) else continue
+      factor = cancelled(zero, pole, reduced.group_of(pole_at)) else continue
       origin = Origin.cancels(zero.name, pole.name)
       found.push(Factor { polynomial: factor, origin, stability: stability(factor) })
     }
@@ -130,14 +126,15 @@ fn upstream_of(drawn: Diagram, block: Size) -> Set<Size> {
   found
 }
 
-// Returns what one block's zeros share with another's poles and with the characteristic polynomial.
-fn cancelled(zero: Block, pole: Block, characteristic: Bivariate) -> Bivariate? {
+// Returns what one block's zeros share with another's poles and with the polynomial of its group.
+fn cancelled(zero: Block, pole: Block, pole_group: Group) -> Bivariate? {
   if zero.transfer.numerator.degree() < 1 { return none }
   shared = zero.transfer.numerator.common_factor(pole.transfer.denominator)
   if shared.degree() < 1 { return none }
 
-  // A pole that some other path moves isn't cancelled, even if it matches a zero.
-  factor = characteristic.common_factor(shared)
+  // A pole that some other path moves isn't cancelled, even if it matches a zero, and even if
+  // another group has the same root.
+  factor = pole_group.polynomial.common_factor(shared)
   if factor.degree() < 1 { none } else { factor }
 }
 
@@ -155,7 +152,7 @@ fn fixed_factor(characteristic: Bivariate) -> Bivariate {
 fn stability(factor: Bivariate) -> Stability {
   claim is_fairly_judged(factor, result)
 
-  alone = Reduction { polynomial: factor, divisor: Univariate.of_int(1) }
+  alone = Reduction.alone(factor)
   first = ranges.stable(alone, Ratio.of_int(1)).first() else return :at_no_gain
   if first.low is none and first.high is none { :at_every_gain } else { :at_some_gains }
 }

@@ -3,7 +3,7 @@ import ./model { Link, Part, Piece, Sketch, Source, ordinary_gain }
 
 fn factors_of(blocks: [Str]) -> List<Factor> {
   drawn = diagram_of(blocks)
-  factors(drawn, reduction.reduce(drawn).polynomial)
+  factors(drawn, reduction.reduce(drawn))
 }
 
 fn cancels(text: Str, zero_of: Str, pole_of: Str, stability: Stability) -> Factor {
@@ -22,7 +22,7 @@ test "a cancelled factor is reported, and no gain is stable unless it is" (b: Sm
   feedback = each("- c", "")
   drawn = diagram_of(["a = {first} <- r {feedback}", "b = 2 <- a", "c = {second} <- b"])
   reduced = reduction.reduce(drawn)
-  expect factors(drawn, reduced.polynomial)
+  expect factors(drawn, reduced)
     == [cancels(factor, zero_of, pole_of, if decays { :at_every_gain } else { :at_no_gain })]
   expect ranges.stable(reduced, Ratio.of_int(1)).is_empty() == not decays
 }
@@ -77,7 +77,7 @@ test "the cancellations in any diagram are the model's" (sketch: Sketch, planted
   if model.is_ill_posed(parts) { return }
 
   drawn = diagram.parse(model.text_of(parts))
-  found = factors(drawn, reduction.reduce(drawn).polynomial)
+  found = factors(drawn, reduction.reduce(drawn))
   characteristic = model.characteristic(parts, ordinary_gain)
   for piece in Piece.all {
     factor = piece.at(ordinary_gain)
@@ -122,7 +122,7 @@ fn stability_of(pieces: [Piece]) -> Stability {
 
 fn cancellations_in(text: Str) -> List<Factor> {
   drawn = diagram.parse(text)
-  factors(drawn, reduction.reduce(drawn).polynomial).filter(factor => factor.origin is not :fixed)
+  factors(drawn, reduction.reduce(drawn)).filter(factor => factor.origin is not :fixed)
 }
 
 // This needs no model of what cancels, and so can't share a mistake with one.

@@ -74,7 +74,7 @@ test "the ranges hold exactly the gains that pass the exact test" (order: Order,
   change = Polynomial.of(changes.map(in_gain => small_univariate(in_gain)))
   polynomial = bivariate("s + 1").pow(order).add(change)
   if polynomial.is_zero() { return }
-  reduced = Reduction { polynomial, divisor: univariate([1]) }
+  reduced = Reduction.alone(polynomial)
   found = stable(reduced, fraction(1, 1000))
 
   var gains = List.filled_by(97, at => fraction(at - 48, 12))

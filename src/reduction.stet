@@ -8,11 +8,41 @@ import ./polynomial { Bivariate, Place, Polynomial, Ring, Univariate }
 import ./ratio { Ratio }
 import ./transfer
 
-pub data Reduction {
-  polynomial: Bivariate,
+// The positions of blocks that feed each other, and the polynomial that they'd have by themselves.
+pub data Group { blocks: List<Size>, polynomial: Bivariate } where not polynomial.is_zero()
+
+pub type Reduction {
+  pub readonly groups: List<Group>,
+  // No loop passes through two groups, so this is the product of theirs.
+  pub readonly polynomial: Bivariate,
   // This is zero at the gains that make some block divide by zero.
-  divisor: Univariate,
+  pub readonly divisor: Univariate,
 } where not polynomial.is_zero() and not divisor.is_zero()
+
+pub fn Reduction.of(take groups: List<Group>, take divisor: Univariate) -> Reduction {
+  claim result.groups == groups and result.divisor == divisor
+
+  var polynomial = Bivariate.of_int(1)
+  for group in groups { polynomial = polynomial.mul(group.polynomial) }
+  Reduction { groups, polynomial, divisor }
+}
+
+// Treats a polynomial as a loop of its own.
+pub fn Reduction.alone(polynomial: Bivariate) -> Reduction {
+  claim result.polynomial == polynomial
+
+  Reduction {
+    groups: [Group { blocks: [], polynomial }],
+    polynomial,
+    divisor: Univariate.of_int(1),
+  }
+}
+
+pub fn Reduction.group_of(self, block: Size) -> read Group {
+  claim result.blocks.has(block)
+
+  @groups.first_where(group => group.blocks.has(block)) else panic("every block is in a group")
+}
 
 pub data IllPosed {}
 
@@ -37,19 +67,18 @@ pub fn reduce(diagram: Diagram) -> Reduction {
   // Each group is judged by itself. Otherwise one with more zeros than poles could make up for the
   // power of s that another has lost.
   rows = equations(diagram)
-  var polynomial = Bivariate.of_int(1)
-  for group in feedback_groups(diagram) {
-    order = group.sum(at => diagram.blocks[at].transfer.denominator.degree())
-    factor = determinant_up_to_sign(group.map(row => group.map(column => rows[row][column])))
+  var groups = List<Group>()
+  for blocks in feedback_groups(diagram) {
+    order = blocks.sum(at => diagram.blocks[at].transfer.denominator.degree())
+    factor = determinant_up_to_sign(blocks.map(row => blocks.map(column => rows[row][column])))
     if factor.degree() < order { fail IllPosed {} }
-    polynomial = polynomial.mul(factor)
+    groups.push(Group { blocks, polynomial: in_lowest_terms(factor) })
   }
 
-  Reduction { polynomial: in_lowest_terms(polynomial), divisor: shared_divisor(diagram.blocks) }
+  Reduction.of(groups, shared_divisor(diagram.blocks))
 }
 
-// Puts blocks together if each one's output comes to the other. No loop passes through two groups,
-// so the whole determinant is the product of theirs.
+// Puts blocks together if each one's output comes to the other.
 fn feedback_groups(diagram: Diagram) -> List<List<Size>> {
   var wires = List<(Size, Size)>()
   for at, block in diagram.blocks {
