@@ -1,0 +1,32 @@
+#!/bin/sh
+# Runs the built program, $PROGRAM, on many drives that share the gain.
+set -eu
+
+{
+  echo "gain K"
+  echo "input r"
+  for n in $(seq 20); do
+    echo "block d$n = K / (s (s + $n) (s + 30)) <- r - d$n"
+  done
+} > twenty
+timeout 10 "$PROGRAM" twenty > out
+grep -qxF '  0 < K < 930' out
+
+# The whole report, whose polynomial takes 15 KB.
+[ "$(cksum < out)" = "3801692478 14972" ]
+
+# Writes drive number $1, of order 12, which is fed by $2.
+drive() {
+  echo "block d$1_0 = K <- $2 - d$1_12"
+  for n in $(seq 12); do
+    echo "block d$1_$n = (0.$((100 + 61 * n + 7 * $1)) s + 1) / (1.$((100 + 53 * n + 11 * $1)) s + 1) <- d$1_$((n - 1))"
+  done
+}
+
+# Of five such drives in series, the first is the one that limits the gain.
+{ echo "gain K"; echo "input r"; drive 1 r; } > first
+{ cat first; for d in 2 3 4 5; do drive $d "d$((d - 1))_12"; done; } > five
+timeout 10 "$PROGRAM" five > out
+"$PROGRAM" first > alone
+[ "$(grep -A2 -F 'at K = K_1,' out)" = "$(grep -A2 -F 'at K = K_1,' alone)" ]
+grep -qxF '  -1 < K < K_1' out
