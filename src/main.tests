@@ -1,4 +1,5 @@
 // These tests run the real main on a simulated machine.
+import random
 import server/scenarios { CommandResult, run_command, start_command, write_file }
 import ./helpers { diagram_text, fraction }
 import ./model { Link, Sketch, Source }
@@ -144,6 +145,113 @@ test "the printed ranges hold just the gains at which the model settles" (sketch
     for gain in gains {
       expect (gain, found.any(range => range.holds(gain))) == (gain, model.settles(parts, gain))
     }
+  })
+}
+
+table Shape | drives: Size | order: Size {
+  many      | 20           | 3
+  several   | 10           | 6
+  few       | 5            | 12
+}
+
+// Drives that are `close` differ only in the last digit of their numbers.
+type Likeness = different | close | same
+data Field { shape: Shape, likeness: Likeness, is_in_series: Bool, has_zeros: Bool, seed: u16 }
+
+// Each drive is a loop of the gain and some lags, so it's stable at a small gain.
+fn Field.text(self) -> Text {
+  var text = "gain K\ninput r\n", rng = random.new(@seed)
+  for drive in 0..@shape.drives {
+    if @likeness is not :different { rng = random.new(@seed) }
+    offset = if @likeness is :close { 100 + drive } else { 100 }
+    source: Text = if @is_in_series and drive > 0 { "d{drive - 1}_{@shape.order}" } else { "r" }
+    text.add("block d{drive}_0 = K <- {source} - d{drive}_{@shape.order}\n")
+    for at in 1..=@shape.order {
+      above: Text = if @has_zeros { "(0.{offset + rng.below(880)} s + 1)" } else { "1" }
+      below = "(1.{offset + rng.below(880)} s + 1)"
+      text.add("block d{drive}_{at} = {above} / {below} <- d{drive}_{at - 1}\n")
+    }
+  }
+
+  text
+}
+
+// It's the limit on a test's steps that fails a slow answer.
+test "a field of drives is answered quickly, and as the whole diagram's exact test says" (
+  field: Field,
+) {
+  drawn = diagram.parse(field.text())
+  outcome = analyze(drawn, Options { file: none, shows_table: false, at: none })
+  found = printed_ranges(outcome.sections.join("\n"))
+  range = found.first_where(each => each.holds(fraction(0, 1))) else panic("lags are stable")
+
+  reduced = reduction.reduce(drawn)
+  hair = fraction(1, 1_000_000)
+  for end in [range.from, range.to].filter_map(end => end) {
+    // An exact end may be a long fraction, which would make the exact test slow.
+    below = end.high.neg().round_down(hair).neg().sub(hair)
+    for gain in [below, end.low.round_down(hair).add(hair)] {
+      expect (gain, found.any(each => each.holds(gain)))
+        == (gain, verdict.at(reduced, gain) is :stable)
+    }
+  }
+}
+
+test "a range may take its ends from different drives" with scenarios {
+  input = diagram_text([
+    "east = K (1 + 1 / s) / ((s - 1) (s^2 + 4 s + 16)) <- r - east",
+    "west = K (1 + 1 / s) / ((s - 1) (s^2 + 4 s + 16)) <- r - west",
+    "tilt = K / (s (s + 2) (s + 3)) <- west - tilt",
+  ])
+  stdout = """
+    Characteristic polynomial:
+      s^11 + 11 s^10 + 69 s^9 + (3 K + 241) s^8 + (24 K + 446) s^7 + (115 K + 96) s^6 + (3 K^2 + 230 K - 1376) s^5 + (15 K^2 + 156 K - 1024) s^4 + (47 K^2 - 592 K + 1536) s^3 + (K^3 + 9 K^2 + 64 K) s^2 + (2 K^3 - 26 K^2) s + K^3
+
+    Stable ranges:
+      K_1 < K < 30
+
+    Endpoints:
+      at K = K_1, the loop oscillates forever
+        23315341/1000000 < K_1 < 11657671/500000
+        23.315341 < K_1 < 23.315342
+      at K = 30, the loop oscillates forever
+
+    """
+  with_tool(() => {
+    expect run_command("", input: input) == CommandResult { stdout }
+  })
+}
+
+test "drives whose ranges only touch leave none" with scenarios {
+  input = diagram_text(["a = K / (s (s + 1) (s + 2)) <- r - a", "b = K / (s - 6) <- r - b"])
+  stdout = """
+    Characteristic polynomial:
+      s^4 + (K - 3) s^3 + (3 K - 16) s^2 + (3 K - 12) s + K^2 - 6 K
+
+    Stable ranges:
+      none
+
+    """
+  with_tool(() => {
+    expect run_command("", input: input) == CommandResult { exit_code: 1, stdout }
+  })
+}
+
+test "drives that share an endpoint for different causes give the first cause" with scenarios {
+  input = diagram_text(["a = K s / (s^2 + 1) <- r - a", "b = K / s <- r - b"])
+  stdout = """
+    Characteristic polynomial:
+      s^3 + 2 K s^2 + (K^2 + 1) s + K
+
+    Stable ranges:
+      K > 0
+
+    Endpoints:
+      at K = 0, a root reaches s = 0, so an error never dies away
+
+    """
+  with_tool(() => {
+    expect run_command("", input: input) == CommandResult { stdout }
   })
 }
 
