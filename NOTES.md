@@ -42,8 +42,8 @@
   group. The zero may be in another group. A near miss isn't one.
 - Other roots that no gain moves are listed as one factor, and only if it isn't stable.
 - The polynomial is scaled to the smallest whole numbers, with a positive leading term.
-- A bracket's ends are neighboring decimals. It's tighter than asked for where that keeps it clear
-  of the next gain at which the verdict could change.
+- A bracket's ends are neighboring decimals. It's tighter than asked for only where that keeps it
+  clear of the next gain at which the verdict could change.
 - The Routh table ends early at a row that starts with 0 at every gain.
 - A line, and so a comment, ends at any of Unicode's line breaks, such as a lone CR or a form feed.
 - A gain can't be named `s`, `e` or `E`, or begin like an exponent, as `e3` and `E2x` do.

@@ -40,6 +40,6 @@ test "roots that differ in the hundredth place, or are huge, are told apart" {
   product = univariate([-1, 1])
     .mul(Polynomial.of([huge.add_int(1).neg(), huge]))
     .mul(Polynomial.of([huge, integer(1)]))
-  found = real_roots(product).map(root => root.to_width(fraction(1, 1)).low)
+  found = real_roots(product).map(root => root.to_width(fraction(1, 1), []).low)
   expect found == [Ratio.whole(huge.neg()), fraction(1, 1), Ratio.of(huge.add_int(1), huge)]
 }

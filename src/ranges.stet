@@ -205,5 +205,6 @@ fn tighten(critical: [Endpoint], at: Int, width: Ratio) -> Endpoint? {
   claim is_tight(result, width)
 
   endpoint = try critical.get(at)
-  Endpoint { root: endpoint.root.to_width(width), cause: endpoint.cause }
+  neighbors = [at - 1, at + 1].filter_map(next => critical.get(next)?.root)
+  Endpoint { root: endpoint.root.to_width(width, neighbors), cause: endpoint.cause }
 }

@@ -47,7 +47,13 @@ test "a loop with no dynamics, or no use for the gain" {
 
 test "a range that's narrower than the width asked for is still found" {
   expect ranges_of("(2 - K^2) (K^2 - 1.9999) / s")
-    == "(-1.4143..-1.4142 drifts, -1.41418..-1.41417 drifts) (1.41417..1.41418 drifts, 1.4142..1.4143 drifts)"
+    == "(-1.4143..-1.4142 drifts, -1.4142..-1.4141 drifts) (1.4141..1.4142 drifts, 1.4142..1.4143 drifts)"
+}
+
+test "a bracket doesn't depend on critical gains outside it" (other: Small) {
+  // The loop drifts at a gain from 1.421 to 1.429 too.
+  expect ranges_of("(2 - K^2) (1000 K - {1425 + other})^2 / s")
+    == "(-1.42..-1.41 drifts, 1.41..1.42 drifts)"
 }
 
 // Says whether a gain is in a range, or returns none if it's inside a bracket.
@@ -101,7 +107,10 @@ fn exactly(numerator: Int, denominator: Int = 1) -> Endpoint {
     gain.sub(fraction(1, 1)),
     gain.add(fraction(1, 1)),
   )
-  Endpoint { root: (bracket else panic("it's inside")).to_width(fraction(1, 1)), cause: :drifts }
+  Endpoint {
+    root: (bracket else panic("it's inside")).to_width(fraction(1, 1), []),
+    cause: :drifts,
+  }
 }
 
 fn passes_check(formula: Str, low: Endpoint?, high: Endpoint?) -> Bool {

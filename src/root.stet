@@ -38,8 +38,9 @@ pub fn Root.between(polynomial: Univariate, low: Ratio, high: Ratio) -> Root? {
 pub fn Root.is_exact(self) -> Bool { @low == @high }
 
 // Returns the root exactly if it's rational. Otherwise returns it between two neighboring decimals,
-// which are no more than `width` apart.
-pub fn Root.to_width(self, width: Ratio) -> Root {
+// which are no more than `width` apart. They have the fewest places that leave out the `neighbors`,
+// so those have to be at least as near as any other root of its polynomial.
+pub fn Root.to_width(self, width: Ratio, neighbors: [Root]) -> Root {
   require width.sign() > 0
   claim result.polynomial == @polynomial
   claim spans_at_most(result.low, result.high, width)
@@ -51,18 +52,25 @@ pub fn Root.to_width(self, width: Ratio) -> Root {
   var step = Ratio.of_int(1)
   while width.is_below(step) { step = step.div(Ratio.of_int(10)) }
 
-  // A cell that reaches outside this bracket might hold a neighboring root, so it takes more
-  // places.
   loop {
     fine.narrow_to_cell(step)
     low = fine.low.round_down(step)
     high = low.add(step)
-    if @low.is_below(low) and high.is_below(@high) and is_span_at_most(low, high, width) {
+    if not neighbors.any(other => other.is_within(low, high))
+        and is_span_at_most(low, high, width) {
       return Root.between(@polynomial, low, high) else panic("a bracket has only one root")
     }
 
     step = step.div(Ratio.of_int(10))
   }
+}
+
+// Returns true if low <= root <= high.
+fn Root.is_within(self, low: Ratio, high: Ratio) -> Bool {
+  var fine = copy self
+  fine.cut(low)
+  fine.cut(high)
+  not fine.low.is_below(low) and not high.is_below(fine.high)
 }
 
 // The denominator of a rational root divides the leading coefficient.
