@@ -4,7 +4,10 @@
 // gain, where a root touches the imaginary axis or passes through infinity, or where a block has no
 // meaning. No critical gain is stable, and between two of them, one gain decides for all.
 //
-// That argument isn't proved, so each range that it finds has to pass a check that is.
+// The whole diagram's roots are its groups' roots, so each group gets a Routh table of its own. One
+// table for them all would take minutes.
+//
+// The search isn't proved, so each range that it finds has to pass a check that is.
 import ./criterion { has_decaying_roots }
 import ./evaluation { sign_at, terms_at, value_at }
 import ./interval { Interval }
@@ -41,15 +44,19 @@ pub fn stable(reduction: Reduction, width: Ratio) -> List<Range> {
     criterion.passing_means_decay(terms_at(reduction.polynomial, gain))
   }
 
-  routh = Table.of(reduction.polynomial)
-  if routh.has_zero_pivot() { return [] }
-  critical = critical_gains(boundaries(reduction, routh))
+  tables = reduction.groups.map(group => Table.of(group.polynomial))
+  if tables.any(routh => routh.has_zero_pivot()) { return [] }
+  critical = critical_gains(boundaries(reduction, tables))
 
   var ranges = List<Range>()
   for gap in 0..=critical.size {
-    if not routh.passes_at(sample(critical, gap)) { continue }
+    inside = sample(critical, gap)
+    if not tables.all(routh => routh.passes_at(inside)) { continue }
     range = Range { low: tighten(critical, gap - 1, width), high: tighten(critical, gap, width) }
-    if not range.is_clear(reduction.divisor, routh) { panic("no critical gain is inside a range") }
+    if not tables.all(routh => range.is_clear(reduction.divisor, routh)) {
+      panic("no critical gain is inside a range")
+    }
+
     ranges.push(range)
   }
 
@@ -156,22 +163,24 @@ pub spec fn is_tight(end: Endpoint?, width: Ratio) -> Bool {
 }
 
 // No root is repeated, either within one of the results or between two.
-fn boundaries(reduction: Reduction, routh: Table) -> List<Boundary> {
+fn boundaries(reduction: Reduction, tables: [Table]) -> List<Boundary> {
   var found = List<Boundary>()
   for cause in Cause.all {
-    zero_there = match cause {
-      :divides_by_zero => reduction.divisor
-      :order_drops => reduction.polynomial.leading()
-      :drifts => reduction.polynomial.coefficient(0)
-      :oscillates => routh.oscillation()
+    zero_there: List<Univariate> = match cause {
+      :divides_by_zero => [copy reduction.divisor]
+      :order_drops => reduction.groups.map(group => group.polynomial.leading())
+      :drifts => reduction.groups.map(group => group.polynomial.coefficient(0))
+      :oscillates => tables.map(routh => routh.oscillation())
     }
 
-    var polynomial = zero_there.square_free()
-    for earlier in found {
-      polynomial = polynomial.div_exact(polynomial.common_factor(earlier.polynomial))
-    }
+    for each in zero_there {
+      var polynomial = each.square_free()
+      for earlier in found {
+        polynomial = polynomial.div_exact(polynomial.common_factor(earlier.polynomial))
+      }
 
-    found.push(Boundary { cause, polynomial })
+      found.push(Boundary { cause, polynomial })
+    }
   }
 
   found

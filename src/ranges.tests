@@ -100,6 +100,48 @@ test "the ranges hold exactly the gains that pass the exact test" (order: Order,
   }
 }
 
+// A stable polynomial of this order, with a change to its lowest terms.
+data Drive { order: LowOrder, changes: LowChanges }
+type LowOrder = Int where 0 <= it <= 3
+type LowChanges = List<[Small; 3]> where it.size <= 3
+
+test "groups give the ranges, causes and brackets of their product" (drives: [Drive; 3]) {
+  polynomials = drives.map(drive => {
+    change = Polynomial.of(drive.changes.map(in_gain => small_univariate(in_gain)))
+    bivariate("s + 2").pow(drive.order).add(change)
+  })
+
+  if polynomials.any(polynomial => polynomial.is_zero()) { return }
+  groups = polynomials.map(polynomial => reduction.Group { blocks: [], polynomial })
+  reduced = Reduction.of(groups, univariate([1]))
+  width = fraction(1, each(1, 1000))
+  (found, expected) = (stable(reduced, width), stable(Reduction.alone(reduced.polynomial), width))
+  expect found.size == expected.size
+  for at, range in found {
+    expect_same_end(range.low, expected[at].low, width)
+    expect_same_end(range.high, expected[at].high, width)
+  }
+}
+
+// The product has more critical gains, where two groups' roots add up to zero. So its bracket may
+// be tighter than was asked for.
+fn expect_same_end(found: Endpoint?, of_product: Endpoint?, width: Ratio) {
+  expect found?.cause == of_product?.cause
+  (root, expected) = (found?.root else return, of_product?.root else return)
+  if expected.is_exact() or expected.high.sub(expected.low) == width {
+    expect (root.low, root.high) == (expected.low, expected.high)
+  } else {
+    expect not expected.low.is_below(root.low) and not root.high.is_below(expected.high)
+  }
+}
+
+test "a bracket leaves out another group's limit that's very near" {
+  drawn = diagram_of(["a = (2 - K^2) / s <- r - a", "b = (K - 1.41421) / s <- r - b"])
+  found = stable(reduction.reduce(drawn), fraction(1, 100))
+  expect found.map(range => "{describe(range.low)}, {describe(range.high)}")
+    == ["141421/100000 drifts, 1.414213..1.414214 drifts"]
+}
+
 fn exactly(numerator: Int, denominator: Int = 1) -> Endpoint {
   gain = fraction(numerator, denominator)
   bracket = Root.between(
