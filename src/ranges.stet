@@ -186,27 +186,24 @@ fn boundaries(reduction: Reduction, tables: [Table]) -> List<Boundary> {
   found
 }
 
-// Isolating the roots of the product puts them in order, and keeps their brackets apart.
+// Returns them from the lowest up, with a space between each bracket and the next.
 fn critical_gains(all: [Boundary]) -> List<Endpoint> {
-  var product = Univariate.of_int(1)
-  for boundary in all { product = product.mul(boundary.polynomial) }
-  isolation.real_roots(product).map(root => with_cause(root, all))
-}
-
-fn with_cause(shared: Root, all: [Boundary]) -> Endpoint {
+  var found = List<Endpoint>()
   for boundary in all {
-    if Root.between(boundary.polynomial, shared.low, shared.high) is some(root) {
-      return Endpoint { root, cause: boundary.cause }
+    for isolated in take isolation.real_roots(boundary.polynomial) {
+      var root = isolated
+      for edit earlier in found { root.separate_from(edit earlier.root) }
+      found.push(Endpoint { root, cause: boundary.cause })
     }
   }
 
-  panic("a root of a product is a root of one of its factors")
+  found.sort_with((a, b) => a.root.low.is_below(b.root.low))
+  found
 }
 
 // Returns a gain that has exactly `gap` critical gains below it, and isn't one itself.
 fn sample(critical: [Endpoint], gap: Size) -> Ratio {
-  if gap > 0 { return critical[gap - 1].root.high }
-  if critical.first() is some(lowest) { lowest.root.low } else { Ratio.of_int(0) }
+  Interval { low: critical.get(gap - 1)?.root.high, high: critical.get(gap)?.root.low }.middle()
 }
 
 fn tighten(critical: [Endpoint], at: Int, width: Ratio) -> Endpoint? {

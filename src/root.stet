@@ -65,6 +65,20 @@ pub fn Root.to_width(self, width: Ratio, neighbors: [Root]) -> Root {
   }
 }
 
+// Narrows two brackets until there's a space between them. The roots have to differ, or this would
+// never end.
+pub fn Root.separate_from(edit self, edit other: Root) {
+  while not @high.is_below(other.low) and not other.high.is_below(@low) {
+    if is_span_at_most(@low, @high, other.high.sub(other.low)) { other.halve() } else { @halve() }
+  }
+}
+
+fn Root.halve(edit self) {
+  claim @polynomial == old @polynomial
+
+  @cut(@low.midpoint(@high))
+}
+
 // Returns true if low <= root <= high.
 fn Root.is_within(self, low: Ratio, high: Ratio) -> Bool {
   var fine = copy self
@@ -96,7 +110,7 @@ fn Root.narrow_to_cell(edit self, step: Ratio) {
       bits *= 2
     } else {
       bits = max(bits / 2, 2)
-      @cut(@low.midpoint(@high))
+      @halve()
     }
   }
 

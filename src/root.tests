@@ -35,3 +35,11 @@ test "a rational root is exact, however wide the request" (top: Positive, bottom
 }
 
 expect Root.between(univariate([-2, 0, 1]), fraction(-2, 1), fraction(2, 1)) is none
+
+test "brackets are moved apart in the order of their roots" (square: Positive, other: Positive) {
+  if square == other { return }
+  var a = root_of([-square, 0, 1], fraction(0, 1), fraction(32, 1))
+  var b = root_of([-other, 0, 1], fraction(0, 1), fraction(each(32, 1001), 1))
+  a.separate_from(edit b)
+  expect if square < other { a.high.is_below(b.low) } else { b.high.is_below(a.low) }
+}

@@ -30,3 +30,8 @@ timeout 10 "$PROGRAM" five > out
 "$PROGRAM" first > alone
 [ "$(grep -A2 -F 'at K = K_1,' out)" = "$(grep -A2 -F 'at K = K_1,' alone)" ]
 grep -qxF '  -1 < K < K_1' out
+
+# Here the gain moves every block's pole too, so each drive's table has over a hundred powers of it.
+sed 's/+ 1) <-/+ K) <-/' five > tuned
+timeout 10 "$PROGRAM" tuned > out
+grep -qxF '    0.925847 < K_1 < 0.925848' out
