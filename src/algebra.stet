@@ -101,7 +101,7 @@ proof fn padding_keeps_whole_value(terms: [Int], count: Int, x: Int) {
 }
 
 // The first `count` terms of the product of `b` and the first `used` terms of `a`.
-spec fn first_terms_times(a: [Int], used: Int, b: [Int], count: Int) -> [Int] {
+pub spec fn first_terms_times(a: [Int], used: Int, b: [Int], count: Int) -> [Int] {
   range_list(0, count).map(power => product_term(a, 0, used, b, power))
 }
 
