@@ -2,10 +2,12 @@
 // program's two tables are both proved against it. None of this runs.
 //
 // A polynomial is a list of terms, with the constant first. A row starts at its highest power.
-part proofs/criterion
+part proofs/criterion, proofs/hermite
 
+import ./algebra { product_term }
 import ./complex { Complex, Point, complex_value }
 import ./evaluation { term }
+import ./series { apply, mirror, mirrored }
 
 // Says that the first column of the Routh table has one sign, and no zero. A zero at the top of the
 // polynomial fails.
