@@ -2,7 +2,7 @@
 // program's two tables are both proved against it. None of this runs.
 //
 // A polynomial is a list of terms, with the constant first. A row starts at its highest power.
-part proofs/criterion, proofs/hermite
+part proofs/criterion, proofs/hermite, proofs/converse
 
 import ./algebra { product_term }
 import ./complex { Complex, Point, complex_value }
