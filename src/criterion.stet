@@ -2,9 +2,9 @@
 // program's two tables are both proved against it. None of this runs.
 //
 // A polynomial is a list of terms, with the constant first. A row starts at its highest power.
-part proofs/criterion, proofs/hermite, proofs/converse
+part proofs/criterion, proofs/hermite, proofs/converse, proofs/product
 
-import ./algebra { product_term }
+import ./algebra { is_product, product_term }
 import ./complex { Complex, Point, complex_value }
 import ./evaluation { term }
 import ./series { apply, mirror, mirrored }
@@ -86,6 +86,21 @@ pub proof fn passing_means_decay(terms: [Int]) {
   }
 
   value_at_zero(terms, terms.size)
+}
+
+// This is what lets each factor of a polynomial have a table of its own.
+pub proof fn product_passes(product: [Int], a: [Int], b: [Int]) {
+  require is_product(product, a, b), product.size <= a.size + b.size - 1
+  require passes(a), passes(b)
+  claim passes(product)
+
+  prove term(product, a.size + b.size - 2) == term(a, a.size - 1) * term(b, b.size - 1)
+
+  if not passes(product) {
+    now = product.size
+    failing_means_weak_motion(product, now)
+    product_holds_energy(product, a, b, top_rows(product).weak_motion(now), now)
+  }
 }
 
 // Up to the third order, the criterion comes to the rules that engineers know by heart.

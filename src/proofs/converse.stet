@@ -20,7 +20,7 @@ spec fn Rows.weak_motion(self, now: Int) -> [Int] {
     .map(at => if at == highest { balance } else { pivot * term(inner, at) })
 }
 
-pub proof fn failing_means_weak_motion(terms: [Int], now: Int) {
+proof fn failing_means_weak_motion(terms: [Int], now: Int) {
   require term(terms, terms.size - 1) != 0, not passes(terms), now >= terms.size
 
   spec motion = top_rows(terms).weak_motion(now)

@@ -75,7 +75,7 @@ spec fn Rows.energy(self, motion: [Int], now: Int) -> Int {
 }
 
 // One half of the criterion.
-pub proof fn passing_means_energy(terms: [Int], motion: [Int], now: Int) {
+proof fn passing_means_energy(terms: [Int], motion: [Int], now: Int) {
   require passes(terms), is_motion(motion, now), now >= terms.size
   claim energy(terms, motion, now) >= 0
   claim energy(terms, motion, now) > 0 or is_at_rest(motion, now, terms.size - 1)
