@@ -2,6 +2,9 @@
 // at the top make no difference. None of this runs.
 import ./evaluation { scaled_value, term }
 
+// A whole number of any size.
+pub spec data Whole { value: Int }
+
 pub spec fn is_sum(sum: [Int], a: [Int], b: [Int]) -> Bool {
   every power in 0..sum.size + a.size + b.size {
     term(sum, power) == term(a, power) + term(b, power)
@@ -16,6 +19,12 @@ pub spec fn is_product(product: [Int], a: [Int], b: [Int]) -> Bool {
   every power in 0..product.size + a.size + b.size {
     term(product, power) == product_term(a, 0, a.size, b, power)
   }
+}
+
+pub spec fn product_of(a: [Int], b: [Int]) -> [Int] {
+  claim is_product(result, a, b) by { product_is_whole(result, a, b) }
+
+  first_terms_times(a, a.size, b, a.size + b.size)
 }
 
 // What the terms of `a` in from..to give to one term of the product.
@@ -92,7 +101,7 @@ pub proof fn whole_values_multiply(product: [Int], a: [Int], b: [Int], x: Int) {
   padding_keeps_whole_value(product, a.size + b_count - 1, x)
 }
 
-proof fn padding_keeps_whole_value(terms: [Int], count: Int, x: Int) {
+pub proof fn padding_keeps_whole_value(terms: [Int], count: Int, x: Int) {
   require count >= terms.size
   decreases count
   claim scaled_value(terms, count, x, 1) == whole_value(terms, x)
@@ -188,4 +197,58 @@ proof fn product_ends(a: [Int], used: Int, b: [Int], power: Int) {
   claim if power >= used + b.size - 1 { product_term(a, 0, used, b, power) == 0 }
 
   if used > 0 { product_ends(a, used - 1, b, power) }
+}
+
+// Polynomials that agree at every whole number agree at every fraction.
+pub proof fn whole_values_decide(a: [Int], b: [Int], count: Int, u: Int, v: Int) {
+  require count >= 0
+  require every x: Whole {
+    scaled_value(a, count, x.value, 1) == scaled_value(b, count, x.value, 1)
+  }
+
+  claim scaled_value(a, count, u, v) == scaled_value(b, count, u, v)
+
+  difference = range_list(0, count).map(power => term(a, power) - term(b, power))
+  prove every x: Whole { whole_value(difference, x.value) == 0 } by {
+    shifted_values_add(difference, a, b, -1, 0, count, x.value, 1)
+  }
+
+  only_zero_always_vanishes(difference)
+  prove every power in 0..count { term(a, power) == term(b, power) } by {
+    prove difference[power] == 0
+  }
+
+  equal_terms(a, b, count, u, v)
+}
+
+// A root divides the constant term, so that's zero if there's a larger root.
+proof fn only_zero_always_vanishes(terms: [Int]) {
+  require every x: Whole { x.value <= 0 or whole_value(terms, x.value) == 0 }
+  decreases terms.size
+  claim every power in 0..terms.size { terms[power] == 0 }
+
+  if terms.size > 0 {
+    large = Whole { value: max(terms[0], -terms[0]) + 1 }
+    rest = whole_value(terms[1..], large.value)
+    constant_splits_off(terms, large.value)
+    if rest > 0 { mul_monotonic(1, rest, large.value) }
+    if rest < 0 { mul_monotonic(rest, -1, large.value) }
+    prove whole_value(terms, large.value) == 0
+    prove terms[0] == 0
+    prove every x: Whole { x.value <= 0 or whole_value(terms[1..], x.value) == 0 } by {
+      constant_splits_off(terms, x.value)
+      prove x.value <= 0 or whole_value(terms, x.value) == 0
+    }
+
+    only_zero_always_vanishes(terms[1..])
+  }
+}
+
+proof fn constant_splits_off(terms: [Int], x: Int) {
+  require terms.size > 0
+  claim whole_value(terms, x) == terms[0] + x * whole_value(terms[1..], x)
+
+  evaluation.first_term_splits_off(terms, terms.size, x, 1)
+  power_of_power(2, 0, terms.size - 1)
+  prove Int(1).power(terms.size - 1) == 1
 }

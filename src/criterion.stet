@@ -4,7 +4,7 @@
 // A polynomial is a list of terms, with the constant first. A row starts at its highest power.
 part proofs/criterion, proofs/hermite, proofs/converse, proofs/product
 
-import ./algebra { is_product, product_term }
+import ./algebra { Whole, is_product, product_term }
 import ./complex { Complex, Point, complex_value }
 import ./evaluation { term }
 import ./series { apply, mirror, mirrored }
@@ -44,9 +44,6 @@ pub spec fn cross_term(upper: [Int], lower: [Int], column: Int) -> Int {
 }
 
 pub spec fn times(row: [Int], factor: Int) -> [Int] { row.map(entry => entry * factor) }
-
-// A whole number of any size.
-pub spec data Whole { value: Int }
 
 // Says that every root has a negative real part.
 //

@@ -53,8 +53,15 @@ pub fn stable(reduction: Reduction, width: Ratio) -> List<Range> {
     inside = sample(critical, gap)
     if not tables.all(routh => routh.passes_at(inside)) { continue }
     range = Range { low: tighten(critical, gap - 1, width), high: tighten(critical, gap, width) }
-    if not tables.all(routh => range.is_clear(reduction.divisor, routh)) {
-      panic("no critical gain is inside a range")
+    if not range.is_clear(reduction.divisor, tables) { panic("no critical gain is inside a range") }
+    prove every gain: Ratio {
+      if range.holds(gain) { is_stable_at(reduction, gain) }
+    } by {
+      prove every at, group in reduction.groups {
+        criterion.passes(terms_at(group.polynomial, gain))
+      } by {
+        prove tables[at].is_clear_at(gain, 1) or tables[at].is_clear_at(gain, -1)
+      }
     }
 
     ranges.push(range)
@@ -79,23 +86,32 @@ pub spec fn is_stable_across(reduction: Reduction, range: Range) -> Bool {
   }
 }
 
-// Returns true only if, at every gain in the range, the divisor isn't zero and each pivot has the
-// right sign.
-fn Range.is_clear(self, divisor: Univariate, routh: Table) -> Bool {
+// Returns true only if, at every gain in the range, the divisor isn't zero and every table passes.
+fn Range.is_clear(self, divisor: Univariate, tables: [Table]) -> Bool {
   claim if result {
     every gain: Ratio {
       if @holds(gain) {
-        value_at(divisor, gain) != 0 and (routh.is_clear_at(gain, 1) or routh.is_clear_at(gain, -1))
+        value_at(divisor, gain) != 0
+          and every routh in tables { routh.is_clear_at(gain, 1) or routh.is_clear_at(gain, -1) }
       }
     }
   }
 
-  pivots = routh.pivots()
-  inside = @inner().middle()
-  (divisor_sign, leading_sign) = (sign_at(divisor, inside), sign_at(pivots[0], inside))
-  if divisor_sign == 0 or leading_sign == 0 or not @keeps_sign(divisor, divisor_sign) {
-    return false
+  divisor_sign = sign_at(divisor, @inner().middle())
+  divisor_sign != 0
+    and @keeps_sign(divisor, divisor_sign)
+    and tables.all(routh => @keeps_pivots(routh))
+}
+
+// Returns true only if each pivot has the right sign at every gain in the range.
+fn Range.keeps_pivots(self, routh: Table) -> Bool {
+  claim every gain: Ratio {
+    if result and @holds(gain) { routh.is_clear_at(gain, 1) or routh.is_clear_at(gain, -1) }
   }
+
+  pivots = routh.pivots()
+  leading_sign = sign_at(pivots[0], @inner().middle())
+  if leading_sign == 0 { return false }
 
   for row, pivot in pivots {
     invariant every gain: Ratio {

@@ -155,9 +155,11 @@ fn exactly(numerator: Int, denominator: Int = 1) -> Endpoint {
   }
 }
 
+// The loop is checked between two groups that are always stable.
 fn passes_check(formula: Str, low: Endpoint?, high: Endpoint?) -> Bool {
   reduced = reduction.reduce(diagram_of(["a = {formula} <- r - a"]))
-  Range { low, high }.is_clear(reduced.divisor, Table.of(reduced.polynomial))
+  tables = [bivariate("s + 1"), reduced.polynomial, bivariate("s + 2")].map(each => Table.of(each))
+  Range { low, high }.is_clear(reduced.divisor, tables)
 }
 
 test "the check refuses a range that's a hair too wide, or that hides a bad gain" {

@@ -1,9 +1,11 @@
 // Reduces a diagram to its characteristic polynomial, whose roots are the modes of the whole loop.
-part proofs/reduction
+part proofs/reduction, proofs/groups
 
 import graph
+import ./algebra { Whole, is_product, product_term }
+import ./criterion { passes }
 import ./diagram { Block, Diagram }
-import ./evaluation { term, value_at }
+import ./evaluation { most_terms, numbers, scaled_value, term, terms_at, value_at }
 import ./polynomial { Bivariate, Place, Polynomial, Ring, Univariate }
 import ./ratio { Ratio }
 import ./transfer
@@ -18,12 +20,35 @@ pub type Reduction {
   // This is zero at the gains that make some block divide by zero.
   pub readonly divisor: Univariate,
 } where not polynomial.is_zero() and not divisor.is_zero()
+  claim passes_with(@polynomial, @groups)
+
+// Says that the polynomial passes Routh's criterion at each gain where all the groups do.
+pub spec fn passes_with(polynomial: Bivariate, groups: [Group]) -> Bool {
+  every gain: Ratio {
+    passes(terms_at(polynomial, gain))
+      or any group in groups { not passes(terms_at(group.polynomial, gain)) }
+  }
+}
 
 pub fn Reduction.of(take groups: List<Group>, take divisor: Univariate) -> Reduction {
+  require not groups.is_empty()
   claim result.groups == groups and result.divisor == divisor
 
-  var polynomial = Bivariate.of_int(1)
-  for group in groups { polynomial = polynomial.mul(group.polynomial) }
+  var polynomial = groups[0].polynomial
+  for at in 1..groups.size {
+    invariant passes_with(polynomial, groups[..at])
+
+    spec before = polynomial
+    polynomial = polynomial.mul(groups[at].polynomial)
+    prove every gain: Ratio {
+      if passes(terms_at(before, gain)) and passes(terms_at(groups[at].polynomial, gain)) {
+        passes(terms_at(polynomial, gain))
+      }
+    } by {
+      product_passes_at(polynomial, before, groups[at].polynomial, gain)
+    }
+  }
+
   Reduction { groups, polynomial, divisor }
 }
 
