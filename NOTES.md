@@ -1,24 +1,10 @@
 # Notes
 
 ## Open questions about the spec
-- **Is a gain stable if the polynomial loses its highest power of s there?** A root passes through
-  infinity at such a gain, and the loop is usually ill-posed. It's never called stable, even in
-  the odd case where it does settle, such as the block `1 / (K s + 1)` at K = 0. A diagram that is
-  ill-posed at every gain is refused.
-- **Do negative gains count?** Yes. The ranges cover every real gain.
-- **Is time continuous?** Yes. Blocks are in s, and there are no sampled blocks or pure delays.
-- **Should a quotient inside one block keep a pole that both its sides have?** It doesn't, so that a
-  closed loop can be written as `G / (1 + G)`. But `K / (s - 1) / ((s + 2) / (s - 1))` then loses
-  `s - 1` with no warning, and has a stable range, while the same thing written as a product has
-  none. The alternative is to warn of it, which would also warn of most closed loops written so.
-- **Should a factor be named if it cancels at just one gain?** It isn't: a zero `s - K` and a pole
-  `s - 1` aren't listed, even with `--at 1`. Nor is a factor that holds the gain and cancels across
-  parallel paths. Those gains are still never called stable.
-- **Should a huge diagram be refused?** None is. A slip such as `s^4000000000` or `1e2000000000`
-  runs until it's stopped or memory runs out.
+None.
 
 ## Rules that must always hold
-1. Every gain inside a range called stable passes the exact test.
+1. Every gain inside a range called stable passes the exact test, which is of the whole diagram.
 2. A loop that oscillates forever is never called stable.
 3. An unstable factor that cancels between two blocks is still reported, whichever groups they're in.
 4. No gain that passes the exact test is left out of the ranges.
@@ -28,18 +14,25 @@
    the others.
 
 ## Other rules
+- Time is continuous. Blocks are in s, and there are no sampled blocks or pure delays.
+- Negative gains count. The ranges cover every real gain.
+- A gain where the polynomial loses its highest power of s is never stable, even in the odd case
+  where it does settle, such as the block `1 / (K s + 1)` at K = 0.
 - Every block counts, even one outside all loops. An unstable one leaves no stable range.
 - A gain is never stable if any part of a formula then divides by zero for every s, even a part that
   could be simplified away: `1 / (1 / K)` leaves out K = 0.
 - A block may have more zeros than poles, as an ideal PID controller does.
 - Blocks that feed each other are a group, and a block outside every loop is a group by itself.
-- A diagram is ill-posed if some group's own polynomial has fewer roots than its blocks have poles,
-  whatever the other groups hold.
+- A diagram is refused as ill-posed if some group's own polynomial has fewer roots than its blocks
+  have poles, whatever the other groups hold.
 - Inside one block, sums and quotients of fractions are put over their least common denominator,
   so `1/s + 1/s^2` has two poles. Nothing else cancels: `(s - 1) / (s - 1)` is unstable.
 - A cancellation is listed, stable or not, if one block's zero is a pole of a block before or after
   it, or of itself, and only so far as their shared factor divides the polynomial of the pole's own
   group. The zero may be in another group. A near miss isn't one.
+- A factor needn't be named if it cancels at just one gain, as a zero `s - K` and a pole `s - 1` do,
+  or if it holds the gain and cancels across parallel paths or against an inner loop. It still
+  counts in the verdict.
 - Other roots that no gain moves are listed as one factor, and only if it isn't stable.
 - The polynomial is scaled to the smallest whole numbers, with a positive leading term.
 - A bracket's ends are neighboring decimals. It's tighter than asked for only where that keeps it
@@ -49,3 +42,5 @@
 - A gain can't be named `s`, `e` or `E`, or begin like an exponent, as `e3` and `E2x` do.
 - A power is a whole number from 0 to 2^32 - 1, a number's exponent fits in 32 bits, and a formula
   nests at most 500 deep.
+- No diagram is refused for its size. A slip such as `s^4000000000` or `1e2000000000` runs until
+  it's stopped or memory runs out.

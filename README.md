@@ -39,6 +39,10 @@ A formula has `s`, the gain, numbers such as `0.15` or `4.7e-3`, parentheses and
 may be left out, except straight after a division: `1 / s (s + 1)` is refused, since it could mean
 two things.
 
+**A quotient inside one block drops a pole that both its sides have, with no warning.** That's what
+lets you write a closed loop as `G / (1 + G)`. But `K / (s - 1) / ((s + 2) / (s - 1))` loses the
+unstable `s - 1`, and gets a stable range. So write parts that really exist as separate blocks.
+
 ## Options
 With no file, or `-`, the diagram is read from standard input.
 
@@ -85,8 +89,9 @@ and feedback moves only one of them, a zero is listed with both. The ranges are 
 
 There's no limit on a diagram's size, but the exact numbers grow quickly. With three-digit decimals
 in every block, a loop of order 20 takes a fraction of a second, and one of order 50 can take 20
-seconds. It's slower if the gain is in several places: ten loops of order 3 that share it take a few
-seconds, and twenty take many minutes.
+seconds. It's slower if the gain is in several places in one group. Each group's ranges are found
+separately, so twenty drives of order 3 that share the gain, or five of order 12, take a fraction of
+a second. But `--table` prints one table for the whole diagram, and can take minutes for those.
 
 ## How far to trust it
 The proofs are about every gain that's a fraction, which is every gain that you can type. They say
@@ -102,9 +107,10 @@ characteristic polynomial: that it's the polynomial of your diagram is proved on
 - At every gain, the first column of the symbolic Routh table gives the verdict of Routh's
   criterion. That's the table as it's stored. Putting it in lowest terms for `--table` is only
   tested.
+- Wherever every group's polynomial meets Routh's criterion, so does the whole diagram's.
 - Each equation that's built from the diagram says what its block says, with every wire counted,
-  even two from the same block. Reading the diagram and taking the equations' determinant are only
-  tested.
+  even two from the same block. Reading the diagram, splitting it into groups and taking their
+  equations' determinants are only tested.
 - A block's divisor is zero at the gains that make its formula divide by zero, and every block's is
   taken into account. Working it out from the formula is only tested.
 - Wherever a block's output comes to another block, by however long a path, the two are searched
@@ -115,9 +121,9 @@ characteristic polynomial: that it's the polynomial of your diagram is proved on
 
 **Checked on every run,** by checks that are proved. If one failed, the program would crash, or in
 rare cases run forever, but it wouldn't print the range.
-- Every gain inside a range called stable passes the exact test. The check covers the whole range,
-  and not samples from it. At an irrational endpoint it reaches as far as the inner end of the
-  bracket, and includes it. It says nothing about the gains inside a bracket.
+- Every gain inside a range called stable passes the exact test of the whole diagram. The check
+  covers the whole range, and not samples from it. At an irrational endpoint it reaches as far as
+  the inner end of the bracket, and includes it. It says nothing about the gains inside a bracket.
 - Each bracket is no wider than was asked for, and the polynomial that defines its endpoint changes
   sign across it. An exact endpoint is a root of that polynomial. That it's the right polynomial,
   and the right root, is only tested.
@@ -130,6 +136,8 @@ src/model.tests.
 - No stable gain is left out of the ranges. That relies on Orlando's formula and Descartes' rule of
   signs to find each gain where the verdict could change. So does the belief that the checks above
   never fail.
+- Working group by group gives the ranges and causes that one table for the whole diagram would, and
+  the same brackets, unless those would be tighter than was asked for.
 - Routh's criterion passes every polynomial whose roots all have negative real parts.
 - The factors that cancel are the model's, and an unstable one is reported and leaves no range,
   wherever it's put in a diagram. A block that feeds no other never changes what's listed between
