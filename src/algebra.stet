@@ -214,11 +214,7 @@ pub proof fn whole_values_decide(a: [Int], b: [Int], count: Int, u: Int, v: Int)
   }
 
   only_zero_always_vanishes(difference)
-  prove every power in 0..count { term(a, power) == term(b, power) } by {
-    prove difference[power] == 0
-  }
-
-  equal_terms(a, b, count, u, v)
+  prove every power in 0..count { term(a, power) == term(b, power) }
 }
 
 // A root divides the constant term, so that's zero if there's a larger root.
@@ -229,15 +225,10 @@ proof fn only_zero_always_vanishes(terms: [Int]) {
 
   if terms.size > 0 {
     large = Whole { value: max(terms[0], -terms[0]) + 1 }
-    rest = whole_value(terms[1..], large.value)
     constant_splits_off(terms, large.value)
-    if rest > 0 { mul_monotonic(1, rest, large.value) }
-    if rest < 0 { mul_monotonic(rest, -1, large.value) }
     prove whole_value(terms, large.value) == 0
-    prove terms[0] == 0
     prove every x: Whole { x.value <= 0 or whole_value(terms[1..], x.value) == 0 } by {
       constant_splits_off(terms, x.value)
-      prove x.value <= 0 or whole_value(terms, x.value) == 0
     }
 
     only_zero_always_vanishes(terms[1..])
@@ -249,6 +240,5 @@ proof fn constant_splits_off(terms: [Int], x: Int) {
   claim whole_value(terms, x) == terms[0] + x * whole_value(terms[1..], x)
 
   evaluation.first_term_splits_off(terms, terms.size, x, 1)
-  power_of_power(2, 0, terms.size - 1)
-  prove Int(1).power(terms.size - 1) == 1
+  power_of_power(2, 0, terms.size - 1)  // Any power of 1, which is 2^0, is 1.
 }

@@ -56,12 +56,6 @@ pub fn stable(reduction: Reduction, width: Ratio) -> List<Range> {
     if not range.is_clear(reduction.divisor, tables) { panic("no critical gain is inside a range") }
     prove every gain: Ratio {
       if range.holds(gain) { is_stable_at(reduction, gain) }
-    } by {
-      prove every at, group in reduction.groups {
-        criterion.passes(terms_at(group.polynomial, gain))
-      } by {
-        prove tables[at].is_clear_at(gain, 1) or tables[at].is_clear_at(gain, -1)
-      }
     }
 
     ranges.push(range)

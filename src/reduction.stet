@@ -36,8 +36,6 @@ pub fn Reduction.of(take groups: List<Group>, take divisor: Univariate) -> Reduc
 
   var polynomial = groups[0].polynomial
   for at in 1..groups.size {
-    invariant passes_with(polynomial, groups[..at])
-
     spec before = polynomial
     polynomial = polynomial.mul(groups[at].polynomial)
     prove every gain: Ratio {

@@ -81,7 +81,6 @@ proof fn first_terms_commute(a: [Int], used: Int, b: [Int], series: [Int], at: I
     before = first_terms_times(a, used - 1, series, series.size)
     first_terms_commute(a, used - 1, b, series, at)
     series_add(b, b.size, now, before, series, term(a, used - 1), used - 1, at)
-    applied_term(b, series, at - (used - 1))
   }
 }
 
@@ -115,8 +114,6 @@ proof fn first_terms_associate(
 proof fn applied_term(terms: [Int], series: [Int], at: Int) {
   require at < series.size
   claim term(apply(terms, series), at) == product_term(terms, 0, terms.size, series, at)
-
-  if at < 0 { zeros_give_zero(terms, terms.size, series, at) }
 }
 
 proof fn zeros_give_zero(a: [Int], used: Int, b: [Int], at: Int) {
@@ -146,11 +143,7 @@ proof fn series_add(
   claim product_term(terms, 0, used, sum, at)
     == product_term(terms, 0, used, a, at) + factor * product_term(terms, 0, used, b, at - shift)
 
-  if used > 0 {
-    series_add(terms, used - 1, sum, a, b, factor, shift, at)
-    power = at - (used - 1)
-    prove term(sum, power) == term(a, power) + factor * term(b, power - shift)
-  }
+  if used > 0 { series_add(terms, used - 1, sum, a, b, factor, shift, at) }
 }
 
 proof fn polynomials_add(
@@ -175,6 +168,5 @@ proof fn polynomials_add(
 
   if used > 0 {
     polynomials_add(sum, a, b, factor, shift, used - 1, series, at)
-    prove term(sum, used - 1) == term(a, used - 1) + factor * term(b, used - 1 - shift)
   }
 }

@@ -48,7 +48,6 @@ proof fn motion_is_weak(rows: Rows, motion: [Int], factor: Int, now: Int) {
   pivot = term(rows.lower, 0)
   prove rows.power > 0
   if pivot <= 0 {
-    prove term(motion, highest) == factor
     one_square_is_left(rows, motion, now)
   } else {
     inner = rows.next().weak_motion(now)
@@ -85,9 +84,5 @@ proof fn row_product_ends(row: [Int], power: Int, motion: [Int], last: Int) {
 
   spec product = apply_row(row, power, motion)
   claim term(product, last + power) == term(row, 0) * term(motion, last)
-  claim every at in last + power + 1..motion.size { term(product, at) == 0 } by {
-    row_term_scales(row, 0, power, motion, [], 0, at)
-  }
-
-  row_term_scales(row, 1, power - 2, motion, [], 0, last + power)
+  claim every at in last + power + 1..motion.size { term(product, at) == 0 }
 }

@@ -47,7 +47,6 @@ proof fn product_passes_at(product: Bivariate, a: Bivariate, b: Bivariate, gain:
     coefficient_at_fraction(product, a, a_count, b, b_count, power, u, v)
   }
 
-  padding_keeps_verdict(a, a_count, gain)
   padding_keeps_verdict(b, b_count, gain)
   padding_keeps_verdict(product, a_count + b_count - 1, gain)
   criterion.product_passes(whole, first, second)
@@ -112,7 +111,6 @@ proof fn coefficient_at_fraction(
   }
 
   algebra.whole_values_decide(found, expected, count, u, v)
-  scaled_term(product, count, power, u, v)
   numbers_multiply(a, a_count, a.coefficients.size, b, b_count, power, u, v)
 }
 
@@ -123,7 +121,6 @@ proof fn terms_at_whole_gain(polynomial: Bivariate, count: Int, place: Place) {
   prove every in_gain in polynomial.coefficients {
     in_gain.at(place) == scaled_value(numbers(in_gain), count, place.first(), 1)
   } by {
-    prove in_gain.terms(place.rest()) == numbers(in_gain)
     algebra.padding_keeps_whole_value(numbers(in_gain), count, place.first())
   }
 }
@@ -131,8 +128,6 @@ proof fn terms_at_whole_gain(polynomial: Bivariate, count: Int, place: Place) {
 proof fn scaled_term(polynomial: Bivariate, count: Int, power: Int, u: Int, v: Int) {
   claim term(scaled_terms(polynomial, count, u, v), power)
     == scaled_value(numbers_at(polynomial, power), count, u, v)
-
-  algebra.values_scale([], [], 0, count, u, v)
 }
 
 proof fn numbers_multiply(
@@ -164,6 +159,5 @@ proof fn numbers_multiply(
     algebra.values_multiply(added, first, second, a_count, b_count, u, v)
     algebra.values_add(sum, product_numbers(a, used - 1, b, power), added, count, u, v)
     scaled_term(a, a_count, used - 1, u, v)
-    scaled_term(b, b_count, power - (used - 1), u, v)
   }
 }

@@ -124,7 +124,6 @@ proof fn row_terms_add_up(
   if power >= 0 {
     row_terms_add_up(terms, sign, lower, lower_at, upper, upper_at + 1, power - 1, motion, at)
     prove term(mirror(terms), power) == mirrored(term(terms, power), power)
-    prove term(upper, upper_at) == term(terms, power) * sign
   }
 }
 
@@ -172,8 +171,6 @@ proof fn squares_differ(
     squares_differ(sum, sum_sign, difference, difference_sign, a, b, low - 1, high + 1)
     prove term(sum, low) * term(sum, high)
       == (term(a, low) + term(b, low)) * (term(a, high) + term(b, high))
-    prove term(difference, low) * term(difference, high)
-      == (term(a, low) - term(b, low)) * (term(a, high) - term(b, high))
   }
 }
 
@@ -188,10 +185,7 @@ proof fn rows_hold_energy(rows: Rows, motion: [Int], now: Int) {
   } else {
     rows_hold_energy(rows.next(), motion, now)
     square_splits_off(rows, motion, now)
-    if rows.energy(motion, now) <= 0 {
-      prove term(rows.lower_times(motion), now) == 0
-      rest_extends(rows.lower, rows.power - 1, motion, now, 1)
-    }
+    if rows.energy(motion, now) <= 0 { rest_extends(rows.lower, rows.power - 1, motion, now, 1) }
   }
 }
 
@@ -241,11 +235,7 @@ proof fn pairing_steps(
   claim b_pivot * pairing(a, b, low, high)
     == a_pivot * term(b, high - 1) * term(b, low) + pairing(b, c, low, high)
 
-  if low >= 0 {
-    pairing_steps(a, b, c, a_pivot, b_pivot, low - 1, high + 1)
-    prove b_pivot * term(a, low) == a_pivot * term(b, low - 1) + term(c, low)
-    prove b_pivot * term(a, high) == a_pivot * term(b, high - 1) + term(c, high)
-  }
+  if low >= 0 { pairing_steps(a, b, c, a_pivot, b_pivot, low - 1, high + 1) }
 }
 
 proof fn rows_step(rows: Rows, motion: [Int], at: Int) {
@@ -315,6 +305,5 @@ proof fn rest_extends(row: [Int], power: Int, motion: [Int], now: Int, count: In
     at = now + 1 - count
     row_term_scales(row, 1, power - 2, motion, [], 0, at)
     prove term(apply_row(row, power, motion), at) == 0
-    prove term(motion, at - power) == 0
   }
 }

@@ -12,6 +12,8 @@ proof fn product_holds_energy(product: [Int], a: [Int], b: [Int], motion: [Int],
   passing_means_energy(b, apply(a, motion), now)
   passing_means_energy(b, apply(mirror(a), motion), now)
   if energy(product, motion, now) <= 0 {
+    // All four energies are then zero. The factor of lower order has enough equations to stop the
+    // motion.
     if a.size <= b.size {
       only_rest_suits_both(a, motion, now, b.size - 1)
     } else {
@@ -27,6 +29,7 @@ proof fn energies_add(product: [Int], a: [Int], b: [Int], motion: [Int], now: In
   claim energy(product, motion, now)
     == energy(b, apply(a, motion), now) + energy(a, apply(mirror(b), motion), now)
 
+  // Each sum telescopes, as the factors and their mirror images may be applied in any order.
   series.mirrors_multiply(product, a, b)
   series.product_applies_both(product, a, b, motion)
   series.product_applies_both(mirror(product), mirror(a), mirror(b), motion)
