@@ -308,6 +308,16 @@ test "an unstable factor that cancels is reported, and leaves no range" with sce
   })
 }
 
+test "a quotient in one block drops a pole that separate blocks keep" with scenarios {
+  with_tool(() => {
+    one = diagram_text(["a = K / (s - 1) / ((s + 2) / (s - 1)) <- r - a"])
+    expect run_command("", input: one).stdout.contains("  s + K + 2\n\nStable ranges:\n  K > -2\n")
+    two = diagram_text(["a = K / (s - 1) <- r - b", "b = (s - 1) / (s + 2) <- a"])
+    expect run_command("", input: two).stdout
+      .ends_with("  s - 1 cancels between b and a, and is NOT STABLE\n\nStable ranges:\n  none\n")
+  })
+}
+
 test "a sound drive isn't blamed for a meter's pole" with scenarios {
   input = diagram_text([
     "amp = K <- r - motor - tacho",
