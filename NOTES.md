@@ -1,7 +1,9 @@
 # Notes
 
 ## Open questions about the spec
-None.
+- **Should a pole that's listed with two zeros explain one root, or two?** Each listed pair explains
+  one. So if two zeros at s = 0 match one integrator, and a meter elsewhere has another, both pairs
+  are listed, and the meter's `s` isn't reported as out of the gain's reach. The verdict is the same.
 
 ## Rules that must always hold
 1. Every gain inside a range called stable passes the exact test, which is of the whole diagram.
