@@ -1,9 +1,7 @@
 # Notes
 
 ## Open questions about the spec
-- **Should a pole that's listed with two zeros explain one root, or two?** Each listed pair explains
-  one. So if two zeros at s = 0 match one integrator, and a meter elsewhere has another, both pairs
-  are listed, and the meter's `s` isn't reported as out of the gain's reach. The verdict is the same.
+None.
 
 ## Rules that must always hold
 1. Every gain inside a range called stable passes the exact test, which is of the whole diagram.
@@ -14,6 +12,11 @@
 6. No number that I type is rounded, and a formula that could be read two ways is refused.
 7. Adding a block that feeds none of the others never changes which cancellations are listed between
    the others.
+8. A gain is inside a goal's range just when it meets the goal, and `--at` agrees. A bracket's inner
+   end meets it too.
+9. Every gain that meets a goal is stable.
+10. A factor that cancels between two blocks and misses the goal is reported, and its roots still
+    count.
 
 ## Other rules
 - Time is continuous. Blocks are in s, and there are no sampled blocks or pure delays.
@@ -35,10 +38,21 @@
 - A factor needn't be named if it cancels at just one gain, as a zero `s - K` and a pole `s - 1` do,
   or if it holds the gain and cancels across parallel paths or against an inner loop. It still
   counts in the verdict.
-- Other roots that no gain moves are listed as one factor, and only if it isn't stable.
+- Each listed pair explains one root. So if two zeros at s = 0 match one integrator, and a meter
+  elsewhere has another, both pairs are listed, and the meter's `s` isn't reported as out of the
+  gain's reach. The verdict is the same.
+- Other roots that no gain moves are listed as one factor, and only if it isn't stable or misses the
+  goal. It's listed whole, even if only some of its roots are at fault.
+- A hidden factor is judged by itself, over every gain, even with `--at`. A line that says NOT STABLE
+  says nothing of the goal.
+- A goal's endpoint has the first cause that's true there: a block divides by zero, the highest power
+  drops out, a root reaches s = 0, the decay falls to the goal, the damping falls to the goal.
+- A goal's irrational endpoints are numbered on from the stable ranges', even where that gives a
+  gain a second name.
 - The polynomial is scaled to the smallest whole numbers, with a positive leading term.
 - A bracket's ends are neighboring decimals. It's tighter than asked for only where that keeps it
-  clear of the next gain at which the verdict could change.
+  clear of the next gain at which the verdict could change. For a goal's bracket that's the verdict
+  on the goal, so it may overlap a stable range's bracket.
 - The Routh table ends early at a row that starts with 0 at every gain.
 - A line, and so a comment, ends at any of Unicode's line breaks, such as a lone CR or a form feed.
 - A gain can't be named `s`, `e` or `E`, or begin like an exponent, as `e3` and `E2x` do.
