@@ -2,7 +2,7 @@
 // implementation serves both for polynomials in the gain and for those in s and the gain.
 import big { Integer }
 import ./algebra { is_multiple, is_product, is_sum, product_term, whole_value }
-import ./evaluation { term }
+import ./evaluation { scaled_value, term }
 import ./integers
 import ./modular { Residue }
 
@@ -269,7 +269,17 @@ pub fn Polynomial.constant<T: Ring>(take value: T) -> Polynomial<T> {
   Polynomial.of([value])
 }
 
-pub fn Polynomial.variable<T: Ring>() -> Polynomial<T> { Polynomial.of([T.of_int(0), T.of_int(1)]) }
+pub fn Polynomial.variable<T: Ring>() -> Polynomial<T> {
+  claim every place: Place { result.at(place) == place.first() } by {
+    terms = result.terms(place.rest())
+    algebra.padding_keeps_whole_value(terms, 2, place.first())
+    prove scaled_value(terms, 2, place.first(), 1) == place.first() by {
+      unfold scaled_value(terms, 2, place.first(), 1) 3
+    }
+  }
+
+  Polynomial.of([T.of_int(0), T.of_int(1)])
+}
 
 // The degree of the zero polynomial is -1.
 pub fn Polynomial.degree<T>(self) -> Int { @coefficients.size - 1 }
