@@ -38,3 +38,23 @@ test "the decay is enough just when each root's real part is below -rate" (modes
       == (halves, modes.all(mode => 2 * mode.real < -halves))
   }
 }
+
+test "a root on the limit of damping misses, and a hair inside it doesn't" {
+  limit = Limit.damping(fraction(1, 2))
+  expect not is_within(limit, bivariate(each("s^2 + s + 1", "(s^2 + 2 s + 4)^2 (s + 3)", "s")))
+  expect is_within(limit, bivariate(each("1e40 (s^2 + s + 1) + s", "1e40 s + 1", "-3")))
+}
+
+test "the damping is enough just when each root's is above the ratio" (modes: Modes) {
+  polynomial = with_roots(modes)
+
+  // The roots -3 ± 4j and -4 ± 3j are on two of these limits.
+  for tenths in 1..=9 {
+    is_damped = modes.all(mode => {
+      (x, y) = (mode.real, mode.imaginary)
+      x < 0 and 100 * x * x > tenths * tenths * (x * x + y * y)
+    })
+
+    expect (tenths, is_within(:damping(fraction(tenths, 10)), polynomial)) == (tenths, is_damped)
+  }
+}
