@@ -2,6 +2,7 @@
 //
 // The program is given a diagram's text, and the model works from its sketch. They share nothing
 // but fractions: the model has no matrix, no symbolic gain and no common factors.
+import ./goal { Limit }
 import ./helpers { fraction }
 import ./polynomial { Bivariate }
 import ./ratio { Ratio }
@@ -164,6 +165,57 @@ pub fn has_only_decaying_roots(polynomial: [Ratio]) -> Bool {
   true
 }
 
+// A goal's numbers are eighths, which pieces' roots often lie exactly on.
+pub data Wish { decay: Eighths?, damping: Eighths? }
+pub type Eighths = Int where 1 <= it <= 7
+
+pub fn Wish.goal(self) -> List<Limit> {
+  var limits = List<Limit>()
+  if @decay is some(eighths) { limits.push(:decay(fraction(eighths, 8))) }
+  if @damping is some(eighths) { limits.push(:damping(fraction(eighths, 8))) }
+  limits
+}
+
+pub fn meets(parts: [Part], limits: [Limit], gain: Ratio) -> Bool {
+  settles(parts, gain) and limits.all(limit => is_within(characteristic(parts, gain), limit))
+}
+
+pub fn is_within(polynomial: [Ratio], limit: Limit) -> Bool {
+  match limit {
+    :decay(rate) => {
+      var moved = List<Ratio>()
+      for term in reverse polynomial {
+        moved = plus(times(moved, [rate.neg(), Ratio.of_int(1)]), [term])
+      }
+
+      has_only_decaying_roots(moved)
+    }
+    :damping(ratio) => has_only_damped_roots(polynomial, ratio)
+  }
+}
+
+// This uses no Routh table. Go along the line s = r·w, where w has just this damping, so that
+// w² = -2·ratio·w - 1. The value there is a(r) + w·b(r), and it makes half a turn forward for each
+// root if they're all on the damped side. Sturm's chain counts the half turns.
+fn has_only_damped_roots(polynomial: [Ratio], ratio: Ratio) -> Bool {
+  r = [Ratio.of_int(0), Ratio.of_int(1)]
+  var a = List<Ratio>(), b = List<Ratio>()
+  for term in reverse polynomial {
+    next_b = times(r, plus(a, negated(times(b, [ratio.add(ratio)]))))
+    a = plus([term], negated(times(r, b)))
+    b = next_b
+  }
+
+  var half_turns = 0
+  while not a.is_empty() {
+    if b.size == a.size + 1 and b[a.size].sign() == a[a.size - 1].sign() { half_turns += 1 }
+    next = negated(remainder(b, a))
+    b = replace(edit a, next)
+  }
+
+  half_turns == polynomial.size - 1
+}
+
 // Says whether the output of one block comes to another, or they're the same block.
 pub fn reaches(parts: [Part], from: Int, to: Int) -> Bool {
   var fed: List<Int> = [from]
@@ -177,6 +229,10 @@ pub fn reaches(parts: [Part], from: Int, to: Int) -> Bool {
 }
 
 pub fn divides(factor: [Ratio], polynomial: [Ratio]) -> Bool {
+  remainder(polynomial, factor).is_empty()
+}
+
+fn remainder(polynomial: [Ratio], factor: [Ratio]) -> InS {
   var rest = copy polynomial
   while rest.size >= factor.size {
     multiple = rest[rest.size - 1].div(factor[factor.size - 1])
@@ -184,7 +240,7 @@ pub fn divides(factor: [Ratio], polynomial: [Ratio]) -> Bool {
     rest = plus(rest, times(factor, term))
   }
 
-  rest.is_empty()
+  rest
 }
 
 pub fn product(pieces: [Piece], gain: Ratio) -> InS {

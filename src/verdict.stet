@@ -1,6 +1,7 @@
 // The exact test of a whole loop at one gain.
 import ./criterion { has_decaying_roots, passes }
 import ./evaluation { at_gain, sign_at, term, terms_at, value_at }
+import ./goal { Limit }
 import ./hurwitz { oscillates }
 import ./ratio { Ratio }
 import ./reduction { Reduction }
@@ -32,4 +33,29 @@ pub spec fn is_stable_at(reduction: Reduction, gain: Ratio) -> Bool {
 pub spec fn never_lingers(reduction: Reduction, gain: Ratio) -> Bool {
   terms = terms_at(reduction.polynomial, gain)
   term(terms, 0) != 0 and every u: Int, v: Int { not oscillates(terms, u, v) }
+}
+
+// Returns the first of the goal's limits that some root isn't within. A gain meets the goal if it's
+// stable and this is none.
+pub fn missed_limit(reduction: Reduction, goal: [Limit], gain: Ratio) -> Limit? {
+  claim (result is none) == every limit in goal { is_within_at(reduction, limit, gain) }
+  claim if result is some(limit) { goal.has(limit) and not is_within_at(reduction, limit, gain) }
+
+  // The whole diagram's roots are its groups' roots, and one table for them all would be slow.
+  for limit in goal {
+    for group in reduction.groups {
+      if not hurwitz.is_stable(at_gain(limit.move_roots(group.polynomial), gain)) { return limit }
+    }
+  }
+
+  none
+}
+
+// What it means for a gain to meet a goal. Any stable gain meets an empty one.
+pub spec fn meets_goal_at(reduction: Reduction, goal: [Limit], gain: Ratio) -> Bool {
+  is_stable_at(reduction, gain) and every limit in goal { is_within_at(reduction, limit, gain) }
+}
+
+pub spec fn is_within_at(reduction: Reduction, limit: Limit, gain: Ratio) -> Bool {
+  every group in reduction.groups { passes(terms_at(limit.move_roots(group.polynomial), gain)) }
 }

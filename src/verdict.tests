@@ -39,6 +39,29 @@ test "the verdict on a diagram is the model's" (sketch: model.Sketch) {
   }
 }
 
+test "decay is blamed before damping, whichever group misses it" {
+  (rings, slow) = ("a = 1 / (s^2 + 4 s + 100) <- r", "b = K / s <- r - b")
+  reduced = reduction.reduce(diagram_of(each([rings, slow], [slow, rings])))
+  (decay, damping) = (Limit.decay(fraction(1, 1)), Limit.damping(fraction(1, 5)))
+  expect missed_limit(reduced, [decay, damping], fraction(1, 1)) == decay
+  expect missed_limit(reduced, [decay, damping], fraction(2, 1)) == damping
+  expect missed_limit(reduced, [decay], fraction(2, 1)) is none
+}
+
+test "the limit that a stable gain misses is the model's" (sketch: model.Sketch, wish: model.Wish) {
+  parts = sketch.parts()
+  if model.is_ill_posed(parts) { return }
+  reduced = reduction.reduce(diagram.parse(model.text_of(parts)))
+  limits = wish.goal()
+  for halves in -4..=6 {
+    gain = fraction(halves, 2)
+    if at(reduced, gain) is not :stable { continue }
+    polynomial = model.characteristic(parts, gain)
+    expect (gain, missed_limit(reduced, limits, gain))
+      == (gain, limits.first_where(limit => not model.is_within(polynomial, limit)))
+  }
+}
+
 // A formula in postfix order. An operation with too few operands before it is skipped.
 type Symbol = gain | s | one | two | plus | minus | times | over | squared | to_power_zero
 type Symbols = List<Symbol> where it.size <= 12
