@@ -1,4 +1,4 @@
-// Finds the ranges of the gain for which a loop is stable.
+// Finds the ranges of the gain for which a loop is stable, or meets a goal.
 //
 // The roots in s move continuously with the gain. So the verdict can only change at a *critical*
 // gain, where a root touches the imaginary axis or passes through infinity, or where a block has no
@@ -7,9 +7,12 @@
 // The whole diagram's roots are its groups' roots, so each group gets a Routh table of its own. One
 // table for them all would take minutes.
 //
+// Each limit of a goal adds another table for each group, and the gains where a root touches it.
+//
 // The search isn't proved, so each range that it finds has to pass a check that is.
 import ./criterion { has_decaying_roots }
 import ./evaluation { sign_at, terms_at, value_at }
+import ./goal { Limit }
 import ./interval { Interval }
 import ./isolation
 import ./polynomial { Ring, Univariate }
@@ -17,14 +20,14 @@ import ./ratio { Ratio, lies_below, spans_at_most }
 import ./reduction { Reduction }
 import ./root { Root }
 import ./routh { Table, pivot_sign }
-import ./verdict { is_stable_at }
+import ./verdict { is_stable_at, meets_goal_at }
 
 // A range never includes its ends. An end that's none is at infinity.
 pub data Range { low: Endpoint?, high: Endpoint? }
 pub data Endpoint { root: Root, cause: Cause }
 
 // If a gain is critical for several reasons, the first of these is given.
-pub type Cause = divides_by_zero | order_drops | drifts | oscillates
+pub type Cause = divides_by_zero | order_drops | drifts | oscillates | decay_falls | damping_falls
 
 // The polynomial's roots are the gains that are critical for this cause.
 type Boundary { cause: Cause, polynomial: Univariate }
@@ -44,9 +47,56 @@ pub fn stable(reduction: Reduction, width: Ratio) -> List<Range> {
     criterion.passing_means_decay(terms_at(reduction.polynomial, gain))
   }
 
-  tables = reduction.groups.map(group => Table.of(group.polynomial))
+  passing(reduction, [], width)
+}
+
+// If there's no range, `hopeless` has the limits that no gain meets even alone.
+pub data GoalRanges { ranges: List<Range>, hopeless: List<Limit> }
+
+pub fn for_goal(reduction: Reduction, goal: [Limit], width: Ratio) -> GoalRanges {
+  require width.sign() > 0
+  claim every range in result.ranges { is_tight(range.low, width) and is_tight(range.high, width) }
+  claim every range in result.ranges {
+    every gain: Ratio {
+      if range.holds(gain) { meets_goal_at(reduction, goal, gain) }
+    }
+  }
+
+  // Nothing grows or oscillates in a range, even if moving the roots were to go wrong.
+  claim every range in result.ranges { is_stable_across(reduction, range) }
+
+  trials = goal.map(limit => Trial.of(reduction, limit))
+  ranges = passing(reduction, trials, width)
+  if not ranges.is_empty() { return GoalRanges { ranges, hopeless: [] } }
+  hopeless = trials.filter(trial => passing(reduction, [trial], Ratio.of_int(1)).is_empty())
+  GoalRanges { ranges, hopeless: hopeless.map(trial => trial.limit) }
+}
+
+// A table for each group, which passes at the gains where the group's roots are within the limit.
+type Trial { limit: Limit, tables: List<Table> }
+
+fn Trial.of(reduction: Reduction, limit: Limit) -> Trial {
+  tables = reduction.groups.map(group => Table.of(limit.move_roots(group.polynomial)))
+  Trial { limit, tables }
+}
+
+fn Trial.cause(self) -> Cause {
+  match @limit {
+    :decay(_) => :decay_falls
+    :damping(_) => :damping_falls
+  }
+}
+
+// Returns the ranges that are stable, and pass every trial.
+fn passing(reduction: Reduction, trials: [Trial], width: Ratio) -> List<Range> {
+  require width.sign() > 0
+  claim every range in result { is_tight(range.low, width) and is_tight(range.high, width) }
+  claim every range in result { is_stable_across(reduction, range) }
+
+  own_tables = reduction.groups.map(group => Table.of(group.polynomial))
+  tables = own_tables + trials.flat_map(trial => trial.tables)
   if tables.any(routh => routh.has_zero_pivot()) { return [] }
-  critical = critical_gains(boundaries(reduction, tables))
+  critical = critical_gains(boundaries(reduction, own_tables, trials))
 
   var ranges = List<Range>()
   for gap in 0..=critical.size {
@@ -173,7 +223,7 @@ pub spec fn is_tight(end: Endpoint?, width: Ratio) -> Bool {
 }
 
 // No root is repeated, either within one of the results or between two.
-fn boundaries(reduction: Reduction, tables: [Table]) -> List<Boundary> {
+fn boundaries(reduction: Reduction, tables: [Table], trials: [Trial]) -> List<Boundary> {
   var found = List<Boundary>()
   for cause in Cause.all {
     zero_there: List<Univariate> = match cause {
@@ -181,6 +231,9 @@ fn boundaries(reduction: Reduction, tables: [Table]) -> List<Boundary> {
       :order_drops => reduction.groups.map(group => group.polynomial.leading())
       :drifts => reduction.groups.map(group => group.polynomial.coefficient(0))
       :oscillates => tables.map(routh => routh.oscillation())
+      :decay_falls | :damping_falls => trials
+        .filter(trial => trial.cause() == cause)
+        .flat_map(trial => trial.tables.map(routh => routh.last_pivot()))
     }
 
     for each in zero_there {
@@ -193,7 +246,15 @@ fn boundaries(reduction: Reduction, tables: [Table]) -> List<Boundary> {
     }
   }
 
-  found
+  found.filter(boundary => trials.all(trial => can_end_range(boundary.cause, trial.limit)))
+}
+
+// A root has to cross the limit before it can reach the imaginary axis, except where that limit is
+// the damping's, whose two edges meet at s = 0.
+table can_end_range(cause: Cause, limit: Limit) -> Bool {
+  :oscillates | _         => false
+  :drifts     | :decay(_) => false
+  _           | _         => true
 }
 
 // Returns them from the lowest up, with a space between each bracket and the next.

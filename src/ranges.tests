@@ -1,5 +1,6 @@
 import ./helpers { Small, bivariate, diagram_of, fraction, small_univariate, univariate }
 import ./integers { integer }
+import ./model { Wish }
 import ./polynomial { Bivariate, Polynomial }
 
 // Returns the ranges of a block in a unity feedback loop, as in "(0 drifts, 6 oscillates)".
@@ -105,15 +106,19 @@ data Drive { order: LowOrder, changes: LowChanges }
 type LowOrder = Int where 0 <= it <= 3
 type LowChanges = List<[Small; 3]> where it.size <= 3
 
-test "groups give the ranges, causes and brackets of their product" (drives: [Drive; 3]) {
+fn side_by_side(drives: [Drive]) -> Reduction? {
   polynomials = drives.map(drive => {
     change = Polynomial.of(drive.changes.map(in_gain => small_univariate(in_gain)))
     bivariate("s + 2").pow(drive.order).add(change)
   })
 
-  if polynomials.any(polynomial => polynomial.is_zero()) { return }
+  if polynomials.any(polynomial => polynomial.is_zero()) { return none }
   groups = polynomials.map(polynomial => reduction.Group { blocks: [], polynomial })
-  reduced = Reduction.of(groups, univariate([1]))
+  Reduction.of(groups, univariate([1]))
+}
+
+test "groups give the ranges, causes and brackets of their product" (drives: [Drive; 3]) {
+  reduced = side_by_side(drives) else return
   width = fraction(1, each(1, 1000))
   (found, expected) = (stable(reduced, width), stable(Reduction.alone(reduced.polynomial), width))
   expect found.size == expected.size
@@ -191,4 +196,90 @@ test "ranges that are tiny, huge or very tightly bracketed pass the check" {
   reduced =
     reduction.reduce(diagram_of(["a = 1 / (s^3 + (K^2 - 2)^2 s^2 + 2 s) * (K^2 - 2)^2 <- -a"]))
   expect stable(reduced, Ratio.of(integer(1), integer(10).pow(300))).size == 3
+}
+
+fn decay(top: Int, bottom: Int = 1) -> Limit { :decay(fraction(top, bottom)) }
+
+fn damping(top: Int, bottom: Int) -> Limit { :damping(fraction(top, bottom)) }
+
+fn search_of(formula: Str, goal: [Limit]) -> GoalRanges {
+  for_goal(reduction.reduce(diagram_of(["a = {formula} <- r - a"])), goal, fraction(1, 100))
+}
+
+fn goal_ranges_of(formula: Str, goal: [Limit]) -> Text {
+  search_of(formula, goal).ranges
+    .map(range => "({describe(range.low)}, {describe(range.high)})")
+    .join(" ")
+}
+
+test "a second-order loop has the textbook's decay and damping" {
+  formula = "K / (s (s + 4))"
+  expect goal_ranges_of(formula, [decay(1)]) == "(3 decay_falls, none)"
+  expect goal_ranges_of(formula, [damping(1, 2)]) == "(0 drifts, 16 damping_falls)"
+  expect goal_ranges_of(formula, [decay(1), damping(1, 2)]) == "(3 decay_falls, 16 damping_falls)"
+}
+
+test "a root that's on a limit at every gain leaves no range" {
+  expect goal_ranges_of("K / (s (s + 4))", [decay(2)]) == ""
+  expect goal_ranges_of("K^2 / (s (s + K))", [damping(1, 2)]) == ""
+}
+
+test "one gain that only touches a limit splits a range" {
+  expect goal_ranges_of("(1 + (K^2 - 2)^2) / s", [decay(1)])
+    == "(none, -1.42..-1.41 decay_falls) (-1.42..-1.41 decay_falls, 1.41..1.42 decay_falls) (1.41..1.42 decay_falls, none)"
+  expect goal_ranges_of("1 / (s (s + 1 + K^2))", [damping(1, 2)])
+    == "(none, 0 damping_falls) (0 damping_falls, none)"
+}
+
+test "an end of a goal's range has the first cause that's true there" {
+  both = [decay(1), damping(1, 2)]
+  expect goal_ranges_of("4 / (s (s + K))", both) == "(2 decay_falls, 5 decay_falls)"
+  expect goal_ranges_of("4 / (s (s + K)) * (K - 2) / (K - 2)", both)
+    == "(2 divides_by_zero, 5 decay_falls)"
+  expect goal_ranges_of("K (s + 2) / (s + 1)", both)
+    == "(none, -1 order_drops) (0 decay_falls, none)"
+  expect goal_ranges_of("K^2 / (s (s + 2 K))", [damping(1, 2)]) == "(0 drifts, none)"
+}
+
+test "a goal's bracket isn't tightened for a limit of stability that's very near" {
+  expect goal_ranges_of("(2 - K^2) / s", [decay(1, 1_000_000)])
+    == "(-1.42..-1.41 decay_falls, 1.41..1.42 decay_falls)"
+  expect goal_ranges_of("K (s + 1) / (s (s - 1) (s^2 + 4 s + 16))", [decay(1, 1_000_000)])
+    == "(23.31..23.32 decay_falls, 35.68..35.69 decay_falls)"
+}
+
+test "a limit is hopeless only if no gain meets it alone" {
+  (slow, fast, damped) = (decay(1, 2), decay(3), damping(1, 2))
+  expect search_of("K / (s (s + 4))", [fast, damped]).hopeless == [fast]
+  expect search_of("(100 + K^2) / (s (s + 4))", [slow, damped]).hopeless == [damped]
+  expect search_of("(100 + K^2) / (s (s + 4))", [fast, damped]).hopeless == [fast, damped]
+
+  // The decay is enough only above K = 1, and the damping only below it.
+  expect search_of("K^4 / (s (s + K))", [slow, damped]) == GoalRanges { ranges: [], hopeless: [] }
+}
+
+test "a goal's ranges hold exactly the gains that the model says meet it" (
+  drives: [Drive; 2],
+  wish: Wish,
+) {
+  reduced = side_by_side(drives) else return
+  found = for_goal(reduced, wish.goal(), fraction(1, 1000))
+
+  var gains = List.filled_by(25, at => fraction(at - 12, 4))
+  hair = fraction(1, 1_000_000_000_000)
+  for range in found.ranges {
+    for end in [range.low, range.high] {
+      root = (end else continue).root
+      gains.extend([root.low.sub(hair), root.low, root.high, root.high.add(hair)])
+    }
+  }
+
+  for gain in gains {
+    inside = is_inside(found.ranges, gain) else continue
+    is_stable = verdict.at(reduced, gain) is :stable
+    polynomial = model.with_gain(reduced.polynomial, gain)
+    met = wish.goal().filter(limit => is_stable and model.is_within(polynomial, limit))
+    expect (gain, inside) == (gain, is_stable and met == wish.goal())
+    expect not met.any(limit => found.hopeless.has(limit))
+  }
 }

@@ -112,6 +112,8 @@ table describe_cause(cause: Cause) -> Str {
   :order_drops     => "the highest power of s drops out"
   :drifts          => "a root reaches s = 0, so an error never dies away"
   :oscillates      => "the loop oscillates forever"
+  :decay_falls     => "the decay falls to the goal"
+  :damping_falls   => "the damping falls to the goal"
 }
 
 pub fn exact_test(value: Ratio, verdict: Verdict, gain: Str) -> Text {

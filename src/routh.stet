@@ -123,6 +123,14 @@ pub fn Table.oscillation(self) -> Univariate {
   if @order < 2 { Univariate.of_int(1) } else { @rows[@order - 1][0] }
 }
 
+// It's the constant term times the oscillation, so it's zero wherever a root is on the imaginary
+// axis.
+pub fn Table.last_pivot(self) -> Univariate {
+  require not @has_zero_pivot()
+
+  @rows[@order][0]
+}
+
 // Returns the rows from the highest power of s down.
 pub fn Table.entries(self) -> List<List<Entry>> {
   List.filled_by(@rows.size, at => {
