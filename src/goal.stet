@@ -15,6 +15,13 @@ pub type Damping = Ratio
 
 pub type Limit = decay(Rate) | damping(Damping)
 
+pub fn Limit.value(self) -> Ratio {
+  match self {
+    :decay(rate) => rate
+    :damping(ratio) => ratio
+  }
+}
+
 // Returns a polynomial that's stable at just the gains where this one's roots are within the limit.
 pub fn Limit.move_roots(self, polynomial: Bivariate) -> Bivariate {
   match self {

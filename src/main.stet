@@ -1,10 +1,11 @@
-// stable-gains [FILE] [--table] [--width WIDTH] [--at GAIN]
+// stable-gains [FILE] [--table] [--width WIDTH] [--at GAIN] [--decay RATE] [--damping RATIO]
 //
 // Reads a diagram from the named file, or from standard input, and prints a report on it.
 import cli
 import io
 import system
 import ./diagram
+import ./goal { Damping, Limit, Rate }
 import ./hidden
 import ./ranges
 import ./ratio { Ratio }
@@ -19,6 +20,8 @@ data Options {
   shows_table: Bool,             // print the Routh table too
   width: Width = default_width,  // the widest bracket for an irrational endpoint
   at: Ratio?,                    // run the exact test at this gain, and don't look for ranges
+  decay: Rate?,                  // a goal: every root's real part is below -RATE
+  damping: Damping?,             // a goal: every root's damping is above RATIO
 }
 
 type Width = Ratio where it.sign() > 0, "must be above 0"
@@ -26,10 +29,24 @@ type Width = Ratio where it.sign() > 0, "must be above 0"
 const default_width = Ratio.of_int(1).div(Ratio.of_int(1_000_000))
 
 Options is cli.Cli {
-  file as "FILE", shows_table as "--table", width as "--width WIDTH", at as "--at GAIN"
+  file as "FILE",
+  shows_table as "--table",
+  width as "--width WIDTH",
+  at as "--at GAIN",
+  decay as "--decay RATE",
+  damping as "--damping RATIO"
 }
 
-type Outcome { sections: List<Text>, is_stable: Bool }
+// It's empty if no goal was given.
+fn Options.goal(self) -> List<Limit> {
+  var limits = List<Limit>()
+  if @decay is some(rate) { limits.push(:decay(rate)) }
+  if @damping is some(ratio) { limits.push(:damping(ratio)) }
+  limits
+}
+
+// A gain is good if it's stable and meets any goal.
+type Outcome { sections: List<Text>, has_good_gain: Bool }
 
 data NotText {}
 
@@ -50,9 +67,10 @@ fn analyze(drawn: diagram.Diagram, options: Options) -> Outcome {
   }
 
   claim if succeeds and reduction.reduce(drawn) returns reduced and options.at is some(gain) {
-    result.is_stable == verdict.is_stable_at(reduced, gain)
+    result.has_good_gain == verdict.meets_goal_at(reduced, options.goal(), gain)
   }
 
+  goal = options.goal()
   reduced = reduction.reduce(drawn)
   var sections: List<Text> = [report.characteristic(reduced, drawn.gain)]
   factors = hidden.factors(drawn, reduced)
@@ -63,13 +81,31 @@ fn analyze(drawn: diagram.Diagram, options: Options) -> Outcome {
 
   if options.at is some(value) {
     found = verdict.at(reduced, value)
-    sections.push(report.exact_test(value, found, drawn.gain))
-    return Outcome { sections, is_stable: found is :stable }
+    if found is not :stable or goal.is_empty() {
+      sections.push(report.exact_test(value, found, drawn.gain))
+      return Outcome { sections, has_good_gain: found is :stable }
+    }
+
+    missed = verdict.missed_limit(reduced, goal, value)
+    sections.push(report.goal_test(value, missed, drawn.gain))
+    return Outcome { sections, has_good_gain: missed is none }
   }
 
   stable = ranges.stable(reduced, options.width)
   sections.append(report.stable_ranges(stable, drawn.gain))
-  Outcome { sections, is_stable: not stable.is_empty() }
+  if goal.is_empty() {
+    return Outcome { sections, has_good_gain: not stable.is_empty() }
+  }
+
+  // If no gain is stable, there's no need to search, and no limit is to blame.
+  met = if stable.is_empty() {
+    ranges.GoalRanges { ranges: [], hopeless: [] }
+  } else {
+    ranges.for_goal(reduced, goal, options.width)
+  }
+
+  sections.append(report.goal_ranges(goal, met, stable, drawn.gain))
+  Outcome { sections, has_good_gain: not met.ranges.is_empty() }
 }
 
 // Prints the message on standard error, with any control characters escaped, and returns the code.
@@ -84,5 +120,5 @@ fn main() -> u8 {
     return report_error(3, "the output is incomplete: {e}")
   }
 
-  if outcome.is_stable { 0 } else { 1 }
+  if outcome.has_good_gain { 0 } else { 1 }
 }

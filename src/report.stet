@@ -1,9 +1,10 @@
 // Puts what was found into words.
 import unicode
+import ./goal { Limit }
 import ./hidden { Factor, Stability }
 import ./notation
 import ./polynomial { Ring, Univariate }
-import ./ranges { Cause, Endpoint, Range }
+import ./ranges { Cause, Endpoint, GoalRanges, Range }
 import ./ratio { Ratio }
 import ./reduction { Reduction }
 import ./routh { Entry, Table }
@@ -58,27 +59,55 @@ fn describe_entry(entry: Entry, gain: Str) -> Text {
   if below.contains(" ") { "{above} / ({below})" } else { "{above} / {below}" }
 }
 
-// An irrational endpoint goes by a name, so that no rounded number ever stands for a limit.
 pub fn stable_ranges(found: [Range], gain: Str) -> List<Text> {
   if found.is_empty() { return [section("Stable ranges", ["none"])] }
+  range_sections("Stable ranges", "Endpoints", found, Names.new(found, gain, 1))
+}
 
-  var endpoints = List<Endpoint>()
+pub fn goal_ranges(goal: [Limit], met: GoalRanges, stable: [Range], gain: Str) -> List<Text> {
+  limits = goal.map(limit => "{quantity(limit)} above {limit.value()}")
+  title = "Ranges with {limits.join(" and ")}"
+  if met.ranges.is_empty() {
+    reasons = met.hopeless.map(limit => "no gain has enough {quantity(limit)}")
+    return [section(title, [Text("none")] + reasons)]
+  }
+
+  first_number = Names.new(stable, gain, 1).irrational.size + 1
+  range_sections(title, "Their endpoints", met.ranges, Names.new(met.ranges, gain, first_number))
+}
+
+table quantity(limit: Limit) -> Str {
+  :decay(_)   => "decay"
+  :damping(_) => "damping"
+}
+
+fn range_sections(title: Str, ends_title: Str, found: [Range], names: Names) -> List<Text> {
+  ranges_section = section(title, found.map(range => describe_range(range, names)))
+  ends = endpoints(found).flat_map(end => describe_endpoint(end, names))
+  if ends.is_empty() { [ranges_section] } else { [ranges_section, section(ends_title, ends)] }
+}
+
+fn endpoints(found: [Range]) -> List<Endpoint> {
+  var all = List<Endpoint>()
   for range in found {
     for end in [range.low, range.high] {
-      if end is some(endpoint) { endpoints.push_unique(endpoint) }
+      if end is some(endpoint) { all.push_unique(endpoint) }
     }
   }
 
-  names = Names { gain, irrational: endpoints.filter(endpoint => not endpoint.root.is_exact()) }
-  ranges_section = section("Stable ranges", found.map(range => describe_range(range, names)))
-  if endpoints.is_empty() { return [ranges_section] }
-  [ranges_section, section("Endpoints", endpoints.flat_map(end => describe_endpoint(end, names)))]
+  all
 }
 
-type Names { gain: Str, irrational: List<Endpoint> }
+// An irrational endpoint goes by a name, so that no rounded number ever stands for a limit.
+type Names { gain: Str, irrational: List<Endpoint>, first_number: Int }
+
+fn Names.new(found: [Range], gain: Str, first_number: Int) -> Names {
+  Names { gain, irrational: endpoints(found).filter(end => not end.root.is_exact()), first_number }
+}
 
 fn Names.of(self, endpoint: Endpoint) -> Text {
-  if @irrational.find(endpoint) is some(at) { "{@gain}_{at + 1}" } else { "{endpoint.root.low}" }
+  at = @irrational.find(endpoint) else return "{endpoint.root.low}"
+  "{@gain}_{@first_number + at}"
 }
 
 fn describe_range(range: Range, names: Names) -> Text {
@@ -118,6 +147,16 @@ table describe_cause(cause: Cause) -> Str {
 
 pub fn exact_test(value: Ratio, verdict: Verdict, gain: Str) -> Text {
   section("Exact test at {gain} = {value}", [describe_verdict(verdict)])
+}
+
+// Reports on a stable gain, given the first limit that it misses.
+pub fn goal_test(value: Ratio, missed: Limit?, gain: Str) -> Text {
+  line: Text = match missed {
+    some(limit) => "misses the goal: too little {quantity(limit)}"
+    none => "meets the goal"
+  }
+
+  exact_test(value, :stable, gain) + "  {line}\n"
 }
 
 table describe_verdict(verdict: Verdict) -> Str {
