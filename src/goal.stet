@@ -4,7 +4,8 @@
 // polynomial's roots, in such a way that those within the limit end up on the left, and no others.
 import big { Integer }
 import ./complex { Complex }
-import ./evaluation { scaled_value, term }
+import ./criterion { passes }
+import ./evaluation { scaled_value, term, terms_at }
 import ./polynomial { Bivariate, Place, Polynomial, Ring }
 import ./ratio { Ratio }
 
@@ -20,6 +21,11 @@ pub fn Limit.value(self) -> Ratio {
     :decay(rate) => rate
     :damping(ratio) => ratio
   }
+}
+
+// Says that at this gain, the polynomial passes the exact test of this limit.
+pub spec fn Limit.holds_at(self, polynomial: Bivariate, gain: Ratio) -> Bool {
+  passes(terms_at(@move_roots(polynomial), gain))
 }
 
 // Returns a polynomial that's stable at just the gains where this one's roots are within the limit.

@@ -8,10 +8,12 @@ import graph
 import ./criterion { passes }
 import ./diagram { Block, Diagram }
 import ./evaluation { most_terms, terms_at }
+import ./goal { Limit }
 import ./polynomial { Bivariate, Polynomial, Ring, Univariate }
 import ./ranges
 import ./ratio { Ratio }
 import ./reduction { Group, Reduction }
+import ./verdict
 
 pub data Factor { polynomial: Bivariate, origin: Origin, stability: Stability }
 
@@ -19,20 +21,29 @@ pub data Factor { polynomial: Bivariate, origin: Origin, stability: Stability }
 // a block that's outside every loop, or cancel across parallel paths or against an inner loop.
 pub type Origin = cancels(zero_of: Text, pole_of: Text) | fixed
 
-pub type Stability = at_every_gain | at_some_gains | at_no_gain
+// The first three are all stable at every gain, and `at_every_gain` always meets any goal too.
+pub type Stability =
+  | at_every_gain
+  | misses_goal_at_some_gains
+  | misses_goal
+  | at_some_gains
+  | at_no_gain
 
-// Returns every cancellation, and then what's left of the fixed factor if that's not stable.
-pub fn factors(drawn: Diagram, reduced: Reduction) -> List<Factor> {
+// Returns every cancellation, and then what's left of the fixed factor if that's not stable, or
+// misses the goal.
+pub fn factors(drawn: Diagram, reduced: Reduction, goal: [Limit] = []) -> List<Factor> {
   claim lists_cancellations(result, drawn, reduced)
-  claim every factor in result { is_fairly_judged(factor.polynomial, factor.stability) }
+  claim every factor in result { is_fairly_judged(factor.polynomial, factor.stability, goal) }
 
-  var found = cancellations(drawn, reduced), fixed = fixed_factor(reduced.polynomial)
+  var found = cancellations(drawn, reduced, goal), fixed = fixed_factor(reduced.polynomial)
   for factor in found {
     fixed = fixed.div_exact(fixed.common_factor(factor.polynomial))
   }
 
-  if stability(fixed) is :at_no_gain {
+  if stability(fixed, []) is not :at_every_gain {
     found.push(Factor { polynomial: fixed, origin: :fixed, stability: :at_no_gain })
+  } else if not goal.is_empty() and misses_goal(fixed, reduced, goal) {
+    found.push(Factor { polynomial: fixed, origin: :fixed, stability: :misses_goal })
   }
 
   found
@@ -70,19 +81,23 @@ spec fn lists_pair(found: [Factor], zero: Block, pole: Block, pole_group: Group)
   }
 }
 
-// Says that a factor is only called stable if it passes the exact test at every gain.
-pub spec fn is_fairly_judged(factor: Bivariate, verdict: Stability) -> Bool {
-  verdict is not :at_every_gain or every gain: Ratio { passes(terms_at(factor, gain)) }
+// Says that a factor is only called stable if it passes the exact test at every gain, and only
+// escapes a warning if it meets the goal at every gain too.
+pub spec fn is_fairly_judged(factor: Bivariate, judged: Stability, goal: [Limit]) -> Bool {
+  judged is :at_some_gains | :at_no_gain or every gain: Ratio {
+    passes(terms_at(factor, gain))
+      and (judged is not :at_every_gain or every limit in goal { limit.holds_at(factor, gain) })
+  }
 }
 
-fn cancellations(drawn: Diagram, reduced: Reduction) -> List<Factor> {
+fn cancellations(drawn: Diagram, reduced: Reduction, goal: [Limit]) -> List<Factor> {
   claim lists_cancellations(result, drawn, reduced)
-  claim every factor in result { is_fairly_judged(factor.polynomial, factor.stability) }
+  claim every factor in result { is_fairly_judged(factor.polynomial, factor.stability, goal) }
 
   upstream = List.filled_by(drawn.blocks.size, at => upstream_of(drawn, at))
   var found = List<Factor>()
   for zero_at, zero in drawn.blocks {
-    invariant every factor in found { is_fairly_judged(factor.polynomial, factor.stability) }
+    invariant every factor in found { is_fairly_judged(factor.polynomial, factor.stability, goal) }
     invariant every i in 0..zero_at {
       every j in 0..drawn.blocks.size {
         if upstream[i].has(j) or upstream[j].has(i) {
@@ -94,7 +109,10 @@ fn cancellations(drawn: Diagram, reduced: Reduction) -> List<Factor> {
     spec earlier = found
     for pole_at, pole in drawn.blocks {
       invariant earlier.is_prefix_of(found)
-      invariant every factor in found { is_fairly_judged(factor.polynomial, factor.stability) }
+      invariant every factor in found {
+        is_fairly_judged(factor.polynomial, factor.stability, goal)
+      }
+
       invariant every j in 0..pole_at {
         if upstream[zero_at].has(j) or upstream[j].has(zero_at) {
           lists_pair(found, zero, drawn.blocks[j], reduced.group_of(j))
@@ -104,7 +122,7 @@ fn cancellations(drawn: Diagram, reduced: Reduction) -> List<Factor> {
       if not upstream[zero_at].has(pole_at) and not upstream[pole_at].has(zero_at) { continue }
       factor = cancelled(zero, pole, reduced.group_of(pole_at)) else continue
       origin = Origin.cancels(zero.name, pole.name)
-      found.push(Factor { polynomial: factor, origin, stability: stability(factor) })
+      found.push(Factor { polynomial: factor, origin, stability: stability(factor, goal) })
     }
   }
 
@@ -149,10 +167,21 @@ fn fixed_factor(characteristic: Bivariate) -> Bivariate {
   Polynomial.of(common.coefficients.map(coefficient => Polynomial.constant(coefficient)))
 }
 
-fn stability(factor: Bivariate) -> Stability {
-  claim is_fairly_judged(factor, result)
+// Each group's share of the fixed factor is tested by itself, since the whole may be large.
+fn misses_goal(fixed: Bivariate, reduced: Reduction, goal: [Limit]) -> Bool {
+  reduced.groups.any(group => {
+    share = Reduction.alone(group.polynomial.common_factor(fixed))
+    verdict.missed_limit(share, goal, Ratio.of_int(0)) is not none
+  })
+}
 
-  alone = Reduction.alone(factor)
-  first = ranges.stable(alone, Ratio.of_int(1)).first() else return :at_no_gain
-  if first.low is none and first.high is none { :at_every_gain } else { :at_some_gains }
+fn stability(factor: Bivariate, goal: [Limit]) -> Stability {
+  claim is_fairly_judged(factor, result, goal)
+
+  (alone, width) = (Reduction.alone(factor), Ratio.of_int(1))
+  stable = ranges.stable(alone, width).first() else return :at_no_gain
+  if not stable.is_everything() { return :at_some_gains }
+  if goal.is_empty() { return :at_every_gain }
+  met = ranges.for_goal(alone, goal, width).ranges.first() else return :misses_goal
+  if met.is_everything() { :at_every_gain } else { :misses_goal_at_some_gains }
 }

@@ -1,9 +1,9 @@
-import ./helpers { Small, bivariate, diagram_of }
-import ./model { Link, Part, Piece, Sketch, Source, ordinary_gain }
+import ./helpers { Small, bivariate, diagram_of, fraction }
+import ./model { Link, Part, Piece, Sketch, Source, Wish, ordinary_gain }
 
-fn factors_of(blocks: [Str]) -> List<Factor> {
+fn factors_of(blocks: [Str], goal: [Limit] = []) -> List<Factor> {
   drawn = diagram_of(blocks)
-  factors(drawn, reduction.reduce(drawn))
+  factors(drawn, reduction.reduce(drawn), goal)
 }
 
 fn cancels(text: Str, zero_of: Str, pole_of: Str, stability: Stability) -> Factor {
@@ -162,4 +162,77 @@ test "a repeated factor is listed only as often as the pole's own group keeps it
   times = min(zeros, min(poles, kept))
   expect found.first_where(factor => factor.origin == :cancels("filter", "drive"))?.polynomial
     == if times == 0 { none } else { bivariate("(s - 1)^{times}") }
+}
+
+test "a pole that's listed with two zeros explains two roots" {
+  blocks = ["a = s / (s + 3) <- r", "b = s / (s + 4) <- a", "c = K / s <- b", "meter = 1 / s <- r"]
+  expect factors_of(blocks)
+    == [cancels("s", "a", "c", :at_no_gain), cancels("s", "b", "c", :at_no_gain)]
+}
+
+test "a stable factor that cancels is judged by the whole goal" {
+  goal: List<Limit> = [:decay(fraction(1, 1)), :damping(fraction(1, 2))]
+  (factor, expected): (Str, Stability) = each(
+    ("s + 2", :at_every_gain),
+    ("s + K^2 + 2", :at_every_gain),
+    ("s + 1", :misses_goal),
+    ("s^2 + 4 s + 16", :misses_goal),
+    ("s + K^2 + 1", :misses_goal_at_some_gains),
+    ("s^2 + 4 s + K^2 + 4", :misses_goal_at_some_gains),
+    ("s^2 + (K^2 + 1) s + (K^2 + 1)^3", :misses_goal),
+    ("s + K", :at_some_gains),
+    ("s - 1", :at_no_gain),
+  )
+  blocks = ["a = ({factor}) / (s + 9) <- r - b", "b = K / ({factor}) <- a"]
+  expect factors_of(blocks, goal) == [cancels(factor, "a", "b", expected)]
+}
+
+test "the factor that no gain moves is listed whole if any of its roots misses the goal" {
+  blocks = ["a = K / s <- r - a", "b = 1 / (s + 5) <- r", "c = 1 / (s^2 + 6 s + 25) <- a"]
+  expect factors_of(blocks, [:decay(fraction(2, 1)), :damping(fraction(1, 2))]) == []
+  goal = [each(Limit.decay(fraction(3, 1)), Limit.damping(fraction(3, 5)))]
+  expect factors_of(blocks, goal)
+    == [Factor { ..fixed("(s + 5) (s^2 + 6 s + 25)"), stability: :misses_goal }]
+  expect factors_of(blocks + ["d = 1 / s <- r"], goal) == [fixed("s (s + 5) (s^2 + 6 s + 25)")]
+}
+
+test "a goal adds just the model's warnings, and a factor that misses it leaves no range" (
+  sketch: Sketch,
+  planted: Match,
+  wish: Wish,
+) {
+  parts = with_match(sketch, planted)
+  if model.is_ill_posed(parts) { return }
+
+  drawn = diagram.parse(model.text_of(parts))
+  (reduced, goal) = (reduction.reduce(drawn), wish.goal())
+  (before, found) = (factors(drawn, reduced), factors(drawn, reduced, goal))
+
+  // No piece that holds the gain is always stable, so one gain decides for those that are.
+  expected = before.map(factor => {
+    is_missed = factor.stability is :at_every_gain and misses(factor.polynomial, goal)
+    if is_missed { Factor { ..factor, stability: :misses_goal } } else { factor }
+  })
+
+  expect found.first_items(before.size) == expected
+  for added in found[before.size..] {
+    expect added.origin is :fixed and added.stability is :misses_goal
+    expect misses(added.polynomial, goal)
+  }
+
+  // However it cancels, a mode that misses the goal is named, and counts.
+  for piece in [Piece.lag, Piece.damped] {
+    mode = piece.at(ordinary_gain)
+    if not model.divides(mode, model.characteristic(parts, ordinary_gain)) { continue }
+    if goal.all(limit => model.is_within(mode, limit)) { continue }
+    expect ranges.for_goal(reduced, goal, Ratio.of_int(1)).ranges.is_empty()
+    expect found.any(factor => {
+      factor.stability is not :at_every_gain
+        and model.divides(mode, model.with_gain(factor.polynomial, ordinary_gain))
+    })
+  }
+}
+
+fn misses(factor: Bivariate, goal: [Limit]) -> Bool {
+  goal.any(limit => not model.is_within(model.with_gain(factor, ordinary_gain), limit))
 }

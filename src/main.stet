@@ -62,7 +62,7 @@ fn run(options: Options) -> Outcome {
 fn analyze(drawn: diagram.Diagram, options: Options) -> Outcome {
   // The hidden factors are in the report whatever the options, and whatever the verdict.
   claim if succeeds and reduction.reduce(drawn) returns reduced {
-    found = hidden.factors(drawn, reduced)
+    found = hidden.factors(drawn, reduced, options.goal())
     found.is_empty() or result.sections.has(report.hidden_factors(found, drawn.gain))
   }
 
@@ -73,7 +73,7 @@ fn analyze(drawn: diagram.Diagram, options: Options) -> Outcome {
   goal = options.goal()
   reduced = reduction.reduce(drawn)
   var sections: List<Text> = [report.characteristic(reduced, drawn.gain)]
-  factors = hidden.factors(drawn, reduced)
+  factors = hidden.factors(drawn, reduced, goal)
   if not factors.is_empty() { sections.push(report.hidden_factors(factors, drawn.gain)) }
   if options.shows_table {
     sections.push(report.routh_table(Table.of(reduced.polynomial), drawn.gain))

@@ -627,6 +627,44 @@ test "a goal that every gain meets has no endpoints" with scenarios {
   })
 }
 
+test "a hidden factor that misses the goal is reported, with --at too" with scenarios {
+  input = diagram_text([
+    "control = K (10 s + 1) / s <- r - heater",
+    "heater = 1 / ((10 s + 1) (s + 4)) <- control",
+    "mast = 1 / (s^2 + 2 s + 100) <- r",
+  ])
+  stdout = """
+    Characteristic polynomial:
+      10 s^5 + 61 s^4 + (10 K + 1086) s^3 + (21 K + 4108) s^2 + (1002 K + 400) s + 100 K
+
+    Hidden factors:
+      10 s + 1 cancels between control and heater, and is stable, but MISSES THE GOAL
+      s^2 + 2 s + 100 is out of the gain's reach, and is stable, but MISSES THE GOAL
+
+    Stable ranges:
+      K > 0
+
+    Endpoints:
+      at K = 0, a root reaches s = 0, so an error never dies away
+
+    Ranges with decay above 3/2 and damping above 1/20:
+      none
+      no gain has enough decay
+
+    """
+  with_tool(() => {
+    expect run_command("--decay 1.5 --damping 0.05", input: input)
+      == CommandResult { exit_code: 1, stdout }
+    at_four = stdout.cut_text("Stable ranges").0
+      + "Exact test at K = 4:\n  stable\n  misses the goal: too little decay\n"
+    expect run_command("--decay 1.5 --damping 0.05 --at 4", input: input)
+      == CommandResult { exit_code: 1, stdout: at_four }
+    tuned = diagram_text(["a = (s + K^2 + 1) / (s + K^2 + 1) <- r"])
+    expect run_command("--decay 2", input: tuned).stdout
+      .contains(" cancels inside a, and is stable, but MISSES THE GOAL at some gains\n")
+  })
+}
+
 test "a bad goal exits with 2, and names its option" with scenarios {
   option = each("--decay", "--damping")
   with_tool(() => {

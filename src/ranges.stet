@@ -114,6 +114,8 @@ fn passing(reduction: Reduction, trials: [Trial], width: Ratio) -> List<Range> {
   ranges
 }
 
+pub fn Range.is_everything(self) -> Bool { @low is none and @high is none }
+
 // Says that the report shows this gain to be in the range. That leaves out an exact end, and takes
 // in the inner end of a bracket.
 pub spec fn Range.holds(self, gain: Ratio) -> Bool {

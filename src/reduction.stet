@@ -53,6 +53,7 @@ pub fn Reduction.of(take groups: List<Group>, take divisor: Univariate) -> Reduc
 // Treats a polynomial as a loop of its own.
 pub fn Reduction.alone(polynomial: Bivariate) -> Reduction {
   claim result.polynomial == polynomial
+  claim result.groups.size == 1 and result.groups[0].polynomial == polynomial
 
   Reduction {
     groups: [Group { blocks: [], polynomial }],

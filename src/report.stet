@@ -21,9 +21,12 @@ pub fn hidden_factors(factors: [Factor], gain: Str) -> Text {
 }
 
 fn describe_factor(factor: Factor, gain: Str) -> Text {
-  claim factor.stability is :at_every_gain
+  claim factor.stability is :at_every_gain | :misses_goal_at_some_gains | :misses_goal
     or result.ends_with("is NOT STABLE")
     or result.ends_with("is NOT STABLE at some gains")
+  claim factor.stability is not :misses_goal_at_some_gains | :misses_goal
+    or result.ends_with("MISSES THE GOAL")
+    or result.ends_with("MISSES THE GOAL at some gains")
 
   origin: Text = match factor.origin {
     :cancels(zero_of, pole_of) if zero_of == pole_of => "cancels inside {zero_of}"
@@ -35,9 +38,11 @@ fn describe_factor(factor: Factor, gain: Str) -> Text {
 }
 
 table describe_stability(stability: Stability) -> Str {
-  :at_every_gain => "is stable"
-  :at_some_gains => "is NOT STABLE at some gains"
-  :at_no_gain    => "is NOT STABLE"
+  :at_every_gain             => "is stable"
+  :misses_goal_at_some_gains => "is stable, but MISSES THE GOAL at some gains"
+  :misses_goal               => "is stable, but MISSES THE GOAL"
+  :at_some_gains             => "is NOT STABLE at some gains"
+  :at_no_gain                => "is NOT STABLE"
 }
 
 pub fn routh_table(routh: Table, gain: Str) -> Text {

@@ -57,5 +57,5 @@ pub spec fn meets_goal_at(reduction: Reduction, goal: [Limit], gain: Ratio) -> B
 }
 
 pub spec fn is_within_at(reduction: Reduction, limit: Limit, gain: Ratio) -> Bool {
-  every group in reduction.groups { passes(terms_at(limit.move_roots(group.polynomial), gain)) }
+  every group in reduction.groups { limit.holds_at(group.polynomial, gain) }
 }
