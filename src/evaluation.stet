@@ -65,6 +65,10 @@ pub spec fn value_at(polynomial: Univariate, x: Ratio) -> Int {
   scaled_value(terms, terms.size, x.numerator.value(), x.denominator.value())
 }
 
+pub spec fn are_positive_at(polynomials: [Univariate], x: Ratio) -> Bool {
+  every polynomial in polynomials { value_at(polynomial, x) > 0 }
+}
+
 // The value at x = u/v of the first `count` terms, times v^(count - 1) to keep it whole. The
 // constant term comes first.
 pub spec fn scaled_value(terms: [Int], count: Int, u: Int, v: Int) -> Int {

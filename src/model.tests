@@ -194,26 +194,20 @@ pub fn is_within(polynomial: [Ratio], limit: Limit) -> Bool {
   }
 }
 
-// This uses no Routh table. Go along the line s = r·w, where w has just this damping, so that
-// w² = -2·ratio·w - 1. The value there is a(r) + w·b(r), and it makes half a turn forward for each
-// root if they're all on the damped side. Sturm's chain counts the half turns.
+// Turn each root both ways, by the angle whose sine is the ratio. It's damped enough if it stays on
+// the left each time. Multiplying by c² + j·c·ratio, where c is the cosine, turns it one way. That
+// gives the polynomial re + j·c·ratio·im, and the other way gives its conjugate.
 fn has_only_damped_roots(polynomial: [Ratio], ratio: Ratio) -> Bool {
-  r = [Ratio.of_int(0), Ratio.of_int(1)]
-  var a = List<Ratio>(), b = List<Ratio>()
-  for term in reverse polynomial {
-    next_b = times(r, plus(a, negated(times(b, [ratio.add(ratio)]))))
-    a = plus([term], negated(times(r, b)))
-    b = next_b
+  cosine_squared = Ratio.of_int(1).sub(ratio.mul(ratio))
+  square = cosine_squared.mul(ratio).mul(ratio)
+  var re = List<Ratio>(), im = List<Ratio>()
+  for power, term in polynomial {
+    turned = plus(times(re, [cosine_squared]), negated(times(im, [square])))
+    im = plus(times(im, [cosine_squared]), re)
+    re = plus(turned, List.filled(power, Ratio.of_int(0)) + [term])
   }
 
-  var half_turns = 0
-  while not a.is_empty() {
-    if b.size == a.size + 1 and b[a.size].sign() == a[a.size - 1].sign() { half_turns += 1 }
-    next = negated(remainder(b, a))
-    b = replace(edit a, next)
-  }
-
-  half_turns == polynomial.size - 1
+  has_only_decaying_roots(plus(times(re, re), times(times(im, im), [square])))
 }
 
 // Says whether the output of one block comes to another, or they're the same block.
@@ -229,10 +223,6 @@ pub fn reaches(parts: [Part], from: Int, to: Int) -> Bool {
 }
 
 pub fn divides(factor: [Ratio], polynomial: [Ratio]) -> Bool {
-  remainder(polynomial, factor).is_empty()
-}
-
-fn remainder(polynomial: [Ratio], factor: [Ratio]) -> InS {
   var rest = copy polynomial
   while rest.size >= factor.size {
     multiple = rest[rest.size - 1].div(factor[factor.size - 1])
@@ -240,7 +230,7 @@ fn remainder(polynomial: [Ratio], factor: [Ratio]) -> InS {
     rest = plus(rest, times(factor, term))
   }
 
-  rest
+  rest.is_empty()
 }
 
 pub fn product(pieces: [Piece], gain: Ratio) -> InS {

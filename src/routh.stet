@@ -86,6 +86,17 @@ fn next_row(rows: [List<Univariate>], polynomial: Bivariate) -> List<Univariate>
   })
 }
 
+// Returns the row that follows these two, divided by a factor that all its entries have.
+pub fn row_after(
+  upper: [Univariate],
+  lower: [Univariate],
+  divisor: Univariate,
+) -> List<Univariate> {
+  require upper.size > 0, lower.size > 0
+
+  List.filled_by(upper.size - 1, column => eliminate(upper, lower, column + 1, divisor))
+}
+
 // Returns an entry of the row that follows these two.
 fn eliminate(
   upper: [Univariate],
