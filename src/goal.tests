@@ -1,16 +1,14 @@
-import ./evaluation { at_gain }
 import ./helpers { bivariate, fraction }
-import ./hurwitz
 import ./model
 
 // Other tests rely on the model, so it has to give the same answers for these known roots.
 fn is_within(limit: Limit, polynomial: Bivariate) -> Bool {
-  passes = hurwitz.is_stable(at_gain(limit.move_roots(polynomial), fraction(0, 1)))
+  passes = limit.is_met(polynomial, fraction(0, 1))
   expect model.is_within(model.with_gain(polynomial, fraction(0, 1)), limit) == passes
   passes
 }
 
-expect Limit.decay(fraction(1, 2)).move_roots(bivariate("s + K")) == bivariate("s + 2 K - 1")
+expect shifted(bivariate("s + K"), fraction(1, 2)) == bivariate("s + 2 K - 1")
 
 test "a root on the limit of decay misses, and a hair inside it doesn't" {
   limit = Limit.decay(fraction(1, 2))

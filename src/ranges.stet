@@ -7,11 +7,12 @@
 // The whole diagram's roots are its groups' roots, so each group gets a Routh table of its own. One
 // table for them all would take minutes.
 //
-// Each limit of a goal adds another table for each group, and the gains where a root touches it.
+// Each limit of a goal adds polynomials that have to stay positive, and the gains where a root
+// touches the limit.
 //
 // The search isn't proved, so each range that it finds has to pass a check that is.
 import ./criterion { has_decaying_roots }
-import ./evaluation { sign_at, terms_at, value_at }
+import ./evaluation { are_positive_at, sign_at, terms_at, value_at }
 import ./goal { Limit }
 import ./interval { Interval }
 import ./isolation
@@ -20,7 +21,7 @@ import ./ratio { Ratio, lies_below, spans_at_most }
 import ./reduction { Reduction }
 import ./root { Root }
 import ./routh { Table, pivot_sign }
-import ./verdict { is_stable_at, meets_goal_at }
+import ./verdict { is_stable_at, is_within_at, meets_goal_at }
 
 // A range never includes its ends. An end that's none is at infinity.
 pub data Range { low: Endpoint?, high: Endpoint? }
@@ -72,12 +73,29 @@ pub fn for_goal(reduction: Reduction, goal: [Limit], width: Ratio) -> GoalRanges
   GoalRanges { ranges, hopeless: hopeless.map(trial => trial.limit) }
 }
 
-// A table for each group, which passes at the gains where the group's roots are within the limit.
-type Trial { limit: Limit, tables: List<Table> }
+// Every group is within the limit wherever all the margins are positive. The edges are the margins
+// that are zero where a root is on the limit.
+type Trial { limit: Limit, margins: List<Univariate>, edges: List<Univariate> }
 
 fn Trial.of(reduction: Reduction, limit: Limit) -> Trial {
-  tables = reduction.groups.map(group => Table.of(limit.move_roots(group.polynomial)))
-  Trial { limit, tables }
+  claim every gain: Ratio {
+    if are_positive_at(result.margins, gain) { is_within_at(reduction, limit, gain) }
+  }
+
+  var margins = List<Univariate>(), edges = List<Univariate>()
+  for done, group in reduction.groups {
+    invariant every gain: Ratio {
+      if are_positive_at(margins, gain) {
+        every at in 0..done { limit.holds_at(reduction.groups[at].polynomial, gain) }
+      }
+    }
+
+    own = limit.margins(group.polynomial)
+    edges.push(own[own.size - 1])
+    margins.append(own)
+  }
+
+  Trial { limit, margins, edges }
 }
 
 fn Trial.cause(self) -> Cause {
@@ -92,18 +110,28 @@ fn passing(reduction: Reduction, trials: [Trial], width: Ratio) -> List<Range> {
   require width.sign() > 0
   claim every range in result { is_tight(range.low, width) and is_tight(range.high, width) }
   claim every range in result { is_stable_across(reduction, range) }
+  claim every range in result {
+    every trial in trials { is_positive_across(trial.margins, range) }
+  }
 
-  own_tables = reduction.groups.map(group => Table.of(group.polynomial))
-  tables = own_tables + trials.flat_map(trial => trial.tables)
-  if tables.any(routh => routh.has_zero_pivot()) { return [] }
-  critical = critical_gains(boundaries(reduction, own_tables, trials))
+  tables = reduction.groups.map(group => Table.of(group.polynomial))
+  margins = trials.flat_map(trial => trial.margins)
+  if tables.any(routh => routh.has_zero_pivot()) or margins.any(each => each.is_zero()) {
+    return []
+  }
+
+  critical = critical_gains(boundaries(reduction, tables, trials))
 
   var ranges = List<Range>()
   for gap in 0..=critical.size {
     inside = sample(critical, gap)
     if not tables.all(routh => routh.passes_at(inside)) { continue }
+    if not margins.all(margin => sign_at(margin, inside) > 0) { continue }
     range = Range { low: tighten(critical, gap - 1, width), high: tighten(critical, gap, width) }
-    if not range.is_clear(reduction.divisor, tables) { panic("no critical gain is inside a range") }
+    if not range.is_clear(reduction.divisor, tables) or not range.keeps_positive(margins) {
+      panic("no critical gain is inside a range")
+    }
+
     prove every gain: Ratio {
       if range.holds(gain) { is_stable_at(reduction, gain) }
     }
@@ -130,6 +158,18 @@ pub spec fn is_stable_across(reduction: Reduction, range: Range) -> Bool {
   every gain: Ratio {
     if range.holds(gain) { is_stable_at(reduction, gain) }
   }
+}
+
+spec fn is_positive_across(margins: [Univariate], range: Range) -> Bool {
+  every gain: Ratio {
+    if range.holds(gain) { are_positive_at(margins, gain) }
+  }
+}
+
+fn Range.keeps_positive(self, margins: [Univariate]) -> Bool {
+  claim if result { is_positive_across(margins, self) }
+
+  margins.all(margin => @keeps_sign(margin, 1))
 }
 
 // Returns true only if, at every gain in the range, the divisor isn't zero and every table passes.
@@ -233,9 +273,8 @@ fn boundaries(reduction: Reduction, tables: [Table], trials: [Trial]) -> List<Bo
       :order_drops => reduction.groups.map(group => group.polynomial.leading())
       :drifts => reduction.groups.map(group => group.polynomial.coefficient(0))
       :oscillates => tables.map(routh => routh.oscillation())
-      :decay_falls | :damping_falls => trials
-        .filter(trial => trial.cause() == cause)
-        .flat_map(trial => trial.tables.map(routh => routh.last_pivot()))
+      :decay_falls | :damping_falls =>
+        trials.filter(trial => trial.cause() == cause).flat_map(trial => trial.edges)
     }
 
     for each in zero_there {

@@ -3,7 +3,7 @@ part proofs/routh
 
 import ./algebra { is_product, is_sum }
 import ./criterion { follows, has_positive_pivots, passes, times, top_row }
-import ./evaluation { most_terms, numbers, scaled_value, sign_at, terms_at }
+import ./evaluation { are_positive_at, most_terms, numbers, scaled_value, sign_at, terms_at }
 import ./polynomial { Bivariate, Ring, Univariate }
 import ./ratio { Ratio }
 
@@ -65,6 +65,19 @@ pub fn Table.passes_at(self, gain: Ratio) -> Bool {
 
 // Returns the stored first entry of each row.
 pub fn Table.pivots(self) -> List<Univariate> { @rows.map(row => row[0]) }
+
+// Returns the pivots, each made positive at the gains where it has the right sign. The last has the
+// constant term and the oscillation as factors, unless the table ends early.
+pub fn Table.margins(self) -> List<Univariate> {
+  claim every gain: Ratio {
+    are_positive_at(result, gain) == (@is_clear_at(gain, 1) or @is_clear_at(gain, -1))
+  }
+
+  pivots = @pivots()
+  List.filled_by(pivots.size, row => {
+    if pivot_sign(row, -1) == 1 { pivots[row] } else { pivots[row].mul(pivots[0]) }
+  })
+}
 
 // Negating the polynomial leaves the determinants of even size as they were.
 pub fn pivot_sign(row: Size, leading_sign: Int) -> Int {
@@ -132,14 +145,6 @@ pub fn Table.oscillation(self) -> Univariate {
   require not @has_zero_pivot()
 
   if @order < 2 { Univariate.of_int(1) } else { @rows[@order - 1][0] }
-}
-
-// It's the constant term times the oscillation, so it's zero wherever a root is on the imaginary
-// axis.
-pub fn Table.last_pivot(self) -> Univariate {
-  require not @has_zero_pivot()
-
-  @rows[@order][0]
 }
 
 // Returns the rows from the highest power of s down.

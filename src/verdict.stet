@@ -41,10 +41,10 @@ pub fn missed_limit(reduction: Reduction, goal: [Limit], gain: Ratio) -> Limit? 
   claim (result is none) == every limit in goal { is_within_at(reduction, limit, gain) }
   claim if result is some(limit) { goal.has(limit) and not is_within_at(reduction, limit, gain) }
 
-  // The whole diagram's roots are its groups' roots, and one table for them all would be slow.
+  // The whole diagram's roots are its groups' roots, and one test of them all would be slow.
   for limit in goal {
     for group in reduction.groups {
-      if not hurwitz.is_stable(at_gain(limit.move_roots(group.polynomial), gain)) { return limit }
+      if not limit.is_met(group.polynomial, gain) { return limit }
     }
   }
 

@@ -35,3 +35,24 @@ grep -qxF '  -1 < K < K_1' out
 sed 's/+ 1) <-/+ K) <-/' five > tuned
 timeout 10 "$PROGRAM" tuned > out
 grep -qxF '    0.925847 < K_1 < 0.925848' out
+
+# A goal's ranges come quickly too. The first drive is the one that rings soonest.
+for drives in first five; do
+  timeout 10 "$PROGRAM" $drives --decay 0.013 --damping 0.317 > out
+  grep -qxF '    0.823159 < K_3 < 0.82316' out
+  timeout 10 "$PROGRAM" $drives --decay 0.013 --damping 0.317 --at 0.823159 > out
+  grep -qxF '  meets the goal' out
+done
+
+# If there's no range, each part of the goal is tried alone.
+timeout 10 "$PROGRAM" five --decay 5.123 --damping 0.707 > out || [ $? = 1 ]
+[ "$(tail -n 2 out)" = "$(printf '  none\n  no gain has enough decay')" ]
+
+# The last of the twenty has a root at -1/8 when K = 1/8 · 159/8 · 239/8.
+timeout 10 "$PROGRAM" twenty --decay 0.125 --damping 0.125 > out
+grep -qxF '  38001/512 < K < K_1' out
+
+# With no gain in them, all sixty roots are one hidden factor.
+sed 's/= K <-/= 0.001 <-/' five > fixed
+timeout 10 "$PROGRAM" fixed --decay 0.013 --damping 0.999 > out || [ $? = 1 ]
+grep -qF "is out of the gain's reach, and is stable, but MISSES THE GOAL" out
