@@ -2,7 +2,7 @@
 import random
 import server/scenarios { CommandResult, run_command, start_command, write_file }
 import ./helpers { diagram_text, fraction }
-import ./model { Link, Sketch, Source }
+import ./model { Link, Sketch, Source, Wish }
 
 const mirror: Str = embed "../examples/mirror.txt"
 const conditional: Str = embed "../examples/conditional.txt"
@@ -79,12 +79,12 @@ test "ranges may be unbounded, share an endpoint, or be missing" with scenarios 
 data PrintedEnd { low: Ratio, high: Ratio }
 data PrintedRange { from: PrintedEnd?, to: PrintedEnd? }
 
-fn printed_ranges(stdout: Str) -> List<PrintedRange> {
-  section = stdout.cut_text("Stable ranges:\n").1 else panic("there's always this section")
+fn printed_ranges(stdout: Str, title: Str = "Stable ranges") -> List<PrintedRange> {
+  section = stdout.cut_text(title).1 else panic("there's always this section")
   var found = List<PrintedRange>()
-  for line in section.cut_text("\n\n").0.lines() {
+  for line in section.cut_text("\n\n").0.lines()[1..] {
     (from, to): (Str?, Str?) = match line.words().list() {
-      ["none"] => continue
+      ["none"] | ["no", "gain", "has", "enough", _] => continue
       ["every", "K"] => (none, none)
       ["K", ">", low] => (low, none)
       ["K", "<", high] => (none, high)
@@ -144,6 +144,38 @@ test "the printed ranges hold just the gains at which the model settles" (sketch
 
     for gain in gains {
       expect (gain, found.any(range => range.holds(gain))) == (gain, model.settles(parts, gain))
+    }
+  })
+}
+
+test "a goal's printed ranges, and --at, take just the gains that meet it in the model" (
+  sketch: Sketch,
+  wish: Wish,
+) with scenarios {
+  (parts, goal) = (sketch.parts(), wish.goal())
+  if model.is_ill_posed(parts) or goal.is_empty() { return }
+  var options = "--width 1e-9"
+  if wish.decay is some(eighths) { options.add(" --decay {eighths}/8") }
+  if wish.damping is some(eighths) { options.add(" --damping {eighths}/8") }
+
+  with_tool(() => {
+    input = model.text_of(parts)
+    outcome = run_command(options, input: input)
+    found = printed_ranges(outcome.stdout, "Ranges with")
+    expect outcome.exit_code == if found.is_empty() { 1 } else { 0 }
+
+    var gains = List.filled_by(7, at => fraction(at - 2, 2))
+    hair = fraction(1, 1_000_000_000_000)
+    for end in found.flat_map(range => [range.from, range.to].filter_map(end => end)) {
+      expect not fraction(1, 1_000_000_000).is_below(end.high.sub(end.low))
+      gains.extend([end.low.sub(hair), end.low, end.high, end.high.add(hair)])
+    }
+
+    for gain in gains {
+      meets = model.meets(parts, goal, gain)
+      expect (gain, found.any(range => range.holds(gain))) == (gain, meets)
+      expect (gain, run_command("{options} --at {gain}", input: input).exit_code == 0)
+        == (gain, meets)
     }
   })
 }
