@@ -35,6 +35,17 @@ pub fn sign_at(polynomial: Univariate, x: Ratio) -> Int {
   scaled_value_at(polynomial, x).sign()
 }
 
+// Returns the product, with a claim about its sign at every fraction.
+pub fn signed_by(a: Univariate, b: Univariate) -> Univariate {
+  claim every x: Ratio {
+    value_at(result, x).sign() == value_at(a, x).sign() * value_at(b, x).sign()
+  } by {
+    signs_multiply(result, a, b, x)
+  }
+
+  a.mul(b)
+}
+
 // Returns the coefficients in s at this gain, all times one positive number that keeps them whole.
 pub fn at_gain(polynomial: Bivariate, gain: Ratio) -> List<Integer> {
   claim values(result) == terms_at(polynomial, gain)

@@ -98,6 +98,10 @@ fn Trial.of(reduction: Reduction, limit: Limit) -> Trial {
   Trial { limit, margins, edges }
 }
 
+fn Trial.has_zero_margin(self) -> Bool { @margins.any(margin => margin.is_zero()) }
+
+fn Trial.passes_at(self, gain: Ratio) -> Bool { @margins.all(margin => sign_at(margin, gain) > 0) }
+
 fn Trial.cause(self) -> Cause {
   match @limit {
     :decay(_) => :decay_falls
@@ -115,8 +119,7 @@ fn passing(reduction: Reduction, trials: [Trial], width: Ratio) -> List<Range> {
   }
 
   tables = reduction.groups.map(group => Table.of(group.polynomial))
-  margins = trials.flat_map(trial => trial.margins)
-  if tables.any(routh => routh.has_zero_pivot()) or margins.any(each => each.is_zero()) {
+  if tables.any(routh => routh.has_zero_pivot()) or trials.any(trial => trial.has_zero_margin()) {
     return []
   }
 
@@ -126,9 +129,10 @@ fn passing(reduction: Reduction, trials: [Trial], width: Ratio) -> List<Range> {
   for gap in 0..=critical.size {
     inside = sample(critical, gap)
     if not tables.all(routh => routh.passes_at(inside)) { continue }
-    if not margins.all(margin => sign_at(margin, inside) > 0) { continue }
+    if not trials.all(trial => trial.passes_at(inside)) { continue }
     range = Range { low: tighten(critical, gap - 1, width), high: tighten(critical, gap, width) }
-    if not range.is_clear(reduction.divisor, tables) or not range.keeps_positive(margins) {
+    if not range.is_clear(reduction.divisor, tables)
+        or not trials.all(trial => range.keeps_positive(trial.margins)) {
       panic("no critical gain is inside a range")
     }
 

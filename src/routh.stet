@@ -73,10 +73,33 @@ pub fn Table.margins(self) -> List<Univariate> {
     are_positive_at(result, gain) == (@is_clear_at(gain, 1) or @is_clear_at(gain, -1))
   }
 
-  pivots = @pivots()
-  List.filled_by(pivots.size, row => {
-    if pivot_sign(row, -1) == 1 { pivots[row] } else { pivots[row].mul(pivots[0]) }
-  })
+  leading = @rows[0][0]
+  var found = List<Univariate>()
+  for at, row in @rows {
+    invariant found.size == at
+    invariant every gain: Ratio {
+      every done in 0..at { is_margin(found[done], self, done, gain) }
+    }
+
+    found.push(if pivot_sign(at, -1) == 1 { row[0] } else { evaluation.signed_by(row[0], leading) })
+  }
+
+  prove every gain: Ratio {
+    are_positive_at(found, gain) == (@is_clear_at(gain, 1) or @is_clear_at(gain, -1))
+  } by {
+    prove is_margin(found[0], self, 0, gain)
+  }
+
+  found
+}
+
+spec fn is_margin(margin: Univariate, routh: Table, row: Size, gain: Ratio) -> Bool {
+  row < routh.rows.size
+    and routh.rows[row].size > 0
+    and routh.rows[0].size > 0
+    and evaluation.value_at(margin, gain).sign()
+      == evaluation.value_at(routh.rows[row][0], gain).sign()
+        * pivot_sign(row, evaluation.value_at(routh.rows[0][0], gain).sign())
 }
 
 // Negating the polynomial leaves the determinants of even size as they were.
@@ -106,6 +129,7 @@ pub fn row_after(
   divisor: Univariate,
 ) -> List<Univariate> {
   require upper.size > 0, lower.size > 0
+  claim is_row_after(result, upper, lower, divisor)
 
   List.filled_by(upper.size - 1, column => eliminate(upper, lower, column + 1, divisor))
 }

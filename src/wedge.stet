@@ -7,7 +7,7 @@
 // interlace, which Sturm's chain tells.
 //
 // A polynomial is a list of terms, with the constant first. A row starts at its highest power.
-import ./criterion { next_row, times }
+import ./criterion { follows, next_row, times }
 import ./evaluation { term }
 import ./ratio { Ratio }
 
@@ -52,6 +52,56 @@ pub spec fn turn(ratio: Ratio) -> Surd { Surd { re: ratio.numerator.value(), im:
 pub spec fn square(ratio: Ratio) -> Int {
   (p, q) = (ratio.numerator.value(), ratio.denominator.value())
   q * q - p * p
+}
+
+pub proof fn scaling_keeps_verdict(upper: [Int], lower: [Int], a: Int, b: Int) {
+  require a > 0, b > 0
+  decreases lower.size
+  claim interlace(times(upper, a), times(lower, b)) == interlace(upper, lower)
+
+  if lower.size > 0 {
+    remainder_scales(upper, lower, a, b)
+    scaling_keeps_verdict(lower, remainder_row(upper, lower), b, b * (a * b))
+  }
+}
+
+proof fn remainder_scales(upper: [Int], lower: [Int], a: Int, b: Int) {
+  claim remainder_row(times(upper, a), times(lower, b))
+    == times(remainder_row(upper, lower), b * (a * b))
+
+  criterion.next_row_scales(upper, lower, a, b)
+  criterion.next_row_scales(lower, next_row(upper, lower), b, a * b)
+}
+
+// A chain may divide a row by a positive number at each of the two steps.
+pub proof fn division_keeps_verdict(
+  upper: [Int],
+  lower: [Int],
+  middle: [Int],
+  next: [Int],
+  first: Int,
+  second: Int,
+  sign: Int,
+) {
+  require follows(middle, upper, lower, first), follows(next, lower, middle, second)
+  require lower.size > 0, first > 0, second > 0, sign == 1 or sign == -1
+  claim interlace(times(upper, sign), times(lower, sign))
+    == (lower[0] * sign > 0 and interlace(times(lower, sign), times(next, sign)))
+
+  prove next_row(upper, lower) == times(middle, first)
+  prove next_row(lower, middle) == times(next, second)
+  prove times(lower, 1) == lower
+
+  criterion.next_row_scales(lower, middle, 1, first)
+  prove remainder_row(upper, lower) == times(times(next, second), first)
+  remainder_scales(upper, lower, sign, sign)
+  prove times(remainder_row(upper, lower), sign * (sign * sign))
+      == times(times(next, sign), first * second) by {
+    cases sign == 1
+  }
+
+  prove times(times(lower, sign), 1) == times(lower, sign)
+  scaling_keeps_verdict(times(lower, sign), times(next, sign), 1, first * second)
 }
 
 // The complex number re + im·j·√d, for some positive d that the methods are given.

@@ -272,7 +272,7 @@ proof fn scaling_keeps_verdict(upper: [Int], lower: [Int], a: Int, b: Int) {
   }
 }
 
-proof fn next_row_scales(upper: [Int], lower: [Int], a: Int, b: Int) {
+pub proof fn next_row_scales(upper: [Int], lower: [Int], a: Int, b: Int) {
   claim next_row(times(upper, a), times(lower, b)) == times(next_row(upper, lower), a * b)
 
   prove every at in 0..upper.size {

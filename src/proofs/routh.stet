@@ -77,8 +77,9 @@ spec fn fits(row: [Univariate], count: Int) -> Bool {
   every entry in row { entry.coefficients.size <= count }
 }
 
-spec fn longest(row: [Univariate]) -> Int {
+pub spec fn longest(row: [Univariate]) -> Int {
   claim result >= 0 and fits(row, result)
+  claim result == 0 or any entry in row { entry.coefficients.size == result }
 
   last = row.last() else return 0
   max(longest(row[..row.size - 1]), last.coefficients.size)
@@ -154,6 +155,58 @@ proof fn sampled_row_follows(rows: [List<Univariate>], polynomial: Bivariate, x:
     prove is_eliminated(numbers(rows[at][column]), upper, lower, column + 1, divisor)
     prove evaluation.term(x.of_row(rows, at - 2), column + 1) == x.of(entry_at(upper, column + 1))
     prove evaluation.term(x.of_row(rows, at - 1), column + 1) == x.of(entry_at(lower, column + 1))
+  }
+}
+
+pub spec fn is_row_after(
+  row: [Univariate],
+  upper: [Univariate],
+  lower: [Univariate],
+  divisor: Univariate,
+) -> Bool {
+  row.size == upper.size - 1 and every column in 0..row.size {
+    is_eliminated(numbers(row[column]), upper, lower, column + 1, numbers(divisor))
+  }
+}
+
+// The entries at a gain, each taken to have `count` terms.
+pub spec fn row_at(row: [Univariate], count: Int, gain: Ratio) -> [Int] {
+  row.map(
+    entry => scaled_value(numbers(entry), count, gain.numerator.value(), gain.denominator.value())
+  )
+}
+
+pub proof fn row_follows_at(
+  row: [Univariate],
+  upper: [Univariate],
+  lower: [Univariate],
+  divisor: Univariate,
+  count: Int,
+  gain: Ratio,
+) {
+  require is_row_after(row, upper, lower, divisor), count > divisor.coefficients.size
+  require count >= longest(row), count >= longest(upper), count >= longest(lower)
+  claim follows(
+    row_at(row, count, gain),
+    row_at(upper, count, gain),
+    row_at(lower, count, gain),
+    scaled_value(numbers(divisor), count, gain.numerator.value(), gain.denominator.value()),
+  )
+
+  x = Sample { u: gain.numerator.value(), v: gain.denominator.value(), count }
+  (above, below) = (row_at(upper, count, gain), row_at(lower, count, gain))
+  prove fits(upper, count) and fits(lower, count) and fits(row, count)
+  evaluation.padding_scales([], count, x.u, x.v)
+  prove every column in 0..row.size {
+    row_at(row, count, gain)[column] * x.of(numbers(divisor))
+      == criterion.cross_term(above, below, column + 1)
+  } by {
+    prove is_eliminated(numbers(row[column]), upper, lower, column + 1, numbers(divisor))
+    prove is_eliminated_at(x, numbers(row[column]), upper, lower, column + 1, numbers(divisor))
+    prove evaluation.term(above, column + 1) == x.of(entry_at(upper, column + 1))
+    prove evaluation.term(below, column + 1) == x.of(entry_at(lower, column + 1))
+    prove evaluation.term(above, 0) == x.of(entry_at(upper, 0))
+    prove evaluation.term(below, 0) == x.of(entry_at(lower, 0))
   }
 }
 
