@@ -31,6 +31,25 @@ pub spec fn Limit.holds_at(self, polynomial: Bivariate, gain: Ratio) -> Bool {
   }
 }
 
+// Says where the roots are at this gain, with no mention of a table.
+pub spec fn Limit.bounds_roots(self, polynomial: Bivariate, gain: Ratio) -> Bool {
+  match self {
+    :decay(rate) => criterion.has_decaying_roots(terms_at(shifted(polynomial, rate), gain))
+    :damping(ratio) => wedge.has_damped_roots(terms_at(polynomial, gain), ratio)
+  }
+}
+
+// A loop that passes isn't too slow, and doesn't ring too much.
+pub proof fn Limit.passing_bounds_roots(self, polynomial: Bivariate, gain: Ratio) {
+  require @holds_at(polynomial, gain)
+  claim @bounds_roots(polynomial, gain)
+
+  match self {
+    :decay(rate) => criterion.passing_means_decay(terms_at(shifted(polynomial, rate), gain))
+    :damping(ratio) => wedge.passing_means_damping(terms_at(polynomial, gain), ratio)
+  }
+}
+
 // Returns true if every root is within the limit at this gain, and the order doesn't drop.
 pub fn Limit.is_met(self, polynomial: Bivariate, gain: Ratio) -> Bool {
   claim result == @holds_at(polynomial, gain)

@@ -39,6 +39,9 @@ Options is cli.Cli {
 
 // It's empty if no goal was given.
 fn Options.goal(self) -> List<Limit> {
+  claim @decay is not some(rate) or result.first() == :decay(rate)
+  claim @damping is not some(ratio) or result.last() == :damping(ratio)
+
   var limits = List<Limit>()
   if @decay is some(rate) { limits.push(:decay(rate)) }
   if @damping is some(ratio) { limits.push(:damping(ratio)) }

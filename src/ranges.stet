@@ -63,7 +63,7 @@ pub fn for_goal(reduction: Reduction, goal: [Limit], width: Ratio) -> GoalRanges
     }
   }
 
-  // Nothing grows or oscillates in a range, even if moving the roots were to go wrong.
+  // Whatever the goal's own tests say, nothing grows or oscillates in a range.
   claim every range in result.ranges { is_stable_across(reduction, range) }
 
   trials = goal.map(limit => Trial.of(reduction, limit))

@@ -59,3 +59,13 @@ pub spec fn meets_goal_at(reduction: Reduction, goal: [Limit], gain: Ratio) -> B
 pub spec fn is_within_at(reduction: Reduction, limit: Limit, gain: Ratio) -> Bool {
   every group in reduction.groups { limit.holds_at(group.polynomial, gain) }
 }
+
+// At a gain that meets the goal, no root of any group is too slow or rings too much.
+pub proof fn meeting_bounds_roots(reduction: Reduction, goal: [Limit], gain: Ratio) {
+  require meets_goal_at(reduction, goal, gain)
+  claim every limit in goal {
+    every group in reduction.groups { limit.bounds_roots(group.polynomial, gain) }
+  } by {
+    limit.passing_bounds_roots(group.polynomial, gain)
+  }
+}

@@ -7,6 +7,9 @@
 // interlace, which Sturm's chain tells.
 //
 // A polynomial is a list of terms, with the constant first. A row starts at its highest power.
+part proofs/wedge
+
+import ./algebra { Whole }
 import ./criterion { follows, next_row, times }
 import ./evaluation { term }
 import ./ratio { Ratio }
@@ -52,6 +55,90 @@ pub spec fn turn(ratio: Ratio) -> Surd { Surd { re: ratio.numerator.value(), im:
 pub spec fn square(ratio: Ratio) -> Int {
   (p, q) = (ratio.numerator.value(), ratio.denominator.value())
   q * q - p * p
+}
+
+// Says that every root's damping is above the ratio.
+//
+// As in `criterion.has_decaying_roots`, a root may be irrational. So this says that at the points
+// that lack damping, out to any distance, the value keeps clear of zero. Points come as close as
+// you like to any root there, and their values would then be too small.
+pub spec fn has_damped_roots(terms: [Int], ratio: Ratio) -> Bool {
+  every reach: Whole {
+    any limit: Whole { keeps_clear(terms, ratio, reach.value, limit.value) }
+  }
+}
+
+// Says that |p(s)|² >= 1 / limit, wherever |s|² <= reach and s lacks damping.
+pub spec fn keeps_clear(terms: [Int], ratio: Ratio, reach: Int, limit: Int) -> Bool {
+  every s: Point {
+    if s.is_within(reach, square(ratio)) and lacks_damping(s.top, ratio) {
+      is_large_at(terms, s, square(ratio), limit)
+    }
+  }
+}
+
+pub spec fn is_large_at(terms: [Int], s: Point, d: Int, limit: Int) -> Bool {
+  row_value(highest_first(terms), terms.size, s, d).norm(d) * limit
+    >= (s.bottom * s.bottom).power(terms.size - 1)
+}
+
+// Says that s is 0, or that minus its real part, over its magnitude, is at most the ratio.
+pub spec fn lacks_damping(s: Surd, ratio: Ratio) -> Bool {
+  (p, q) = (ratio.numerator.value(), ratio.denominator.value())
+  s.re >= 0 or q * q * s.re * s.re <= p * p * s.norm(square(ratio))
+}
+
+// The half of the criterion that safety rests on.
+pub proof fn passing_means_damping(terms: [Int], ratio: Ratio) {
+  require 0 < ratio.numerator.value() < ratio.denominator.value(), passes(terms, ratio)
+  claim has_damped_roots(terms, ratio)
+
+  prove every reach: Whole {
+    any limit: Whole { keeps_clear(terms, ratio, reach.value, limit.value) }
+  } by {
+    limit_exists(terms, ratio, reach.value, Whole { value: limit_of(terms, ratio, reach.value) })
+  }
+}
+
+// Up to the second order, the criterion comes to the textbook's rule that b / (2·√(a·c)) > p/q.
+pub proof fn low_orders(a: Int, b: Int, c: Int, ratio: Ratio) {
+  spec p = ratio.numerator.value()
+  spec q = ratio.denominator.value()
+
+  require a > 0
+
+  claim passes([b, a], ratio) == (b > 0)
+  claim passes([c, b, a], ratio) == (b > 0 and c > 0 and q * q * b * b > 4 * p * p * a * c)
+
+  prove turn_power(ratio, 1) == Surd { re: p, im: 1 }
+  prove turn_power(ratio, 2) == Surd { re: 2 * p * p - q * q, im: 2 * p }
+  prove times(real_row([b, a], ratio), 1) == [a, b * p]
+  prove times(imaginary_row([b, a], ratio), 1) == [b]
+  prove interlace([a, b * p], [b]) == (b > 0)
+  (upper, lower) = ([a, b * p, c * (2 * p * p - q * q)], [b, 2 * c * p])
+  prove times(real_row([c, b, a], ratio), 1) == upper
+  prove times(imaginary_row([c, b, a], ratio), 1) == lower
+  prove next_row(upper, lower) == [b * b * p - 2 * a * c * p, b * c * (2 * p * p - q * q)]
+  last = c * (q * q * b * b - 4 * p * p * a * c)
+  prove remainder_row(upper, lower) == [last]
+  prove interlace(lower, [last]) == (last > 0)
+}
+
+// A test of `has_damped_roots` itself: it notices that the damping of s² + s + 1 is just 1/2.
+pub proof fn root_on_edge_is_noticed(ratio: Ratio) {
+  require ratio.numerator.value() == 1, ratio.denominator.value() == 2
+  claim not has_damped_roots([1, 1, 1], ratio)
+
+  (reach, root) = (Whole { value: 1 }, Point { top: Surd { re: -1, im: 1 }, bottom: 2 })
+  prove row_value(highest_first([1, 1, 1]), 3, root, 3) == Surd { re: 0, im: 0 } by {
+    unfold row_value(highest_first([1, 1, 1]), 3, root, 3) 4
+  }
+
+  prove every limit: Whole { not keeps_clear([1, 1, 1], ratio, reach.value, limit.value) } by {
+    prove root.is_within(1, 3)
+      and lacks_damping(root.top, ratio)
+      and not is_large_at([1, 1, 1], root, 3, limit.value)
+  }
 }
 
 pub proof fn scaling_keeps_verdict(upper: [Int], lower: [Int], a: Int, b: Int) {
@@ -109,4 +196,29 @@ pub spec data Surd { re: Int, im: Int }
 
 pub spec fn Surd.mul(self, other: Surd, d: Int) -> Surd {
   Surd { re: @re * other.re - d * @im * other.im, im: @re * other.im + @im * other.re }
+}
+
+pub spec fn Surd.add(self, other: Surd) -> Surd { Surd { re: @re + other.re, im: @im + other.im } }
+
+pub spec fn Surd.times(self, factor: Int) -> Surd { Surd { re: @re * factor, im: @im * factor } }
+
+// The square of the distance from 0.
+pub spec fn Surd.norm(self, d: Int) -> Int { @re * @re + d * @im * @im }
+
+// The complex fraction top / bottom.
+pub spec data Point { top: Surd, bottom: Int }
+
+pub spec fn Point.is_within(self, reach: Int, d: Int) -> Bool {
+  @bottom > 0 and @top.norm(d) <= reach * @bottom * @bottom
+}
+
+pub spec fn highest_first(terms: [Int]) -> [Int] {
+  range_list(0, terms.size).map(at => term(terms, terms.size - 1 - at))
+}
+
+// The value at s of a row's first `count` entries, times bottom^(count - 1) to keep it whole.
+pub spec fn row_value(row: [Int], count: Int, s: Point, d: Int) -> Surd {
+  if count <= 0 { return Surd { re: 0, im: 0 } }
+  last = Surd { re: term(row, count - 1) * s.bottom.power(count - 1), im: 0 }
+  row_value(row, count - 1, s, d).mul(s.top, d).add(last)
 }
