@@ -88,18 +88,7 @@ fn shifted(polynomial: Bivariate, rate: Ratio) -> Bivariate {
         and top_power.at(place) == top.at(place).power(power)
     }
 
-    spec before = total
     total = total.mul(bottom).add(top_power.scale(coefficient))
-    prove every place: Place {
-      total.at(place) == shifted_value(polynomial, power + 1, rate, place)
-    } by {
-      prove top.at(place) == place.first() - rate.numerator.value()
-      prove evaluation.term(polynomial.terms(place.rest()), power) == coefficient.at(place.rest())
-      prove total.at(place)
-        == before.at(place) * rate.denominator.value()
-          + top_power.at(place) * coefficient.at(place.rest())
-    }
-
     top_power = top_power.mul(top)
   }
 

@@ -273,9 +273,6 @@ pub fn Polynomial.variable<T: Ring>() -> Polynomial<T> {
   claim every place: Place { result.at(place) == place.first() } by {
     terms = result.terms(place.rest())
     algebra.padding_keeps_whole_value(terms, 2, place.first())
-    prove scaled_value(terms, 2, place.first(), 1) == place.first() by {
-      unfold scaled_value(terms, 2, place.first(), 1) 3
-    }
   }
 
   Polynomial.of([T.of_int(0), T.of_int(1)])

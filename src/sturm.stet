@@ -14,7 +14,8 @@ import ./routh { is_row_after, longest, row_after, row_at }
 import ./wedge
 
 // Returns polynomials in the gain that are all positive just where every root's damping is above
-// the ratio. The last is the two parts' resultant, so it's zero wherever a root has that damping.
+// the ratio. The last is zero wherever a root has just that damping, as the resultant of the
+// chain's top two rows divides it.
 pub fn margins(polynomial: Bivariate, ratio: Ratio) -> List<Univariate> {
   require not polynomial.is_zero()
   claim every gain: Ratio {
@@ -41,11 +42,12 @@ pub fn margins(polynomial: Bivariate, ratio: Ratio) -> List<Univariate> {
     )
   }
 
-  // Dividing by the square of the pivot before keeps the numbers small, and is always exact.
   one = Polynomial.constant(integer(1))
   prove one.coefficients.size <= 1 and evaluation.term(numbers(one), 0) == 1
   prove numbers(one) == [1]
   prove every gain: Ratio { value_at(one, gain) > 0 }
+
+  // Dividing by the square of the pivot before keeps the numbers small, and is always exact.
   var found: List<Univariate> = [signed_by(leading, leading)], divisor = one
   while lower.size > 0 {
     invariant every gain: Ratio {
@@ -106,7 +108,6 @@ pub fn is_damped(coefficients: [Integer], ratio: Ratio) -> Bool {
   if top.is_zero() { return false }
   (constant, gain) = (without_gain(coefficients), Ratio.of_int(0))
   found = margins(constant, ratio)
-  prove are_positive_at(found, gain) == wedge.passes(evaluation.values(coefficients), ratio)
   found.all(margin => evaluation.sign_at(margin, gain) > 0)
 }
 
@@ -144,7 +145,6 @@ fn turn_powers(ratio: Ratio, count: Size) -> List<Power> {
   var powers = List<Power>(), next = Power { re: integer(1), im: integer(0) }
   for done in 0..count {
     invariant powers.size == done, next.value() == wedge.turn_power(ratio, done)
-    invariant every at, power in powers { power.value() == wedge.turn_power(ratio, at) }
 
     powers.push(next)
     next = Power { re: next.re.mul(p).sub(next.im.mul(square)), im: next.im.mul(p).add(next.re) }

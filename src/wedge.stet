@@ -111,14 +111,10 @@ pub proof fn low_orders(a: Int, b: Int, c: Int, ratio: Ratio) {
   claim passes([c, b, a], ratio) == (b > 0 and c > 0 and q * q * b * b > 4 * p * p * a * c)
 
   prove turn_power(ratio, 1) == Surd { re: p, im: 1 }
-  prove turn_power(ratio, 2) == Surd { re: 2 * p * p - q * q, im: 2 * p }
-  prove times(real_row([b, a], ratio), 1) == [a, b * p]
-  prove times(imaginary_row([b, a], ratio), 1) == [b]
   prove interlace([a, b * p], [b]) == (b > 0)
   (upper, lower) = ([a, b * p, c * (2 * p * p - q * q)], [b, 2 * c * p])
   prove times(real_row([c, b, a], ratio), 1) == upper
   prove times(imaginary_row([c, b, a], ratio), 1) == lower
-  prove next_row(upper, lower) == [b * b * p - 2 * a * c * p, b * c * (2 * p * p - q * q)]
   last = c * (q * q * b * b - 4 * p * p * a * c)
   prove remainder_row(upper, lower) == [last]
   prove interlace(lower, [last]) == (last > 0)
@@ -130,15 +126,10 @@ pub proof fn root_on_edge_is_noticed(ratio: Ratio) {
   claim not has_damped_roots([1, 1, 1], ratio)
 
   (reach, root) = (Whole { value: 1 }, Point { top: Surd { re: -1, im: 1 }, bottom: 2 })
-  prove row_value(highest_first([1, 1, 1]), 3, root, 3) == Surd { re: 0, im: 0 } by {
-    unfold row_value(highest_first([1, 1, 1]), 3, root, 3) 4
-  }
+  prove row_value(highest_first([1, 1, 1]), 3, root, 3) == Surd { re: 0, im: 0 }
 
-  prove every limit: Whole { not keeps_clear([1, 1, 1], ratio, reach.value, limit.value) } by {
-    prove root.is_within(1, 3)
-      and lacks_damping(root.top, ratio)
-      and not is_large_at([1, 1, 1], root, 3, limit.value)
-  }
+  // That root, (-1 + j·√3) / 2, defeats any limit.
+  prove every limit: Whole { not keeps_clear([1, 1, 1], ratio, reach.value, limit.value) }
 }
 
 pub proof fn scaling_keeps_verdict(upper: [Int], lower: [Int], a: Int, b: Int) {
@@ -183,11 +174,8 @@ pub proof fn division_keeps_verdict(
   prove remainder_row(upper, lower) == times(times(next, second), first)
   remainder_scales(upper, lower, sign, sign)
   prove times(remainder_row(upper, lower), sign * (sign * sign))
-      == times(times(next, sign), first * second) by {
-    cases sign == 1
-  }
+    == times(times(next, sign), first * second)
 
-  prove times(times(lower, sign), 1) == times(lower, sign)
   scaling_keeps_verdict(times(lower, sign), times(next, sign), 1, first * second)
 }
 

@@ -201,12 +201,9 @@ pub proof fn row_follows_at(
     row_at(row, count, gain)[column] * x.of(numbers(divisor))
       == criterion.cross_term(above, below, column + 1)
   } by {
-    prove is_eliminated(numbers(row[column]), upper, lower, column + 1, numbers(divisor))
     prove is_eliminated_at(x, numbers(row[column]), upper, lower, column + 1, numbers(divisor))
     prove evaluation.term(above, column + 1) == x.of(entry_at(upper, column + 1))
     prove evaluation.term(below, column + 1) == x.of(entry_at(lower, column + 1))
-    prove evaluation.term(above, 0) == x.of(entry_at(upper, 0))
-    prove evaluation.term(below, 0) == x.of(entry_at(lower, 0))
   }
 }
 

@@ -30,7 +30,6 @@ proof fn padding_scales_row(row: [Univariate], count: Int, leading: Univariate, 
       == row_at(row, longest(row), gain)[at] * v.power(count - longest(row))
   } by {
     evaluation.padding_scales(numbers(entry), count, u, v)
-    evaluation.padding_scales(numbers(entry), longest(row), u, v)
     power_of_sum(v, longest(row) - entry.coefficients.size, count - longest(row))
   }
 }

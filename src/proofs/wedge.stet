@@ -73,8 +73,6 @@ proof fn limit_exists(terms: [Int], ratio: Ratio, reach: Int, found: Whole) {
   } by {
     value_is_large(terms, ratio, reach, s)
   }
-
-  prove keeps_clear(terms, ratio, reach, found.value)
 }
 
 spec fn Surd.conjugate(self) -> Surd { Surd { re: @re, im: -@im } }
@@ -86,8 +84,6 @@ proof fn value_is_large(terms: [Int], ratio: Ratio, reach: Int, s: Point) {
   require 0 < ratio.numerator.value() < ratio.denominator.value(), passes(terms, ratio)
   require s.is_within(reach, square(ratio)), lacks_damping(s.top, ratio)
   claim is_large_at(terms, s, square(ratio), limit_of(terms, ratio, reach))
-
-  prove square(ratio) > 0
 
   is_beyond_an_edge(s.top, ratio)
   if s.top.im >= 0 {
@@ -173,12 +169,8 @@ proof fn sum_is_large(
 
   sum = combined(a, b, bottom, d)
   norms_multiply(power, value, d)
-  prove sum.norm(d) == power.mul(value, d).norm(d) by { cases sign == 1 }
+  prove sum.norm(d) == power.mul(value, d).norm(d)
   prove sum.norm(d) == a.norm(d) + d * (bottom * bottom * b.norm(d)) + 2 * (d * bottom * lead(a, b))
-  prove b.norm(d) >= 0
-  mul_nonnegative(bottom * bottom, b.norm(d))
-  mul_monotonic(1, d, bottom * bottom * b.norm(d))
-  mul_nonnegative(d * bottom, lead(a, b))
   mul_monotonic(a.norm(d) + bottom * bottom * b.norm(d), sum.norm(d), limit)
 }
 
@@ -244,9 +236,6 @@ proof fn parts_keep_step(
   )
     == next.mul(value.mul(s.top, d).add(Surd { re: entry * (scale * s.bottom), im: 0 }), d)
       .times(sign)
-
-  prove combined(a.mul(r, d), b.mul(r, d), s.bottom, d) == combined(a, b, s.bottom, d).mul(r, d)
-  prove power.mul(value, d).times(sign).mul(r, d) == next.mul(value.mul(s.top, d), d).times(sign)
 }
 
 proof fn rows_are_sound(upper: [Int], lower: [Int], reach: Int, r: Point, d: Int) {
@@ -330,7 +319,6 @@ proof fn step_is_sound(
   size_is_kept(step, a, b, c, r, d, reach)
   below = b.norm(d) + area * c.norm(d)
   mul_monotonic(area.power(power - 1), below * limit, area)
-  mul_monotonic(area * below, (a.norm(d) + area * b.norm(d)) * step.limit(reach), limit)
 }
 
 proof fn lead_is_kept(step: Step, a: Surd, b: Surd, c: Surd, r: Point, d: Int) {
@@ -340,9 +328,6 @@ proof fn lead_is_kept(step: Step, a: Surd, b: Surd, c: Surd, r: Point, d: Int) {
 
   area = r.bottom * r.bottom
   prove lead(a, b) * step.scale == step.slope * r.top.im * b.norm(d) + area * lead(b, c)
-  prove b.norm(d) >= 0
-  mul_nonnegative(step.slope * r.top.im, b.norm(d))
-  mul_nonnegative(area, lead(b, c))
 }
 
 proof fn size_is_kept(step: Step, a: Surd, b: Surd, c: Surd, r: Point, d: Int, reach: Int) {
@@ -353,15 +338,12 @@ proof fn size_is_kept(step: Step, a: Surd, b: Surd, c: Surd, r: Point, d: Int, r
   claim area * (b.norm(d) + area * c.norm(d)) <= (a.norm(d) + area * b.norm(d)) * step.limit(reach)
 
   quotient_is_small(step, r, d, reach)
-  prove a.norm(d) >= 0 and b.norm(d) >= 0
   sum_is_small(b.mul(step.quotient(r), d), a.times(-step.scale), c.times(area), d)
   norms_multiply(b, step.quotient(r), d)
   prove a.times(-step.scale).norm(d) == step.scale * step.scale * a.norm(d)
   prove c.times(area).norm(d) == area * area * c.norm(d)
-  mul_monotonic(step.quotient(r).norm(d), step.quotient_limit(reach) * area, b.norm(d))
   mul_nonnegative(a.norm(d), 1 + 2 * step.quotient_limit(reach))
   mul_nonnegative(area, b.norm(d))
-  mul_nonnegative(area * b.norm(d), step.scale * step.scale)
 }
 
 proof fn quotient_is_small(step: Step, r: Point, d: Int, reach: Int) {
@@ -370,16 +352,13 @@ proof fn quotient_is_small(step: Step, r: Point, d: Int, reach: Int) {
   claim step.quotient(r).norm(d) <= step.quotient_limit(reach) * (r.bottom * r.bottom)
 
   prove r.top.norm(d) >= 0
-  prove reach >= 0
 
-  mul_nonnegative(step.slope * step.slope, reach)
   sum_is_small(
     r.top.times(step.slope),
     Surd { re: step.offset * r.bottom, im: 0 },
     step.quotient(r),
     d,
   )
-  mul_monotonic(r.top.norm(d), reach * r.bottom * r.bottom, step.slope * step.slope)
 }
 
 proof fn sum_is_small(a: Surd, b: Surd, sum: Surd, d: Int) {
