@@ -1,7 +1,8 @@
 # stable-gains
 
 Reduces a control diagram to one polynomial, and finds the ranges of its gain for which the loop
-settles. All arithmetic is exact.
+settles. It can also find those where it settles fast enough, and doesn't ring. All arithmetic is
+exact.
 
     stet build -o tmp/stable-gains
     tmp/stable-gains examples/mirror.txt
@@ -51,9 +52,11 @@ With no file, or `-`, the diagram is read from standard input.
 | `--table` | Prints the Routh table too, with the gain as a symbol. |
 | `--width WIDTH` | Sets the widest bracket, such as `1/1000` or `1e-40`. The default is `1e-6`. |
 | `--at GAIN` | Runs the exact test at one gain, in place of finding the ranges. |
+| `--decay RATE` | Sets a goal: every root's real part is below -RATE. RATE is above 0. |
+| `--damping RATIO` | Sets a goal: every root's damping is above RATIO, which is between 0 and 1. |
 
-The exit code is 0 if some gain is stable (with `--at`, that gain), 1 if none is, 2 for a wrong
-option or diagram, and 3 if the output couldn't be written.
+The exit code is 0 if some gain (with `--at`, that gain) is stable and meets any goal, 1 if not, 2
+for a wrong option or diagram, and 3 if the output couldn't be written.
 
 ## Reading the report
 A range never includes its ends. A rational endpoint is printed exactly. An irrational one gets a
@@ -93,6 +96,47 @@ seconds. It's slower if the gain is in several places in one group. Each group's
 separately, so twenty drives of order 3 that share the gain, or five of order 12, take a fraction of
 a second. But `--table` prints one table for the whole diagram, and can take minutes for those.
 
+## Setting a goal
+Give `--decay`, `--damping` or both, written as for `--width`. A root's damping is minus its real
+part over its magnitude. A gain *meets the goal* if it's stable and every root does all that you
+asked. A root that's exactly on a limit misses. The goal's ranges follow the stable ones:
+
+    tmp/stable-gains examples/mirror.txt --decay 0.5 --damping 0.7
+    ...
+    Ranges with decay above 1/2 and damping above 7/10:
+      111/320 < K < K_1
+
+    Their endpoints:
+      at K = 111/320 (0.346875), the decay falls to the goal
+      at K = K_1, the damping falls to the goal
+        96523/125000 < K_1 < 154437/200000
+        0.772184 < K_1 < 0.772185
+
+If some gain is stable but there's no such range, the report names each part of the goal that no
+gain meets even alone. If it names neither, each can be met, but not at the same gain. With `--at`,
+a stable gain gets a second line, which says that it meets the goal, or which part it misses first.
+
+**Every root counts, even a hidden one. So one lightly damped resonance limits the damping at every
+gain, even behind a notch.** A slow pole that a controller cancels limits the decay in the same way.
+
+    tmp/stable-gains examples/notch.txt --damping 0.5
+    ...
+    Hidden factors:
+      5 s^2 + s + 500 cancels between notch and mirror, and is stable, but MISSES THE GOAL
+    ...
+    Ranges with damping above 1/2:
+      none
+      no gain has enough damping
+
+A factor that holds the gain may miss the goal only `at some gains`. The factor that's out of the
+gain's reach is listed too, if it misses.
+
+A goal takes longer than stability alone. With both options and three-digit decimals, one loop of
+order 12, five that share the gain, or twenty of order 3 take under a second. One of order 20 takes
+about 3 seconds, and one of order 30 about 40. The gain in several places in one group costs more:
+five loops of order 12 take under 2 seconds if it's in two blocks of each, and up to 30 if it's in
+every block. `--at` stays quick for all of these.
+
 ## How far to trust it
 The proofs are about every gain that's a fraction, which is every gain that you can type. They say
 what an answer is, and not that one always comes. Those about stability start from the
@@ -118,12 +162,23 @@ characteristic polynomial: that it's the polynomial of your diagram is proved on
   whatever the options. It's marked NOT STABLE unless it passes the exact test at every gain. The
   search for two polynomials' common factor is only tested, and it doesn't look for a zero and a
   pole that meet at just one gain.
+- `--at` finds that a gain meets a goal just when it passes the exact test, and each group's
+  polynomial passes the criterion for each part. So every gain that meets a goal is stable. For decay
+  that's Routh's criterion, on the polynomial with its roots moved right by RATE. For damping it's a
+  Sturm chain, which up to the second order is proved to come to the textbook's rule.
+- At a gain that meets a goal, every root of every group has a damping above RATIO, and every moved
+  root has a negative real part. The moved polynomial is proved to be the right one wherever s and
+  the gain are whole numbers, which fixes all its terms.
+- A factor that's found to cancel is marked NOT STABLE or MISSES THE GOAL, unless it meets the goal
+  at every gain.
 
 **Checked on every run,** by checks that are proved. If one failed, the program would crash, or in
 rare cases run forever, but it wouldn't print the range.
 - Every gain inside a range called stable passes the exact test of the whole diagram. The check
   covers the whole range, and not samples from it. At an irrational endpoint it reaches as far as
   the inner end of the bracket, and includes it. It says nothing about the gains inside a bracket.
+- Every gain inside a goal's range meets the goal by the same test as `--at`, and so is stable. This
+  too covers the whole range, and a bracket's inner end.
 - Each bracket is no wider than was asked for, and the polynomial that defines its endpoint changes
   sign across it. An exact endpoint is a root of that polynomial. That it's the right polynomial,
   and the right root, is only tested.
@@ -142,6 +197,12 @@ src/model.tests.
 - The factors that cancel are the model's, and an unstable one is reported and leaves no range,
   wherever it's put in a diagram. A block that feeds no other never changes what's listed between
   them.
+- No gain that meets a goal is left out of its ranges, and the two criteria pass every polynomial
+  whose roots are within their limits. The model judges damping by another method, and works on the
+  whole diagram's polynomial, so this also tests that the groups' roots are all the roots, hidden
+  ones included.
+- The causes at a goal's endpoints, and the parts that no gain meets, are the right ones. So are the
+  choice between a hidden factor's warnings, and the warning on the factor out of the gain's reach.
 - An ill-posed loop is refused, whatever comes before or after it.
 - Every line of the diagram counts, and numbers and formulas are read exactly.
 - The whole report is printed, with the right exit code. Its ranges are the ones that were checked,

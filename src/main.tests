@@ -7,6 +7,7 @@ import ./model { Link, Sketch, Source, Wish }
 const mirror: Str = embed "../examples/mirror.txt"
 const conditional: Str = embed "../examples/conditional.txt"
 const cancelled: Str = embed "../examples/cancelled.txt"
+const notch: Str = embed "../examples/notch.txt"
 
 fn with_tool(scene: fn()) {
   scenarios.run(
@@ -694,6 +695,21 @@ test "a hidden factor that misses the goal is reported, with --at too" with scen
     tuned = diagram_text(["a = (s + K^2 + 1) / (s + K^2 + 1) <- r"])
     expect run_command("--decay 2", input: tuned).stdout
       .contains(" cancels inside a, and is stable, but MISSES THE GOAL at some gains\n")
+  })
+}
+
+test "a resonance behind a notch limits the damping at every gain" with scenarios {
+  with_tool(() => {
+    // The resonance's damping is 1/100.
+    outcome = run_command("--damping {each("0.5", "0.01")}", input: notch)
+    expect outcome.stdout.contains(
+      "  5 s^2 + s + 500 cancels between notch and mirror, and is stable, but MISSES THE GOAL\n"
+    )
+    expect outcome.stdout.contains("Stable ranges:\n  0 < K < 20\n")
+    expect outcome.exit_code == 1
+    expect outcome.stdout.ends_with(":\n  none\n  no gain has enough damping\n")
+    lower = run_command("--damping 0.0099", input: notch)
+    expect lower.exit_code == 0 and lower.stdout.contains("mirror, and is stable\n")
   })
 }
 
