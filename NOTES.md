@@ -6,7 +6,8 @@ None.
 ## Rules that must always hold
 1. Every gain inside a range called stable passes the exact test, which is of the whole diagram.
 2. A loop that oscillates forever is never called stable.
-3. An unstable factor that cancels between two blocks is still reported, whichever groups they're in.
+3. An unstable factor that cancels between two blocks is still reported, whichever groups they're
+   in.
 4. No gain that passes the exact test is left out of the ranges.
 5. An endpoint is either exact, or lies inside a bracket that's no wider than I asked for.
 6. No number that I type is rounded, and a formula that could be read two ways is refused.
@@ -43,10 +44,10 @@ None.
   gain's reach. The verdict is the same.
 - Other roots that no gain moves are listed as one factor, and only if it isn't stable or misses the
   goal. It's listed whole, even if only some of its roots are at fault.
-- A hidden factor is judged by itself, over every gain, even with `--at`. A line that says NOT STABLE
-  says nothing of the goal.
-- A goal's endpoint has the first cause that's true there: a block divides by zero, the highest power
-  drops out, a root reaches s = 0, the decay falls to the goal, the damping falls to the goal.
+- A hidden factor is judged by itself, over every gain, even with `--at`. A line that says NOT
+  STABLE says nothing of the goal.
+- A goal's endpoint has the first cause that's true there: a block divides by zero, the highest
+  power drops out, a root reaches s = 0, the decay falls to the goal, the damping falls to the goal.
 - A goal's irrational endpoints are numbered on from the stable ranges', even where that gives a
   gain a second name.
 - The polynomial is scaled to the smallest whole numbers, with a positive leading term.

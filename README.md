@@ -163,9 +163,9 @@ characteristic polynomial: that it's the polynomial of your diagram is proved on
   search for two polynomials' common factor is only tested, and it doesn't look for a zero and a
   pole that meet at just one gain.
 - `--at` finds that a gain meets a goal just when it passes the exact test, and each group's
-  polynomial passes the criterion for each part. So every gain that meets a goal is stable. For decay
-  that's Routh's criterion, on the polynomial with its roots moved right by RATE. For damping it's a
-  Sturm chain, which up to the second order is proved to come to the textbook's rule.
+  polynomial passes the criterion for each part. So every gain that meets a goal is stable. For
+  decay that's Routh's criterion, on the polynomial with its roots moved right by RATE. For damping
+  it's a Sturm chain, which up to the second order is proved to come to the textbook's rule.
 - At a gain that meets a goal, every root of every group has a damping above RATIO, and every moved
   root has a negative real part. The moved polynomial is proved to be the right one wherever s and
   the gain are whole numbers, which fixes all its terms.
