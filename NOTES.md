@@ -1,7 +1,9 @@
 # Notes
 
 ## Open questions about the spec
-None.
+- What should `--places` print for a range that's too narrow for N places? For now the line keeps
+  its form, so its ends meet or cross, as in `0.4 < K < 0.3`, and it holds no gain. Words such as
+  "no gain with 1 place" would be plainer, but the ticket asks for the same form.
 
 ## Rules that must always hold
 1. Every gain inside a range called stable passes the exact test, which is of the whole diagram.
@@ -18,6 +20,9 @@ None.
 9. Every gain that meets a goal is stable.
 10. A factor that cancels between two blocks and misses the goal is reported, and its roots still
     count.
+11. Each end that `--places` rounds is less than one unit in its last place from the true end,
+    whatever `--width` is.
+12. Taking out the lines that `--places` adds leaves just the report that I'd get without it.
 
 ## Other rules
 - Time is continuous. Blocks are in s, and there are no sampled blocks or pure delays.
@@ -54,6 +59,9 @@ None.
 - A bracket's ends are neighboring decimals. It's tighter than asked for only where that keeps it
   clear of the next gain at which the verdict could change. For a goal's bracket that's the verdict
   on the goal, so it may overlap a stable range's bracket.
+- `--places` rounds into the range, a low end up and a high end down, and not to the nearest. That
+  keeps rule 1, and keeps gains that miss a goal out of its line. So a rounded line may leave out
+  good gains near an end, which the exact line above it still has (rules 4 and 8).
 - The Routh table ends early at a row that starts with 0 at every gain.
 - A line, and so a comment, ends at any of Unicode's line breaks, such as a lone CR or a form feed.
 - A gain can't be named `s`, `e` or `E`, or begin like an exponent, as `e3` and `E2x` do.
