@@ -254,7 +254,7 @@ fn Range.surroundings(self) -> Interval {
   step = Ratio.of_int(1).div(Ratio.of_int(1 << 30))
   Interval {
     low: if @low is some(end) { end.root.low.round_down(step) } else { none },
-    high: if @high is some(end) { end.root.high.neg().round_down(step).neg() } else { none },
+    high: if @high is some(end) { end.root.high.round_up(step) } else { none },
   }
 }
 

@@ -89,6 +89,14 @@ pub fn Ratio.round_down(self, step: Ratio) -> Ratio {
   rounded
 }
 
+// Returns the smallest multiple of `step` that isn't below this number.
+pub fn Ratio.round_up(self, step: Ratio) -> Ratio {
+  require step.sign() > 0
+  claim not lies_below(result, self)
+
+  @neg().round_down(step).neg()
+}
+
 pub Ratio is Shown, FromText {
   is_number = true
   misfit = "must be a number, such as 0.25, 1e-9 or 1/3"
@@ -136,6 +144,13 @@ pub fn Ratio.decimal(self) -> Text {
   "{@with_point(@digits_to(places).0, places)}..."
 }
 
+// Writes the number with exactly this many decimal places, which have to be enough for it.
+pub fn Ratio.with_places(self, places: Size) -> Text {
+  (digits, is_exact) = @digits_to(places)
+  if not is_exact { panic("a number is rounded before it's written") }
+  @with_point(digits, places)
+}
+
 // Returns the digits down to a decimal place, with no leading zeros, and whether that's all of
 // them.
 fn Ratio.digits_to(self, places: Size) -> (Text, Bool) {
@@ -146,6 +161,6 @@ fn Ratio.digits_to(self, places: Size) -> (Text, Bool) {
 
 fn Ratio.with_point(self, digits: Str, places: Size) -> Text {
   var text = digits.pad_start(places + 1, '0')
-  text.insert(text.size - places, ".")
+  if places > 0 { text.insert(text.size - places, ".") }
   if @sign() < 0 { "-{text}" } else { text }
 }

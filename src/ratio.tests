@@ -3,6 +3,8 @@ import ./helpers { Small, fraction }
 expect fraction(6, -4) == fraction(-3, 2)
 expect fraction(-7, 3).round_down(fraction(1, 2)) == fraction(-5, 2)
 expect fraction(5, 2).round_down(fraction(1, 2)) == fraction(5, 2)
+expect fraction(-7, 3).round_up(fraction(1, 2)) == fraction(-2, 1)
+expect fraction(5, 2).round_up(fraction(1, 2)) == fraction(5, 2)
 
 test "arithmetic agrees with the school rules" (a: Small, b: Small, c: Small, d: Small) {
   if b == 0 or d == 0 { return }
@@ -35,4 +37,13 @@ test "a decimal is exact, or says that it goes on" {
   expect fraction(-20, 3).decimal() == "-6.666666..."
   expect fraction(1, 30_000).decimal() == "0.00003333333..."
   expect fraction(100_000_000, 3).decimal() == "33333333.3..."
+}
+
+test "a number is written with just the places that were asked for" {
+  expect fraction(7, 20).with_places(3) == "0.350"
+  expect fraction(-1, 500).with_places(4) == "-0.0020"
+  expect fraction(-600, 1).with_places(0) == "-600"
+  expect fraction(600, 1).with_places(20) == "600.{"0".repeat(20)}"
+  expect fraction(0, 1).with_places(0) == "0"
+  expect fraction(-1, 1000).round_up(fraction(1, 100)).with_places(2) == "0.00"
 }
