@@ -14,6 +14,7 @@
 import ./criterion { has_decaying_roots }
 import ./evaluation { are_positive_at, sign_at, terms_at, value_at }
 import ./goal { Limit }
+import ./integers { integer }
 import ./interval { Interval }
 import ./isolation
 import ./polynomial { Ring, Univariate }
@@ -24,8 +25,12 @@ import ./routh { Table, pivot_sign }
 import ./verdict { is_stable_at, is_within_at, meets_goal_at }
 
 // A range never includes its ends. An end that's none is at infinity.
-pub data Range { low: Endpoint?, high: Endpoint? }
+pub data Range { low: Endpoint?, high: Endpoint?, rounded: Rounded? = none }
 pub data Endpoint { root: Root, cause: Cause }
+
+// A range whose ends are rounded inward, so that it takes in no bad gain. If it's too narrow for
+// the places, its ends meet or cross, and it holds no gain at all.
+pub data Rounded { interval: Interval, places: Size }
 
 // If a gain is critical for several reasons, the first of these is given.
 pub type Cause = divides_by_zero | order_drops | drifts | oscillates | decay_falls | damping_falls
@@ -33,8 +38,9 @@ pub type Cause = divides_by_zero | order_drops | drifts | oscillates | decay_fal
 // The polynomial's roots are the gains that are critical for this cause.
 type Boundary { cause: Cause, polynomial: Univariate }
 
-// Returns the ranges from the lowest up, with no bracket wider than `width`.
-pub fn stable(reduction: Reduction, width: Ratio) -> List<Range> {
+// Returns the ranges from the lowest up, with no bracket wider than `width`. If `places` is given,
+// each is rounded too.
+pub fn stable(reduction: Reduction, width: Ratio, places: Size? = none) -> List<Range> {
   require width.sign() > 0
   claim every range in result { is_tight(range.low, width) and is_tight(range.high, width) }
 
@@ -48,13 +54,18 @@ pub fn stable(reduction: Reduction, width: Ratio) -> List<Range> {
     criterion.passing_means_decay(terms_at(reduction.polynomial, gain))
   }
 
-  passing(reduction, [], width)
+  passing(reduction, [], width, places)
 }
 
 // If there's no range, `hopeless` has the limits that no gain meets even alone.
 pub data GoalRanges { ranges: List<Range>, hopeless: List<Limit> }
 
-pub fn for_goal(reduction: Reduction, goal: [Limit], width: Ratio) -> GoalRanges {
+pub fn for_goal(
+  reduction: Reduction,
+  goal: [Limit],
+  width: Ratio,
+  places: Size? = none,
+) -> GoalRanges {
   require width.sign() > 0
   claim every range in result.ranges { is_tight(range.low, width) and is_tight(range.high, width) }
   claim every range in result.ranges {
@@ -67,9 +78,9 @@ pub fn for_goal(reduction: Reduction, goal: [Limit], width: Ratio) -> GoalRanges
   claim every range in result.ranges { is_stable_across(reduction, range) }
 
   trials = goal.map(limit => Trial.of(reduction, limit))
-  ranges = passing(reduction, trials, width)
+  ranges = passing(reduction, trials, width, places)
   if not ranges.is_empty() { return GoalRanges { ranges, hopeless: [] } }
-  hopeless = trials.filter(trial => passing(reduction, [trial], Ratio.of_int(1)).is_empty())
+  hopeless = trials.filter(trial => passing(reduction, [trial], Ratio.of_int(1), none).is_empty())
   GoalRanges { ranges, hopeless: hopeless.map(trial => trial.limit) }
 }
 
@@ -110,7 +121,7 @@ fn Trial.cause(self) -> Cause {
 }
 
 // Returns the ranges that are stable, and pass every trial.
-fn passing(reduction: Reduction, trials: [Trial], width: Ratio) -> List<Range> {
+fn passing(reduction: Reduction, trials: [Trial], width: Ratio, places: Size?) -> List<Range> {
   require width.sign() > 0
   claim every range in result { is_tight(range.low, width) and is_tight(range.high, width) }
   claim every range in result { is_stable_across(reduction, range) }
@@ -131,20 +142,45 @@ fn passing(reduction: Reduction, trials: [Trial], width: Ratio) -> List<Range> {
     if not tables.all(routh => routh.passes_at(inside)) { continue }
     if not trials.all(trial => trial.passes_at(inside)) { continue }
     range = Range { low: tighten(critical, gap - 1, width), high: tighten(critical, gap, width) }
-    if not range.is_clear(reduction.divisor, tables)
-        or not trials.all(trial => range.keeps_positive(trial.margins)) {
+
+    // A rounded end may lie inside a printed bracket, so the check has to reach that far.
+    fine = if places is some(count) { range.to_cells(count) } else { range }
+    if not fine.is_clear(reduction.divisor, tables)
+        or not trials.all(trial => fine.keeps_positive(trial.margins)) {
       panic("no critical gain is inside a range")
     }
 
     prove every gain: Ratio {
-      if range.holds(gain) { is_stable_at(reduction, gain) }
+      if fine.holds(gain) { is_stable_at(reduction, gain) }
     }
 
-    ranges.push(range)
+    ranges.push(Range { ..range, rounded: places.map(count => fine.round_inward(count)) })
   }
 
   ranges
 }
+
+// Returns the same range, with brackets that are tight enough to settle this many places.
+fn Range.to_cells(self, places: Size) -> Range {
+  step = last_place(places)
+  Range {
+    low: @low.map(end => Endpoint { ..end, root: end.root.to_cell(step) }),
+    high: @high.map(end => Endpoint { ..end, root: end.root.to_cell(step) }),
+  }
+}
+
+fn Range.round_inward(self, places: Size) -> Rounded {
+  step = last_place(places)
+  interval = Interval {
+    low: @low?.root.high.round_up(step),
+    high: @high?.root.low.round_down(step),
+  }
+
+  Rounded { interval, places }
+}
+
+// Returns one unit in the last of this many decimal places.
+fn last_place(places: Size) -> Ratio { Ratio.of(integer(1), integer(10).pow(places)) }
 
 pub fn Range.is_everything(self) -> Bool { @low is none and @high is none }
 

@@ -65,6 +65,16 @@ pub fn Root.to_width(self, width: Ratio, neighbors: [Root]) -> Root {
   }
 }
 
+// Returns the same root, in a bracket that has no multiple of `step` inside it. So its high end
+// rounds up, and its low end rounds down, just as the root does.
+pub fn Root.to_cell(self, step: Ratio) -> Root {
+  require step.sign() > 0
+
+  var fine = copy self
+  fine.narrow_to_cell(step)
+  fine
+}
+
 // Narrows two brackets until there's a space between them. The roots have to differ, or this would
 // never end.
 pub fn Root.separate_from(edit self, edit other: Root) {

@@ -34,6 +34,14 @@ test "a rational root is exact, however wide the request" (top: Positive, bottom
   expect root.is_exact() and root.low == fraction(top, bottom)
 }
 
+test "a cell's ends round as the root does" (square: Positive, parts: Positive) {
+  step = fraction(1, parts)
+  root = root_of([-square, 0, 1], fraction(0, 1), fraction(100, 3)).to_cell(step)
+  scaled = square * parts * parts
+  expect root.low.round_down(step) == fraction(scaled.isqrt(), parts)
+  expect root.high.round_up(step) == fraction((scaled - 1).isqrt() + 1, parts)
+}
+
 expect Root.between(univariate([-2, 0, 1]), fraction(-2, 1), fraction(2, 1)) is none
 
 test "brackets are moved apart in the order of their roots" (square: Positive, other: Positive) {
