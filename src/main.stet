@@ -1,4 +1,5 @@
 // stable-gains [FILE] [--table] [--width WIDTH] [--at GAIN] [--decay RATE] [--damping RATIO]
+//   [--places N]
 //
 // Reads a diagram from the named file, or from standard input, and prints a report on it.
 import cli
@@ -22,9 +23,11 @@ data Options {
   at: Ratio?,                    // run the exact test at this gain, and don't look for ranges
   decay: Rate?,                  // a goal: every root's real part is below -RATE
   damping: Damping?,             // a goal: every root's damping is above RATIO
+  places: Places?,               // repeat each range in decimals, rounded inward to N places
 }
 
 type Width = Ratio where it.sign() > 0, "must be above 0"
+type Places = Int where 0 <= it <= 20
 
 const default_width = Ratio.of_int(1).div(Ratio.of_int(1_000_000))
 
@@ -34,7 +37,8 @@ Options is cli.Cli {
   width as "--width WIDTH",
   at as "--at GAIN",
   decay as "--decay RATE",
-  damping as "--damping RATIO"
+  damping as "--damping RATIO",
+  places as "--places N"
 }
 
 // It's empty if no goal was given.
@@ -94,7 +98,7 @@ fn analyze(drawn: diagram.Diagram, options: Options) -> Outcome {
     return Outcome { sections, has_good_gain: missed is none }
   }
 
-  stable = ranges.stable(reduced, options.width)
+  stable = ranges.stable(reduced, options.width, options.places)
   sections.append(report.stable_ranges(stable, drawn.gain))
   if goal.is_empty() {
     return Outcome { sections, has_good_gain: not stable.is_empty() }
@@ -104,7 +108,7 @@ fn analyze(drawn: diagram.Diagram, options: Options) -> Outcome {
   met = if stable.is_empty() {
     ranges.GoalRanges { ranges: [], hopeless: [] }
   } else {
-    ranges.for_goal(reduced, goal, options.width)
+    ranges.for_goal(reduced, goal, options.width, options.places)
   }
 
   sections.append(report.goal_ranges(goal, met, stable, drawn.gain))

@@ -214,8 +214,15 @@ test "a field of drives is answered quickly, and as the whole diagram's exact te
   field: Field,
 ) {
   drawn = diagram.parse(field.text())
-  outcome =
-    analyze(drawn, Options { file: none, shows_table: false, at: none, decay: none, damping: none })
+  outcome = analyze(drawn, Options {
+    file: none,
+    shows_table: false,
+    at: none,
+    decay: none,
+    damping: none,
+    places: none,
+  })
+
   found = printed_ranges(outcome.sections.join("\n"))
   range = found.first_where(each => each.holds(fraction(0, 1))) else panic("lags are stable")
 
@@ -722,6 +729,221 @@ test "a bad goal exits with 2, and names its option" with scenarios {
       expect refusal.exit_code == 2 and refusal.stdout == ""
       expect refusal.stderr.lines()[0].contains(option)
     }
+  })
+}
+
+test "--places repeats each range in decimals, a goal's too" with scenarios {
+  input = """
+    gain Kp
+    input sun
+    input wind
+    block position = Kp (1 + 1 / (8 s))                                  <- sun - encoder
+    block speed    = 4.2 (1 + 1 / (0.12 s))                              <- position - tacho
+    block notch    = (s^2 + 1.9 s + 355) / (s^2 + 26 s + 355)            <- speed
+    block current  = 1 / (0.004 s + 1)                                   <- notch
+    block motor    = 1 / (0.85 s + 0.11)                                 <- current + wind
+    block tacho    = 1 / (0.01 s + 1)                                    <- motor
+    block mirror   = 355 / (s (s^2 + 0.75 s + 355))                      <- motor
+    block encoder  = (1 - 0.01 s + 0.0000333 s^2) / (1 + 0.01 s + 0.0000333 s^2) <- mirror
+    """
+  stdout = """
+    Characteristic polynomial:
+      113220 s^12 + 76670287 s^11 + 20192536381 s^10 + 2596374804909 s^9 + 158197115085205 s^8 + (49650300000 Kp + 4439635405387550) s^7 - (9430675642500 Kp - 91964875018530000) s^6 - (84537816991250 Kp - 1413896207520000000) s^5 + (145548535986656250 Kp + 14311876313750000000) s^4 + (1514564333220312500 Kp + 62020275000000000000) s^3 + (55478296182968750000 Kp + 441087500000000000000) s^2 + 447998906250000000000 Kp s + 55135937500000000000 Kp
+
+    Stable ranges:
+      0 < Kp < Kp_1
+        0.000 < Kp < 0.767
+
+    Endpoints:
+      at Kp = 0, a root reaches s = 0, so an error never dies away
+      at Kp = Kp_1, the loop oscillates forever
+        76711/100000 < Kp_1 < 767111/1000000
+        0.76711 < Kp_1 < 0.767111
+
+    Ranges with damping above 1/50:
+      Kp_2 < Kp < Kp_3
+        0.350 < Kp < 0.542
+
+    Their endpoints:
+      at Kp = Kp_2, the damping falls to the goal
+        69907/200000 < Kp_2 < 10923/31250
+        0.349535 < Kp_2 < 0.349536
+      at Kp = Kp_3, the damping falls to the goal
+        271023/500000 < Kp_3 < 542047/1000000
+        0.542046 < Kp_3 < 0.542047
+
+    """
+  with_tool(() => {
+    expect run_command("--places 3 --damping 0.02", input: input) == CommandResult { stdout }
+  })
+}
+
+test "--places gives the true digits, and leaves a wide bracket as it is" with scenarios {
+  input = """
+    gain K
+    input target
+
+    block control = K (1 + 1 / s)                  <- target - drive
+    block drive   = 1 / ((s - 1) (s^2 + 4 s + 16)) <- control
+    """
+  stdout = """
+    Characteristic polynomial:
+      s^4 + 3 s^3 + 12 s^2 + (K - 16) s + K
+
+    Stable ranges:
+      K_1 < K < K_2
+        23.32 < K < 35.68
+
+    Endpoints:
+      at K = K_1, the loop oscillates forever
+        233/10 < K_1 < 117/5
+        23.3 < K_1 < 23.4
+      at K = K_2, the loop oscillates forever
+        178/5 < K_2 < 357/10
+        35.6 < K_2 < 35.7
+
+    """
+  with_tool(() => {
+    expect run_command("--places 2 --width 0.1", input: input) == CommandResult { stdout }
+  })
+}
+
+test "--places keeps trailing zeros" with scenarios {
+  input = diagram_text(["amp = K <- r - motor", "motor = 1 / (s^3 + 3 s^2 + 2 s + 0.002) <- amp"])
+  stdout = """
+    Characteristic polynomial:
+      500 s^3 + 1500 s^2 + 1000 s + 500 K + 1
+
+    Stable ranges:
+      -1/500 < K < 2999/500
+        -0.0020 < K < 5.9980
+
+    Endpoints:
+      at K = -1/500 (-0.002), a root reaches s = 0, so an error never dies away
+      at K = 2999/500 (5.998), the loop oscillates forever
+
+    """
+  with_tool(() => {
+    expect run_command("--places 4", input: input) == CommandResult { stdout }
+  })
+}
+
+test "--places rounds a range with one end, and adds nothing to a goal with no range"
+    with scenarios {
+  input = diagram_text([
+    "amp = 3 K <- r - motor",
+    "motor = 1 / (s + 1) <- amp",
+    "meter = 1 / (10 s + 1) <- motor",
+  ])
+  stdout = """
+    Characteristic polynomial:
+      10 s^2 + (30 K + 11) s + 3 K + 1
+
+    Hidden factors:
+      10 s + 1 is out of the gain's reach, and is stable, but MISSES THE GOAL
+
+    Stable ranges:
+      K > -1/3
+        K > -0.33333333333333333333
+
+    Endpoints:
+      at K = -1/3 (-0.3333333...), a root reaches s = 0, so an error never dies away
+
+    Ranges with decay above 1/2:
+      none
+      no gain has enough decay
+
+    """
+  with_tool(() => {
+    expect run_command("--places 20 --decay 0.5", input: input)
+      == CommandResult { exit_code: 1, stdout }
+  })
+}
+
+test "--places 0 has no point" with scenarios {
+  input = diagram_text(["amp = K^2 <- r - motor", "motor = 1 / (s - 3) <- amp"])
+  stdout = """
+    Characteristic polynomial:
+      s + K^2 - 3
+
+    Stable ranges:
+      K < K_1
+        K < -2
+      K > K_2
+        K > 2
+
+    Endpoints:
+      at K = K_1, a root reaches s = 0, so an error never dies away
+        -1732051/1000000 < K_1 < -34641/20000
+        -1.732051 < K_1 < -1.73205
+      at K = K_2, a root reaches s = 0, so an error never dies away
+        34641/20000 < K_2 < 1732051/1000000
+        1.73205 < K_2 < 1.732051
+
+    """
+  with_tool(() => {
+    expect run_command("--places 0", input: input) == CommandResult { stdout }
+  })
+}
+
+test "--places gives zero no minus sign" with scenarios {
+  input = diagram_text(["amp = K <- r - motor", "motor = 1 / (s + 0.001) <- amp"])
+  stdout = """
+    Characteristic polynomial:
+      1000 s + 1000 K + 1
+
+    Stable ranges:
+      K > -1/1000
+        K > 0.00
+
+    Endpoints:
+      at K = -1/1000 (-0.001), a root reaches s = 0, so an error never dies away
+
+    """
+  with_tool(() => {
+    expect run_command("--places 2", input: input) == CommandResult { stdout }
+  })
+}
+
+test "--places adds nothing under every K" with scenarios {
+  input = diagram_text(["amp = K <- r", "motor = 1 / (s + 1) <- amp"])
+  stdout = """
+    Characteristic polynomial:
+      s + 1
+
+    Stable ranges:
+      every K
+
+    """
+  with_tool(() => {
+    expect run_command("--places 2", input: input) == CommandResult { stdout }
+  })
+}
+
+test "--places prints its line even if it's a repeat, or holds no gain" with scenarios {
+  (formula, lines) = each(
+    ("K / (s (s + 1) (s + 2))", "  0 < K < 6\n    0 < K < 6\n"),
+    ("(3 K - 1) (2 - 3 K) / s", "  1/3 < K < 2/3\n    1 < K < 0\n"),
+  )
+  with_tool(() => {
+    outcome = run_command("--places 0", input: diagram_text(["a = {formula} <- r - a"]))
+    expect outcome.exit_code == 0 and outcome.stdout.contains("Stable ranges:\n{lines}\n")
+  })
+}
+
+test "--places changes nothing with --at" with scenarios {
+  command = "mirror --decay 0.5 --at {each(1, 8, 9)}"
+  with_tool(() => {
+    expect run_command("{command} --places 3") == run_command(command)
+  })
+}
+
+test "a bad --places exits with 2, and names the option" with scenarios {
+  with_tool(() => {
+    value = each("1.5", "-1", "21", "1/2", "three", "18446744073709551619")
+    refusal = run_command("{each("mirror", "mirror --at 1")} --places {value}")
+    expect refusal.exit_code == 2 and refusal.stdout == ""
+    expect refusal.stderr.lines()[0].contains("--places")
   })
 }
 

@@ -4,7 +4,7 @@ import ./goal { Limit }
 import ./hidden { Factor, Stability }
 import ./notation
 import ./polynomial { Ring, Univariate }
-import ./ranges { Cause, Endpoint, GoalRanges, Range }
+import ./ranges { Cause, Endpoint, GoalRanges, Range, Rounded }
 import ./ratio { Ratio }
 import ./reduction { Reduction }
 import ./routh { Entry, Table }
@@ -87,7 +87,7 @@ table quantity(limit: Limit) -> Str {
 }
 
 fn range_sections(title: Str, ends_title: Str, found: [Range], names: Names) -> List<Text> {
-  ranges_section = section(title, found.map(range => describe_range(range, names)))
+  ranges_section = section(title, found.flat_map(range => describe_range(range, names)))
   ends = endpoints(found).flat_map(end => describe_endpoint(end, names))
   if ends.is_empty() { [ranges_section] } else { [ranges_section, section(ends_title, ends)] }
 }
@@ -103,7 +103,7 @@ fn endpoints(found: [Range]) -> List<Endpoint> {
   all
 }
 
-// An irrational endpoint goes by a name, so that no rounded number ever stands for a limit.
+// An irrational endpoint goes by a name, so that a range's own line has no rounded number.
 type Names { gain: Str, irrational: List<Endpoint>, first_number: Int }
 
 fn Names.new(found: [Range], gain: Str, first_number: Int) -> Names {
@@ -115,12 +115,30 @@ fn Names.of(self, endpoint: Endpoint) -> Text {
   "{@gain}_{@first_number + at}"
 }
 
-fn describe_range(range: Range, names: Names) -> Text {
-  match (range.low, range.high) {
-    (some(low), some(high)) => "{names.of(low)} < {names.gain} < {names.of(high)}"
-    (some(low), none) => "{names.gain} > {names.of(low)}"
-    (none, some(high)) => "{names.gain} < {names.of(high)}"
-    (none, none) => "every {names.gain}"
+fn describe_range(range: Range, names: Names) -> List<Text> {
+  exact = inequality(
+    range.low.map(end => names.of(end)),
+    names.gain,
+    range.high.map(end => names.of(end)),
+  )
+  if range.rounded is some(rounded) and not range.is_everything() {
+    return [exact, "  {describe_rounded(rounded, names.gain)}"]
+  }
+
+  [exact]
+}
+
+fn describe_rounded(rounded: Rounded, gain: Str) -> Text {
+  (ends, places) = (rounded.interval, rounded.places)
+  inequality(ends.low?.with_places(places), gain, ends.high?.with_places(places))
+}
+
+fn inequality(low_end: Text?, gain: Str, high_end: Text?) -> Text {
+  match (low_end, high_end) {
+    (some(low), some(high)) => "{low} < {gain} < {high}"
+    (some(low), none) => "{gain} > {low}"
+    (none, some(high)) => "{gain} < {high}"
+    (none, none) => "every {gain}"
   }
 }
 
