@@ -2,6 +2,7 @@
 import random
 import server/scenarios { CommandResult, run_command, start_command, write_file }
 import ./helpers { diagram_text, fraction }
+import ./integers { integer }
 import ./model { Link, Sketch, Source, Wish }
 
 const mirror: Str = embed "../examples/mirror.txt"
@@ -149,15 +150,20 @@ test "the printed ranges hold just the gains at which the model settles" (sketch
   })
 }
 
+fn goal_options(wish: Wish) -> Text {
+  var options = ""
+  if wish.decay is some(eighths) { options.add(" --decay {eighths}/8") }
+  if wish.damping is some(eighths) { options.add(" --damping {eighths}/8") }
+  options
+}
+
 test "a goal's printed ranges, and --at, take just the gains that meet it in the model" (
   sketch: Sketch,
   wish: Wish,
 ) with scenarios {
   (parts, goal) = (sketch.parts(), wish.goal())
   if model.is_ill_posed(parts) or goal.is_empty() { return }
-  var options = "--width 1e-9"
-  if wish.decay is some(eighths) { options.add(" --decay {eighths}/8") }
-  if wish.damping is some(eighths) { options.add(" --damping {eighths}/8") }
+  options = "--width 1e-9{goal_options(wish)}"
 
   with_tool(() => {
     input = model.text_of(parts)
@@ -944,6 +950,79 @@ test "a bad --places exits with 2, and names the option" with scenarios {
     refusal = run_command("{each("mirror", "mirror --at 1")} --places {value}")
     expect refusal.exit_code == 2 and refusal.stdout == ""
     expect refusal.stderr.lines()[0].contains("--places")
+  })
+}
+
+// Splits a report into its rounded ranges, and all the rest. Each has to be straight under a line
+// of the same form.
+fn without_rounded(stdout: Str, places: Places) -> (List<PrintedRange>, Text) {
+  var rounded = List<PrintedRange>(), rest = ""
+  lines = stdout.lines()
+  for at, line in lines {
+    if not (line.starts_with("    ") and line.words().has("K")) {
+      rest.add("{line}\n")
+      continue
+    }
+
+    above = lines[at - 1].words().list()
+    for position, word in line.words().list() {
+      if word is "K" | "<" | ">" {
+        expect word == above[position]
+      } else {
+        expect word.cut('.').1?.size == if places > 0 { some(Int(places)) } else { none }
+      }
+    }
+
+    rounded.append(printed_ranges("Stable ranges:\n{line}"))
+  }
+
+  (rounded, rest)
+}
+
+fn tenth_to(power: Size) -> Ratio { Ratio.of(integer(1), integer(10).pow(power)) }
+
+// `inward` is one unit in the last place, with the sign that leads into the range.
+fn expect_rounded(rounded: PrintedEnd?, true_end: PrintedEnd?, inward: Ratio) {
+  expect (rounded is none) == (true_end is none)
+  (number, bracket) = (rounded?.low else return, true_end else return)
+  units = number.sub(bracket.low.midpoint(bracket.high)).div(inward)
+  expect units.sign() >= 0 and units.is_below(fraction(1, 1))
+}
+
+test "--places only adds lines, whose ends are under a unit inside the true ones" (
+  sketch: Sketch,
+  wish: Wish,
+  places: Places,
+) with scenarios {
+  parts = sketch.parts()
+  if model.is_ill_posed(parts) { return }
+  (input, goal) = (model.text_of(parts), goal_options(wish))
+  (unit, hair) = (tenth_to(places), tenth_to(30))
+
+  with_tool(() => {
+    options = "--width {each("10", "1e-6", "1e-25")}{goal}"
+    outcome = run_command("{options} --places {places}", input: input)
+    (rounded, rest) = without_rounded(outcome.stdout, places)
+    expect CommandResult { ..outcome, stdout: rest } == run_command(options, input: input)
+
+    // These brackets have more places, so their midpoints round just as the true ends do.
+    tight = run_command("--width 1e-21{goal}", input: input).stdout
+    var exact = printed_ranges(tight).map(range => (range, List<Limit>()))
+    if not goal.is_empty() {
+      exact.append(printed_ranges(tight, "Ranges with").map(range => (range, wish.goal())))
+    }
+
+    exact.retain(((range, _)) => range.from is not none or range.to is not none)
+    expect rounded.size == exact.size
+    for at, (range, limits) in exact {
+      expect_rounded(rounded[at].from, range.from, unit)
+      expect_rounded(rounded[at].to, range.to, unit.neg())
+      for end in [rounded[at].from, rounded[at].to].filter_map(end => end) {
+        for gain in [end.low.sub(hair), end.low.add(hair)] {
+          if rounded[at].holds(gain) { expect model.meets(parts, limits, gain) }
+        }
+      }
+    }
   })
 }
 

@@ -16,6 +16,8 @@ chain 60 '1 / (s + 1)' > lags
 "$PROGRAM" lags --width 1e-2000 > out
 grep -qxF '  -1 < K < K_1' out
 grep -qE '^    1\.085764461281859600500055240355[0-9]{1900,} < K_1 < 1\.085764461281859600500055240355[0-9]{1900,}$' out
+"$PROGRAM" lags --width 1 --places 20 > out
+grep -qxF '    -1.00000000000000000000 < K < 1.08576446128185960050' out
 
 # Thirty unequal blocks with decimals give a table of huge entries.
 chain 30 '(0.N3 s + 1) / (1.N7 s + 1)' > leads
