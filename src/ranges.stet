@@ -48,7 +48,7 @@ pub fn stable(reduction: Reduction, width: Ratio, places: Size? = none) -> List<
   claim every range in result { is_stable_across(reduction, range) }
   claim every range in result {
     every gain: Ratio {
-      if range.holds(gain) { has_decaying_roots(terms_at(reduction.polynomial, gain)) }
+      if range.offers(gain) { has_decaying_roots(terms_at(reduction.polynomial, gain)) }
     }
   } by {
     criterion.passing_means_decay(terms_at(reduction.polynomial, gain))
@@ -70,7 +70,7 @@ pub fn for_goal(
   claim every range in result.ranges { is_tight(range.low, width) and is_tight(range.high, width) }
   claim every range in result.ranges {
     every gain: Ratio {
-      if range.holds(gain) { meets_goal_at(reduction, goal, gain) }
+      if range.offers(gain) { meets_goal_at(reduction, goal, gain) }
     }
   }
 
@@ -162,6 +162,10 @@ fn passing(reduction: Reduction, trials: [Trial], width: Ratio, places: Size?) -
 
 // Returns the same range, with brackets that are tight enough to settle this many places.
 fn Range.to_cells(self, places: Size) -> Range {
+  claim every gain: Ratio {
+    if @holds(gain) { result.holds(gain) }
+  }
+
   step = last_place(places)
   Range {
     low: @low.map(end => Endpoint { ..end, root: end.root.to_cell(step) }),
@@ -170,12 +174,12 @@ fn Range.to_cells(self, places: Size) -> Range {
 }
 
 fn Range.round_inward(self, places: Size) -> Rounded {
-  step = last_place(places)
-  interval = Interval {
-    low: @low?.root.high.round_up(step),
-    high: @high?.root.low.round_down(step),
+  claim every gain: Ratio {
+    if result.interval.holds(gain) { @holds(gain) }
   }
 
+  step = last_place(places)
+  interval = Interval { low: @low?.root.round_up(step), high: @high?.root.round_down(step) }
   Rounded { interval, places }
 }
 
@@ -184,30 +188,34 @@ fn last_place(places: Size) -> Ratio { Ratio.of(integer(1), integer(10).pow(plac
 
 pub fn Range.is_everything(self) -> Bool { @low is none and @high is none }
 
-// Says that the report shows this gain to be in the range. That leaves out an exact end, and takes
-// in the inner end of a bracket.
+// Says that the endpoints show this gain to be in the range. That leaves out an exact end, and
+// takes in the inner end of a bracket.
 pub spec fn Range.holds(self, gain: Ratio) -> Bool {
-  is_above_low = @low is not some(end)
-    or (lies_below(end.root.low, gain) and not lies_below(gain, end.root.high))
-  is_below_high = @high is not some(end)
-    or (lies_below(gain, end.root.high) and not lies_below(end.root.low, gain))
-  is_above_low and is_below_high
+  (@low is not some(end) or end.root.is_below(gain))
+    and (@high is not some(end) or end.root.is_above(gain))
+}
+
+// Says that the report shows this gain to be in the range, on its own line or on the rounded one.
+pub spec fn Range.offers(self, gain: Ratio) -> Bool {
+  @holds(gain) or (@rounded is some(rounded) and rounded.interval.holds(gain))
 }
 
 pub spec fn is_stable_across(reduction: Reduction, range: Range) -> Bool {
   every gain: Ratio {
-    if range.holds(gain) { is_stable_at(reduction, gain) }
+    if range.offers(gain) { is_stable_at(reduction, gain) }
   }
 }
 
 spec fn is_positive_across(margins: [Univariate], range: Range) -> Bool {
   every gain: Ratio {
-    if range.holds(gain) { are_positive_at(margins, gain) }
+    if range.offers(gain) { are_positive_at(margins, gain) }
   }
 }
 
 fn Range.keeps_positive(self, margins: [Univariate]) -> Bool {
-  claim if result { is_positive_across(margins, self) }
+  claim every gain: Ratio {
+    if result and @holds(gain) { are_positive_at(margins, gain) }
+  }
 
   margins.all(margin => @keeps_sign(margin, 1))
 }

@@ -36,6 +36,12 @@ pub spec fn lies_below(a: Ratio, b: Ratio) -> Bool {
   a.numerator.value() * b.denominator.value() < b.numerator.value() * a.denominator.value()
 }
 
+// If a <= b <= c and either of those is strict, a < c.
+pub proof fn order_chains(a: Ratio, b: Ratio, c: Ratio) {
+  claim if not lies_below(b, a) and lies_below(b, c) { lies_below(a, c) }
+  claim if lies_below(a, b) and not lies_below(c, b) { lies_below(a, c) }
+}
+
 // Says that high - low <= width.
 pub spec fn spans_at_most(low: Ratio, high: Ratio, width: Ratio) -> Bool {
   gap = high.numerator.value() * low.denominator.value()

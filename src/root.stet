@@ -37,6 +37,26 @@ pub fn Root.between(polynomial: Univariate, low: Ratio, high: Ratio) -> Root? {
 
 pub fn Root.is_exact(self) -> Bool { @low == @high }
 
+// Says that the bracket shows the root to be below x.
+pub spec fn Root.is_below(self, x: Ratio) -> Bool {
+  lies_below(@low, x) and not lies_below(x, @high)
+}
+
+pub spec fn Root.is_above(self, x: Ratio) -> Bool {
+  lies_below(x, @high) and not lies_below(@low, x)
+}
+
+// Says that this bracket lies within the other, and is of the same polynomial.
+pub spec fn Root.narrows(self, wide: Root) -> Bool {
+  @polynomial == wide.polynomial
+    and every x: Ratio {
+      if wide.is_below(x) { @is_below(x) }
+    }
+    and every x: Ratio {
+      if wide.is_above(x) { @is_above(x) }
+    }
+}
+
 // Returns the root exactly if it's rational. Otherwise returns it between two neighboring decimals,
 // which are no more than `width` apart. They have the fewest places that leave out the `neighbors`,
 // so those have to be at least as near as any other root of its polynomial.
@@ -69,10 +89,36 @@ pub fn Root.to_width(self, width: Ratio, neighbors: [Root]) -> Root {
 // rounds up, and its low end rounds down, just as the root does.
 pub fn Root.to_cell(self, step: Ratio) -> Root {
   require step.sign() > 0
+  claim result.narrows(self)
 
   var fine = copy self
   fine.narrow_to_cell(step)
   fine
+}
+
+// Returns the smallest multiple of `step` that's at or above the whole bracket.
+pub fn Root.round_up(self, step: Ratio) -> Ratio {
+  require step.sign() > 0
+  claim every x: Ratio {
+    if lies_below(result, x) { @is_below(x) }
+  } by {
+    ratio.order_chains(@high, result, x)
+    ratio.order_chains(@low, @high, x)
+  }
+
+  @high.round_up(step)
+}
+
+pub fn Root.round_down(self, step: Ratio) -> Ratio {
+  require step.sign() > 0
+  claim every x: Ratio {
+    if lies_below(x, result) { @is_above(x) }
+  } by {
+    ratio.order_chains(x, result, @low)
+    ratio.order_chains(x, @low, @high)
+  }
+
+  @low.round_down(step)
 }
 
 // Narrows two brackets until there's a space between them. The roots have to differ, or this would
@@ -84,7 +130,7 @@ pub fn Root.separate_from(edit self, edit other: Root) {
 }
 
 fn Root.halve(edit self) {
-  claim @polynomial == old @polynomial
+  claim @narrows(old self)
 
   @cut(@low.midpoint(@high))
 }
@@ -106,7 +152,7 @@ fn Root.find_if_rational(edit self) {
 
 // Narrows the bracket until it has no multiple of `step` inside it.
 fn Root.narrow_to_cell(edit self, step: Ratio) {
-  claim @polynomial == old @polynomial
+  claim @narrows(old self)
 
   // Near a simple root the secant doubles the known digits each time. So each good guess is trusted
   // with twice as many bits, and each bad one with half as many (Abbott's quadratic refinement).
@@ -140,7 +186,7 @@ fn Root.secant_offset(self, margin: Ratio) -> Ratio {
 
 // Keeps the side of `point` that has the root. Any point is safe, so guesses need no proof.
 fn Root.cut(edit self, point: Ratio) {
-  claim @polynomial == old @polynomial
+  claim @narrows(old self)
 
   if not (@low.is_below(point) and point.is_below(@high)) { return }
   sign = sign_at(@polynomial, point)
