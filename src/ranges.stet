@@ -11,6 +11,7 @@
 // touches the limit.
 //
 // The search isn't proved, so each range that it finds has to pass a check that is.
+import big
 import ./criterion { has_decaying_roots }
 import ./evaluation { are_positive_at, sign_at, terms_at, value_at }
 import ./goal { Limit }
@@ -43,6 +44,7 @@ type Boundary { cause: Cause, polynomial: Univariate }
 pub fn stable(reduction: Reduction, width: Ratio, places: Size? = none) -> List<Range> {
   require width.sign() > 0
   claim every range in result { is_tight(range.low, width) and is_tight(range.high, width) }
+  claim every range in result { range.is_rounded_to(places) }
 
   // Every gain inside a range passes the exact test, and so nothing grows or oscillates there.
   claim every range in result { is_stable_across(reduction, range) }
@@ -68,6 +70,7 @@ pub fn for_goal(
 ) -> GoalRanges {
   require width.sign() > 0
   claim every range in result.ranges { is_tight(range.low, width) and is_tight(range.high, width) }
+  claim every range in result.ranges { range.is_rounded_to(places) }
   claim every range in result.ranges {
     every gain: Ratio {
       if range.offers(gain) { meets_goal_at(reduction, goal, gain) }
@@ -124,6 +127,7 @@ fn Trial.cause(self) -> Cause {
 fn passing(reduction: Reduction, trials: [Trial], width: Ratio, places: Size?) -> List<Range> {
   require width.sign() > 0
   claim every range in result { is_tight(range.low, width) and is_tight(range.high, width) }
+  claim every range in result { range.is_rounded_to(places) }
   claim every range in result { is_stable_across(reduction, range) }
   claim every range in result {
     every trial in trials { is_positive_across(trial.margins, range) }
@@ -184,7 +188,11 @@ fn Range.round_inward(self, places: Size) -> Rounded {
 }
 
 // Returns one unit in the last of this many decimal places.
-fn last_place(places: Size) -> Ratio { Ratio.of(integer(1), integer(10).pow(places)) }
+fn last_place(places: Size) -> Ratio {
+  claim is_last_place(result, places)
+
+  Ratio.of(integer(1), integer(10).pow(places))
+}
 
 pub fn Range.is_everything(self) -> Bool { @low is none and @high is none }
 
@@ -198,6 +206,28 @@ pub spec fn Range.holds(self, gain: Ratio) -> Bool {
 // Says that the report shows this gain to be in the range, on its own line or on the rounded one.
 pub spec fn Range.offers(self, gain: Ratio) -> Bool {
   @holds(gain) or (@rounded is some(rounded) and rounded.interval.holds(gain))
+}
+
+// Says that the range is rounded just if `places` is given, and that each rounded end is less than
+// one unit in its last place from the true end.
+pub spec fn Range.is_rounded_to(self, places: Size?) -> Bool {
+  rounded = @rounded else return places is none
+  places == rounded.places
+    and is_near(rounded.interval.low, @low, rounded.places)
+    and is_near(rounded.interval.high, @high, rounded.places)
+}
+
+spec fn is_near(number: Ratio?, end: Endpoint?, places: Size) -> Bool {
+  match (number, end) {
+    (some(x), some(endpoint)) => any fine: Root, unit: Ratio {
+      is_last_place(unit, places) and fine.narrows(endpoint.root) and fine.is_near(x, unit)
+    }
+    else => number is none and end is none
+  }
+}
+
+spec fn is_last_place(unit: Ratio, places: Size) -> Bool {
+  unit.numerator.value() * big.power(10, places) == unit.denominator.value()
 }
 
 pub spec fn is_stable_across(reduction: Reduction, range: Range) -> Bool {

@@ -1,4 +1,6 @@
 // Exact fractions of any size.
+part proofs/ratio
+
 import big { Integer }
 import ./integers { exact_quotient, integer }
 
@@ -36,18 +38,20 @@ pub spec fn lies_below(a: Ratio, b: Ratio) -> Bool {
   a.numerator.value() * b.denominator.value() < b.numerator.value() * a.denominator.value()
 }
 
-// If a <= b <= c and either of those is strict, a < c.
-pub proof fn order_chains(a: Ratio, b: Ratio, c: Ratio) {
-  claim if not lies_below(b, a) and lies_below(b, c) { lies_below(a, c) }
-  claim if lies_below(a, b) and not lies_below(c, b) { lies_below(a, c) }
-}
-
 // Says that high - low <= width.
 pub spec fn spans_at_most(low: Ratio, high: Ratio, width: Ratio) -> Bool {
   gap = high.numerator.value() * low.denominator.value()
     - low.numerator.value() * high.denominator.value()
   gap * width.denominator.value()
     <= width.numerator.value() * low.denominator.value() * high.denominator.value()
+}
+
+// Says that high - low < width.
+pub spec fn spans_less(low: Ratio, high: Ratio, width: Ratio) -> Bool {
+  gap = high.numerator.value() * low.denominator.value()
+    - low.numerator.value() * high.denominator.value()
+  gap * width.denominator.value()
+    < width.numerator.value() * low.denominator.value() * high.denominator.value()
 }
 
 pub fn is_span_at_most(low: Ratio, high: Ratio, width: Ratio) -> Bool {
@@ -63,6 +67,10 @@ pub fn Ratio.neg(self) -> Ratio {
 }
 
 pub fn Ratio.add(self, other: Ratio) -> Ratio {
+  // Taking `other` from the result leaves this number.
+  claim excess(result, 1, other) * @denominator.value()
+    == @numerator.value() * other.denominator.value() * result.denominator.value()
+
   Ratio.of(
     @numerator.mul(other.denominator).add(other.numerator.mul(@denominator)),
     @denominator.mul(other.denominator),
@@ -86,21 +94,48 @@ pub fn Ratio.midpoint(self, other: Ratio) -> Ratio { @add(other).div(Ratio.of_in
 // Returns the largest multiple of `step` that isn't above this number.
 pub fn Ratio.round_down(self, step: Ratio) -> Ratio {
   require step.sign() > 0
-  claim not lies_below(self, result)
+  claim not lies_below(self, result) and spans_less(result, self, step)
+  claim excess(result, whole_steps(self, step), step) == 0
 
   (top, bottom) = (@numerator.mul(step.denominator), @denominator.mul(step.numerator))
   steps = (top.div_rem_floor(bottom) else panic("a denominator is positive")).quotient
   rounded = Ratio.of(steps.mul(step.numerator), step.denominator)
   proof mul_monotonic(steps.value() * bottom.value(), top.value(), rounded.denominator.value())
+  prove steps.value() == whole_steps(self, step)
+  prove excess(rounded, steps.value(), step) == 0
+  proof cell_is_one_step(rounded, self, steps.value(), step)
   rounded
 }
 
 // Returns the smallest multiple of `step` that isn't below this number.
 pub fn Ratio.round_up(self, step: Ratio) -> Ratio {
   require step.sign() > 0
-  claim not lies_below(result, self)
+  claim not lies_below(result, self) and spans_less(self, result, step)
+  claim every low: Ratio {
+    if shares_cell(low, self, step) { spans_at_most(low, result, step) }
+  } by {
+    prove -whole_steps(@neg(), step) <= whole_steps(low, step) + 1
+    multiples_keep_order(result, -whole_steps(@neg(), step), whole_steps(low, step) + 1, step)
+    cell_is_one_step(low, result, whole_steps(low, step), step)
+  }
 
   @neg().round_down(step).neg()
+}
+
+// Returns the smallest multiple of `step` that's above this number.
+pub fn Ratio.next_multiple(self, step: Ratio) -> Ratio {
+  require step.sign() > 0
+  spec count = whole_steps(self, step) + 1
+  claim excess(result, count, step) == 0 and whole_steps(result, step) == count
+  claim lies_below(self, result)
+
+  below = @round_down(step)
+  next = below.add(step)
+  prove excess(next, count, step) * below.denominator.value()
+    == excess(below, count - 1, step) * next.denominator.value()
+  prove excess(next, count, step) == 0
+  proof excess_gives_side(self, next, count, step)
+  next
 }
 
 pub Ratio is Shown, FromText {

@@ -2,7 +2,7 @@
 import ./evaluation { scaled_value_at, sign_at, value_at }
 import ./integers { integer }
 import ./polynomial { Univariate }
-import ./ratio { Ratio, is_span_at_most, lies_below, spans_at_most }
+import ./ratio { Ratio, is_span_at_most, lies_below, spans_at_most, spans_less, whole_steps }
 
 pub type Root {
   pub readonly polynomial: Univariate,
@@ -57,6 +57,15 @@ pub spec fn Root.narrows(self, wide: Root) -> Bool {
     }
 }
 
+// Says that the bracket shows the root to be less than `step` from x, either way.
+pub spec fn Root.is_near(self, x: Ratio, step: Ratio) -> Bool {
+  (not lies_below(x, @high) and spans_at_most(@low, x, step) and spans_less(@high, x, step))
+    or (not lies_below(@low, x) and spans_at_most(x, @high, step) and spans_less(x, @low, step))
+}
+
+// Says that the bracket has no multiple of `step` inside it.
+pub spec fn Root.fits_cell(self, step: Ratio) -> Bool { ratio.shares_cell(@low, @high, step) }
+
 // Returns the root exactly if it's rational. Otherwise returns it between two neighboring decimals,
 // which are no more than `width` apart. They have the fewest places that leave out the `neighbors`,
 // so those have to be at least as near as any other root of its polynomial.
@@ -89,7 +98,7 @@ pub fn Root.to_width(self, width: Ratio, neighbors: [Root]) -> Root {
 // rounds up, and its low end rounds down, just as the root does.
 pub fn Root.to_cell(self, step: Ratio) -> Root {
   require step.sign() > 0
-  claim result.narrows(self)
+  claim result.narrows(self) and result.fits_cell(step)
 
   var fine = copy self
   fine.narrow_to_cell(step)
@@ -99,6 +108,7 @@ pub fn Root.to_cell(self, step: Ratio) -> Root {
 // Returns the smallest multiple of `step` that's at or above the whole bracket.
 pub fn Root.round_up(self, step: Ratio) -> Ratio {
   require step.sign() > 0
+  claim if @fits_cell(step) { @is_near(result, step) }
   claim every x: Ratio {
     if lies_below(result, x) { @is_below(x) }
   } by {
@@ -111,6 +121,7 @@ pub fn Root.round_up(self, step: Ratio) -> Ratio {
 
 pub fn Root.round_down(self, step: Ratio) -> Ratio {
   require step.sign() > 0
+  claim if @fits_cell(step) { @is_near(result, step) }
   claim every x: Ratio {
     if lies_below(x, result) { @is_above(x) }
   } by {
@@ -118,7 +129,9 @@ pub fn Root.round_down(self, step: Ratio) -> Ratio {
     ratio.order_chains(x, @low, @high)
   }
 
-  @low.round_down(step)
+  rounded = @low.round_down(step)
+  proof ratio.cell_is_one_step(rounded, @high, whole_steps(@low, step), step)
+  rounded
 }
 
 // Narrows two brackets until there's a space between them. The roots have to differ, or this would
@@ -153,6 +166,7 @@ fn Root.find_if_rational(edit self) {
 // Narrows the bracket until it has no multiple of `step` inside it.
 fn Root.narrow_to_cell(edit self, step: Ratio) {
   claim @narrows(old self)
+  claim if step.sign() > 0 { @fits_cell(step) }
 
   // Near a simple root the secant doubles the known digits each time. So each good guess is trusted
   // with twice as many bits, and each bad one with half as many (Abbott's quadratic refinement).
@@ -170,7 +184,12 @@ fn Root.narrow_to_cell(edit self, step: Ratio) {
     }
   }
 
-  @cut(@low.round_down(step).add(step))
+  // The bracket now has room for just one multiple.
+  spec count = whole_steps(@low, step) + 1
+  multiple = @low.next_multiple(step)
+  proof ratio.cell_is_one_step(@low, @high, count, step)
+  proof ratio.excess_gives_side(@high, multiple, count, step)
+  @cut(multiple)
 }
 
 // Returns how far above `low` the line through both ends crosses zero, as a multiple of `margin`.
@@ -187,6 +206,12 @@ fn Root.secant_offset(self, margin: Ratio) -> Ratio {
 // Keeps the side of `point` that has the root. Any point is safe, so guesses need no proof.
 fn Root.cut(edit self, point: Ratio) {
   claim @narrows(old self)
+  claim if lies_below(old @low, point) and lies_below(point, old @high) {
+    (@low == point and (@high == point or @high == old @high))
+      or (@low == old @low and @high == point)
+  } else {
+    self == old self
+  }
 
   if not (@low.is_below(point) and point.is_below(@high)) { return }
   sign = sign_at(@polynomial, point)
