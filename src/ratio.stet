@@ -102,7 +102,6 @@ pub fn Ratio.round_down(self, step: Ratio) -> Ratio {
   rounded = Ratio.of(steps.mul(step.numerator), step.denominator)
   proof mul_monotonic(steps.value() * bottom.value(), top.value(), rounded.denominator.value())
   prove steps.value() == whole_steps(self, step)
-  prove excess(rounded, steps.value(), step) == 0
   proof cell_is_one_step(rounded, self, steps.value(), step)
   rounded
 }
@@ -133,7 +132,6 @@ pub fn Ratio.next_multiple(self, step: Ratio) -> Ratio {
   next = below.add(step)
   prove excess(next, count, step) * below.denominator.value()
     == excess(below, count - 1, step) * next.denominator.value()
-  prove excess(next, count, step) == 0
   proof excess_gives_side(self, next, count, step)
   next
 }

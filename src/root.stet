@@ -111,9 +111,6 @@ pub fn Root.round_up(self, step: Ratio) -> Ratio {
   claim if @fits_cell(step) { @is_near(result, step) }
   claim every x: Ratio {
     if lies_below(result, x) { @is_below(x) }
-  } by {
-    ratio.order_chains(@high, result, x)
-    ratio.order_chains(@low, @high, x)
   }
 
   @high.round_up(step)
@@ -124,9 +121,6 @@ pub fn Root.round_down(self, step: Ratio) -> Ratio {
   claim if @fits_cell(step) { @is_near(result, step) }
   claim every x: Ratio {
     if lies_below(x, result) { @is_above(x) }
-  } by {
-    ratio.order_chains(x, result, @low)
-    ratio.order_chains(x, @low, @high)
   }
 
   rounded = @low.round_down(step)

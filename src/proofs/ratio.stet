@@ -1,11 +1,5 @@
-// How fractions lie among each other, and among the multiples of a step.
+// How fractions lie among the multiples of a step.
 part of ratio
-
-// If a <= b <= c and either of those is strict, a < c.
-pub proof fn order_chains(a: Ratio, b: Ratio, c: Ratio) {
-  claim if not lies_below(b, a) and lies_below(b, c) { lies_below(a, c) }
-  claim if lies_below(a, b) and not lies_below(c, b) { lies_below(a, c) }
-}
 
 // It has the sign of x - count·step.
 pub spec fn excess(x: Ratio, count: Int, step: Ratio) -> Int {
@@ -47,8 +41,6 @@ pub proof fn cell_is_one_step(low: Ratio, high: Ratio, count: Int, step: Ratio) 
 pub proof fn multiples_keep_order(x: Ratio, count: Int, other: Int, step: Ratio) {
   require step.sign() > 0, excess(x, count, step) == 0
   claim excess(x, other, step).sign() == (count - other).sign()
-
-  prove excess(x, other, step) == (count - other) * (step.numerator.value() * x.denominator.value())
 }
 
 // A number's excess says which side of the multiple it's on.
