@@ -54,6 +54,7 @@ With no file, or `-`, the diagram is read from standard input.
 | `--at GAIN` | Runs the exact test at one gain, in place of finding the ranges. |
 | `--decay RATE` | Sets a goal: every root's real part is below -RATE. RATE is above 0. |
 | `--damping RATIO` | Sets a goal: every root's damping is above RATIO, which is between 0 and 1. |
+| `--places N` | Repeats each range in decimals, rounded inward to N places. N is from 0 to 20. |
 
 The exit code is 0 if some gain (with `--at`, that gain) is stable and meets any goal, 1 if not, 2
 for a wrong option or diagram, and 3 if the output couldn't be written.
@@ -137,6 +138,27 @@ about 3 seconds, and one of order 30 about 40. The gain in several places in one
 five loops of order 12 take under 2 seconds if it's in two blocks of each, and up to 30 if it's in
 every block. `--at` stays quick for all of these.
 
+## Ranges in plain decimals
+`--places N` adds a line under each range that has an end, stable or a goal's. The digits are those
+of the true endpoints, whatever `--width` is. Nothing else in the report changes.
+
+    tmp/stable-gains examples/mirror.txt --decay 0.5 --damping 0.7 --places 3
+    ...
+    Stable ranges:
+      0 < K < 26/3
+        0.000 < K < 8.666
+    ...
+    Ranges with decay above 1/2 and damping above 7/10:
+      111/320 < K < K_1
+        0.347 < K < 0.772
+
+**Ends are rounded into the range, and not to the nearest,** so every gain between them is safe.
+Rounding 26/3 to 8.667 would take in gains that aren't stable. As in any range, the ends themselves
+are left out: 0.000 isn't stable here.
+
+If a range is too narrow for N places, its rounded ends meet or cross, and the line holds no gain.
+With `--places 0`, the goal's line above is `1 < K < 0`. Ask for more places to see such a range.
+
 ## How far to trust it
 The proofs are about every gain that's a fraction, which is every gain that you can type. They say
 what an answer is, and not that one always comes. Those about stability start from the
@@ -171,6 +193,9 @@ characteristic polynomial: that it's the polynomial of your diagram is proved on
   the gain are whole numbers, which fixes all its terms.
 - A factor that's found to cancel is marked NOT STABLE or MISSES THE GOAL, unless it meets the goal
   at every gain.
+- With `--places`, every range is rounded. Whatever the width, each rounded end is less than one
+  unit in its last place from the exact endpoint, or from a root of the endpoint's polynomial inside
+  its bracket. That a bracket has only one such root is only tested, and so is writing the digits.
 
 **Checked on every run,** by checks that are proved. If one failed, the program would crash, or in
 rare cases run forever, but it wouldn't print the range.
@@ -179,6 +204,8 @@ rare cases run forever, but it wouldn't print the range.
   the inner end of the bracket, and includes it. It says nothing about the gains inside a bracket.
 - Every gain inside a goal's range meets the goal by the same test as `--at`, and so is stable. This
   too covers the whole range, and a bracket's inner end.
+- With `--places`, both checks cover every gain inside a rounded range too, even where that reaches
+  into a bracket.
 - Each bracket is no wider than was asked for, and the polynomial that defines its endpoint changes
   sign across it. An exact endpoint is a root of that polynomial. That it's the right polynomial,
   and the right root, is only tested.
@@ -205,5 +232,6 @@ src/model.tests.
   choice between a hidden factor's warnings, and the warning on the factor out of the gain's reach.
 - An ill-posed loop is refused, whatever comes before or after it.
 - Every line of the diagram counts, and numbers and formulas are read exactly.
+- `--places` only adds its lines, and changes nothing else in the report.
 - The whole report is printed, with the right exit code. Its ranges are the ones that were checked,
   at the width that you gave.

@@ -926,6 +926,15 @@ test "--places adds nothing under every K" with scenarios {
   })
 }
 
+test "--places doesn't round to the nearest, which would take in unstable gains" with scenarios {
+  with_tool(() => {
+    expect run_command("mirror --at 8.6668").exit_code == 1
+    stdout = run_command("mirror --decay 0.5 --damping 0.7 --places 3").stdout
+    expect stdout.contains("  0 < K < 26/3\n    0.000 < K < 8.666\n")
+    expect stdout.contains("  111/320 < K < K_1\n    0.347 < K < 0.772\n")
+  })
+}
+
 test "--places prints its line even if it's a repeat, or holds no gain" with scenarios {
   (formula, lines) = each(
     ("K / (s (s + 1) (s + 2))", "  0 < K < 6\n    0 < K < 6\n"),
