@@ -160,42 +160,38 @@ If a range is too narrow for N places, its rounded ends meet or cross, and the l
 With `--places 0`, the goal's line above is `1 < K < 0`. Ask for more places to see such a range.
 
 ## How far to trust it
-The proofs are about every gain that's a fraction, which is every gain that you can type. They say
-what an answer is, and not that one always comes. Those about stability start from the
-characteristic polynomial: that it's the polynomial of your diagram is proved only in part.
+The proofs cover every gain that's a fraction, which is every gain that you can type. They say what
+an answer is, and not that one always comes. All the rules below share two gaps:
+- They start from the polynomials that the program found, for the whole diagram and for each group.
+  Getting those from your file is only tested, but for one step: each block's equation is proved to
+  say what the block says, with every wire counted.
+- They end at the answer that the program worked out. The words and digits that it's printed in,
+  and the exit code, are only tested.
 
 **Proved.**
-- The exact test passes a gain just when the polynomial meets Routh's criterion there, and no
-  block's divisor (see below) is zero. Up to the third order, the criterion is proved to
-  come to the familiar rules on the coefficients.
+- A gain passes the *exact test*, which `--at` runs, just when the polynomial meets Routh's
+  criterion there and no block was found to divide by zero. Finding the gains at which a formula
+  divides by zero is only tested.
 - At a gain that passes, every root has a negative real part. So nothing grows, drifts or
-  oscillates forever, at any frequency, rational or not.
-- At every gain, the first column of the symbolic Routh table gives the verdict of Routh's
-  criterion. That's the table as it's stored. Putting it in lowest terms for `--table` is only
-  tested.
-- Wherever every group's polynomial meets Routh's criterion, so does the whole diagram's.
-- Each equation that's built from the diagram says what its block says, with every wire counted,
-  even two from the same block. Reading the diagram, splitting it into groups and taking their
-  equations' determinants are only tested.
-- A block's divisor is zero at the gains that make its formula divide by zero, and every block's is
-  taken into account. Working it out from the formula is only tested.
-- Wherever a block's output comes to another block, by however long a path, the two are searched
-  for a factor that cancels, and so is each block by itself. A factor that's found is in the report,
-  whatever the options. It's marked NOT STABLE unless it passes the exact test at every gain. The
-  search for two polynomials' common factor is only tested, and it doesn't look for a zero and a
-  pole that meet at just one gain.
-- `--at` finds that a gain meets a goal just when it passes the exact test, and each group's
-  polynomial passes the criterion for each part. So every gain that meets a goal is stable. For
-  decay that's Routh's criterion, on the polynomial with its roots moved right by RATE. For damping
-  it's a Sturm chain, which up to the second order is proved to come to the textbook's rule.
-- At a gain that meets a goal, every root of every group has a damping above RATIO, and every moved
-  root has a negative real part. The moved polynomial is proved to be the right one wherever s and
-  the gain are whole numbers, which fixes all its terms.
-- A factor that's found to cancel is marked NOT STABLE or MISSES THE GOAL, unless it meets the goal
-  at every gain.
-- With `--places`, every range is rounded. Whatever the width, each rounded end is less than one
-  unit in its last place from the exact endpoint, or from a root of the endpoint's polynomial inside
-  its bracket. That a bracket has only one such root is only tested, and so is writing the digits.
+  oscillates forever, at any frequency.
+- At every gain, the first column of the Routh table gives the verdict of Routh's criterion. Turning
+  the table into the textbook's form for `--table` is only tested.
+- Wherever every group meets Routh's criterion, so does the whole diagram.
+- `--at` finds that a gain meets a goal just when it passes the exact test, and every group passes
+  the criterion for each part of the goal. So every gain that meets a goal is stable.
+- At a gain that meets a goal, every root of every group has the damping and the decay that you
+  asked for. For decay, the proof moves the roots right by RATE, and shows that they're still
+  stable.
+- The criteria give the textbook's rules on the coefficients: those for stability up to the third
+  order, and those for damping up to the second.
+- Each block is searched for a factor that cancels, and so is each pair in which one feeds the
+  other, by however long a path. What's found is in the report, whatever the options. That the
+  search finds what cancels is only tested, and it doesn't look for a zero and a pole that meet at
+  just one gain.
+- A cancelled factor that's listed without NOT STABLE is stable at every gain. If it isn't marked
+  MISSES THE GOAL either, it meets the goal at every gain.
+- Whatever the width, each end that `--places` rounds is less than one unit in its last place from
+  the endpoint that was found. That a bracket holds just one such endpoint is only tested.
 
 **Checked on every run,** by checks that are proved. If one failed, the program would crash, or in
 rare cases run forever, but it wouldn't print the range.
@@ -215,9 +211,9 @@ wired in any way. They're compared with a plain model that works by Mason's rule
 src/model.tests.
 - The polynomial is the diagram's, so it keeps each factor that cancels, and no gain is stable if it
   makes a block divide by zero.
-- No stable gain is left out of the ranges. That relies on Orlando's formula and Descartes' rule of
-  signs to find each gain where the verdict could change. So does the belief that the checks above
-  never fail.
+- No stable gain is left out of the ranges, so `none` means that there's none. That relies on
+  Orlando's formula and Descartes' rule of signs to find each gain where the verdict could change.
+  So does the belief that the checks above never fail.
 - Working group by group gives the ranges and causes that one table for the whole diagram would, and
   the same brackets, unless those would be tighter than was asked for.
 - Routh's criterion passes every polynomial whose roots all have negative real parts.
@@ -234,4 +230,4 @@ src/model.tests.
 - Every line of the diagram counts, and numbers and formulas are read exactly.
 - `--places` only adds its lines, and changes nothing else in the report.
 - The whole report is printed, with the right exit code. Its ranges are the ones that were checked,
-  at the width that you gave.
+  at the width and places that you gave.
