@@ -60,3 +60,62 @@ README.md or NOTES.md names each of these, so they aren't counted as bugs. I saw
   the report piped back in.
 - One loop of order 50, loops of 200 blocks, 16-digit coefficients, time constants from 1e-9 to 1e3,
   `--width 1e-1000`, and fields of up to 300 drives. The times in README.md that I tried hold.
+
+## 2027-01-08, at 15611bd
+A second review of the same code, which looks where the first didn't. I found no wrong answer and no
+crash. One more thing takes minutes where seconds would do.
+
+### Bugs
+1. **A loop of order 16 takes seven minutes if it's drawn in state-space form.** A wire has no
+   weight, so each entry of the matrix gets a block that's just a number. That makes 273 blocks:
+
+       n=16
+       { echo "gain K"
+         echo "block amp = K <- -x$n"
+         for i in $(seq $n); do
+           sum=; [ $i = 1 ] && sum=amp
+           for j in $(seq $n); do
+             echo "block a${i}_$j = 0.$((101 + (37 * i * i * j + 91 * j * j) % 899)) <- x$j"
+             sum="$sum - a${i}_$j"
+           done
+           echo "block x$i = 1 / (s + 5) <- $sum"
+         done
+       } > states
+
+   - Input: `stable-gains states`.
+   - Right answer: stable for K below about 73.39457, in seconds at most. The gain is in one place,
+     and README.md says that with three-digit decimals a loop of order 20 takes a fraction of a
+     second. The same plant written as one block gets the same report, byte for byte, in under
+     0.1 s, and SymPy finds that block from the matrix in under 0.1 s.
+   - What it did: it printed that report after 430 s. With n = 10 it takes 3.6 s, with 12 it takes
+     22 s, and with 14 it takes 108 s. `--at 1` is no quicker: 108 s with n = 14.
+
+### For the owner to decide
+README.md or NOTES.md names each of these, and the first review doesn't list them. I saw each one.
+- **`--table` holds up the whole report on a small field.** The first 20 drives of the first
+  review's `field` take under 0.1 s. With `--table`, nothing had been printed when I stopped it at
+  300 s. SPEC.md puts the table at the center. Would one for each group do?
+- **A gain that settles can be called not stable.** With K as a delay, in Padé's form,
+  `block a = (2 - K s) / ((2 + K s) (s + 1)) <- -a` at K = 0 is a loop with no delay, whose one root
+  is -2. `--at 0` prints `not stable: the highest power of s drops out`, and exits with 1.
+- **Two ways to write one closed loop get opposite verdicts.** `K / (s - 1) / (1 + K / (s - 1))`
+  gets `K > 1`, but `K / (s - 1) * (1 / (1 + K / (s - 1)))` gets NOT STABLE and `none`. This is the
+  other side of the first review's quotient, and it errs on the safe side.
+
+### What I tried
+- About 12,000 random diagrams of up to three blocks, rich in factors that hold the gain, each with
+  both goals. All of these agreed with what I worked out separately:
+  - every printed entry of `--table`, against a textbook's table in SymPy;
+  - the causes at 36,000 endpoints, of all six kinds, against roots to 60 digits;
+  - the warnings on 3,000 cancelled factors that hold the gain, against their roots at 56 gains;
+  - the `no gain has enough` lines, against a run with that part of the goal alone.
+- In those diagrams, shuffling the blocks changed no line of the report, and adding a meter changed
+  no cancellation between the others.
+- For time alone, other shapes of real models: Padé delays up to order 14 with K as the delay, 12
+  lightly damped modes in parallel, a shaft of 20 masses drawn from gains and integrators, 60 PI
+  loops in series, drives that differ by 1e-40, goals with 16 digits, and a chain of 3,000 blocks.
+  Each took under 15 s. Identical coupled drives are slow with a goal, as the first review found.
+- Options given twice, misspelled or left empty, two files, a folder, a file name that isn't UTF-8,
+  and files in UTF-16 and Latin-1 or with a NUL, which are refused.
+- Blocks named `K` or `s`, a block of 0, a summing junction that feeds itself, and a zero that only
+  appears once a sum is worked out.
