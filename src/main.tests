@@ -946,6 +946,139 @@ test "--places prints its line even if it's a repeat, or holds no gain" with sce
   })
 }
 
+test "--places says when a goal's range is too narrow for it" with scenarios {
+  stdout = """
+    Characteristic polynomial:
+      3 s^3 + 26 s^2 + 40 s + 40 K
+
+    Stable ranges:
+      0 < K < 26/3
+        0 < K < 8
+
+    Endpoints:
+      at K = 0, a root reaches s = 0, so an error never dies away
+      at K = 26/3 (8.666666...), the loop oscillates forever
+
+    Ranges with decay above 1/2 and damping above 7/10:
+      111/320 < K < K_1
+        too narrow for --places 0
+
+    Their endpoints:
+      at K = 111/320 (0.346875), the decay falls to the goal
+      at K = K_1, the damping falls to the goal
+        96523/125000 < K_1 < 154437/200000
+        0.772184 < K_1 < 0.772185
+
+    """
+  with_tool(() => {
+    expect run_command("mirror --decay 0.5 --damping 0.7 --places 0") == CommandResult { stdout }
+  })
+}
+
+test "--places gives the one gain that a narrow range holds, by the gain's name" with scenarios {
+  input = """
+    gain Kp
+    input r
+    block a = 1 / ((s + Kp - 0.3495) (s + 0.3505 - Kp)) <- r
+    """
+  stdout = """
+    Characteristic polynomial:
+      4000000 s^2 + 4000 s - 4000000 Kp^2 + 2800000 Kp - 489999
+
+    Stable ranges:
+      699/2000 < Kp < 701/2000
+        Kp = 0.350
+
+    Endpoints:
+      at Kp = 699/2000 (0.3495), a root reaches s = 0, so an error never dies away
+      at Kp = 701/2000 (0.3505), a root reaches s = 0, so an error never dies away
+
+    """
+  with_tool(() => {
+    expect run_command("--places 3", input: input) == CommandResult { stdout }
+  })
+}
+
+test "--places finds the one gain between irrational ends, but not at an exact end" with scenarios {
+  input = """
+    gain K
+    input r
+    block a = 1 / ((s + K^2 - 3) (s + 6 - K^2)) <- r
+    """
+  stdout = """
+    Characteristic polynomial:
+      s^2 + 3 s - K^4 + 9 K^2 - 18
+
+    Stable ranges:
+      K_1 < K < K_2
+        K = -2
+      K_3 < K < K_4
+        K = 2
+
+    Endpoints:
+      at K = K_1, a root reaches s = 0, so an error never dies away
+        -244949/100000 < K_1 < -2449489/1000000
+        -2.44949 < K_1 < -2.449489
+      at K = K_2, a root reaches s = 0, so an error never dies away
+        -1732051/1000000 < K_2 < -34641/20000
+        -1.732051 < K_2 < -1.73205
+      at K = K_3, a root reaches s = 0, so an error never dies away
+        34641/20000 < K_3 < 1732051/1000000
+        1.73205 < K_3 < 1.732051
+      at K = K_4, a root reaches s = 0, so an error never dies away
+        2449489/1000000 < K_4 < 244949/100000
+        2.449489 < K_4 < 2.44949
+
+    Ranges with decay above 1:
+      K_5 < K < -2
+        too narrow for --places 0
+      2 < K < K_6
+        too narrow for --places 0
+
+    Their endpoints:
+      at K = K_5, the decay falls to the goal
+        -559017/250000 < K_5 < -2236067/1000000
+        -2.236068 < K_5 < -2.236067
+      at K = -2, the decay falls to the goal
+      at K = 2, the decay falls to the goal
+      at K = K_6, the decay falls to the goal
+        2236067/1000000 < K_6 < 559017/250000
+        2.236067 < K_6 < 2.236068
+
+    """
+  with_tool(() => {
+    expect run_command("--decay 1 --places 0", input: input) == CommandResult { stdout }
+  })
+}
+
+test "--places keeps ends that are one unit apart, and never offers a true end" with scenarios {
+  input = """
+    gain K
+    input r
+    block a = 1 / ((s + K) (s + 0.15 - K)) <- r
+    block scale = 1 / (K - 0.1) <- r
+    """
+  stdout = """
+    Characteristic polynomial:
+      (200 K - 20) s^2 + (30 K - 3) s - 200 K^3 + 50 K^2 - 3 K
+
+    Stable ranges:
+      0 < K < 1/10
+        0.0 < K < 0.1
+      1/10 < K < 3/20
+        too narrow for --places 1
+
+    Endpoints:
+      at K = 0, a root reaches s = 0, so an error never dies away
+      at K = 1/10 (0.1), a block divides by zero
+      at K = 3/20 (0.15), a root reaches s = 0, so an error never dies away
+
+    """
+  with_tool(() => {
+    expect run_command("--places 1", input: input) == CommandResult { stdout }
+  })
+}
+
 test "--places changes nothing with --at" with scenarios {
   command = "mirror --decay 0.5 --at {each(1, 8, 9)}"
   with_tool(() => {
