@@ -15,6 +15,11 @@ pub spec fn Interval.holds(self, x: Ratio) -> Bool {
   (@low is not some(low) or lies_below(low, x)) and (@high is not some(high) or lies_below(x, high))
 }
 
+// Says that the ends don't meet or cross.
+pub spec fn Interval.has_room(self) -> Bool {
+  @low is not some(low) or @high is not some(high) or lies_below(low, high)
+}
+
 pub spec fn Interval.has_sign(self, polynomial: Univariate, sign: Int) -> Bool {
   every x: Ratio {
     if @holds(x) { value_at(polynomial, x).sign() == sign }

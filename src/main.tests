@@ -1168,6 +1168,43 @@ test "--places only adds lines, whose ends are under a unit inside the true ones
   })
 }
 
+// A range from √low / 2 to √(low + gap) / 2 units in the last place, and its mirror image. So each
+// end may be a whole number of units, another fraction or irrational.
+data Narrow { low: Square, gap: Square }
+type Square = Int where 1 <= it <= 20
+
+fn Narrow.text(self, places: Places, decay: Int) -> Text {
+  square = "(2e{places} K)^2"
+  diagram_text([
+    "a = 1 / (s + {decay} + {square} - {@low}) <- r",
+    "b = 1 / (s + {decay} + {@low + @gap} - {square}) <- r",
+  ])
+}
+
+// Works out the added line by trying each whole number of units that has this sign.
+fn Narrow.line(self, places: Places, sign: Int) -> Text {
+  (low, high) = (@low, @low + @gap)
+  reached = [1, 2, 3].map(n => sign * n).filter(n => low <= 4 * n * n <= high).sorted()
+  numbers = reached.map(n => fraction(n, 1).mul(tenth_to(places)).with_places(places))
+  if numbers.size > 1 { return "{numbers[0]} < K < {numbers[numbers.size - 1]}" }
+  if reached.any(n => low < 4 * n * n < high) { return "K = {numbers[0]}" }
+  "too narrow for --places {places}"
+}
+
+test "a narrow range's added line holds some gain, or says that none has so few places" (
+  narrow: Narrow,
+  places: Places,
+) with scenarios {
+  (decay, goal, title) = each((0, "", "Stable ranges"), (1, " --decay 1", "Ranges with"))
+  with_tool(() => {
+    options = "--places {places} --width {each("10", "1e-25")}{goal}"
+    stdout = run_command(options, input: narrow.text(places, decay)).stdout
+    lines = (stdout.cut_text(title).1 else panic("there's always this section")).lines()
+    expect lines[2] == "    {narrow.line(places, -1)}"
+    expect lines[4] == "    {narrow.line(places, 1)}"
+  })
+}
+
 test "a diagram that can't be used exits with 2" with scenarios {
   with_tool(() => {
     write_file("latin", [0xE9, '\n'])

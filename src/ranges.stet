@@ -209,10 +209,11 @@ pub spec fn Range.offers(self, gain: Ratio) -> Bool {
 }
 
 // Says that the range is rounded just if `places` is given, and that each rounded end is less than
-// one unit in its last place from the true end.
+// one unit in its last place from the true end. The rounded ends never meet or cross.
 pub spec fn Range.is_rounded_to(self, places: Size?) -> Bool {
   rounded = @rounded else return places is none
   places == rounded.places
+    and rounded.interval.has_room()
     and is_near(rounded.interval.low, @low, rounded.places)
     and is_near(rounded.interval.high, @high, rounded.places)
 }
