@@ -1,9 +1,7 @@
 # Notes
 
 ## Open questions about the spec
-- What should `--places` print for a range that's too narrow for N places? For now the line keeps
-  its form, so its ends meet or cross, as in `0.4 < K < 0.3`, and it holds no gain. Words such as
-  "no gain with 1 place" would be plainer, but the ticket asks for the same form.
+None.
 
 ## Rules that must always hold
 1. Every gain inside a range called stable passes the exact test, which is of the whole diagram.
@@ -23,6 +21,10 @@
 11. Each end that `--places` rounds is less than one unit in its last place from the true end,
     whatever `--width` is.
 12. Taking out the lines that `--places` adds leaves just the report that I'd get without it.
+13. Every gain that a `--places` line offers is stable, and under a goal's range it meets the goal.
+14. No `--places` line has ends that meet or cross. Where they would, it gives the one gain with N
+    places that's strictly inside the true range, or says `too narrow` just if there's none,
+    whatever `--width` is.
 
 ## Other rules
 - Time is continuous. Blocks are in s, and there are no sampled blocks or pure delays.
@@ -62,6 +64,8 @@
 - `--places` rounds into the range, a low end up and a high end down, and not to the nearest. That
   keeps rule 1, and keeps gains that miss a goal out of its line. So a rounded line may leave out
   good gains near an end, which the exact line above it still has (rules 4 and 8).
+- Rounded ends that are one unit apart keep their line, as in `0.0 < K < 0.1`, though no gain with
+  so few places is between them.
 - The Routh table ends early at a row that starts with 0 at every gain.
 - A line, and so a comment, ends at any of Unicode's line breaks, such as a lone CR or a form feed.
 - A gain can't be named `s`, `e` or `E`, or begin like an exponent, as `e3` and `E2x` do.

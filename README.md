@@ -156,8 +156,10 @@ of the true endpoints, whatever `--width` is. Nothing else in the report changes
 Rounding 26/3 to 8.667 would take in gains that aren't stable. As in any range, the ends themselves
 are left out: 0.000 isn't stable here.
 
-If a range is too narrow for N places, its rounded ends meet or cross, and the line holds no gain.
-With `--places 0`, the goal's line above is `1 < K < 0`. Ask for more places to see such a range.
+If a range is so narrow that its rounded ends would meet or cross, its line is one of these:
+- `K = 0.350`, if that gain, which has N places, lies strictly inside the range. You can type it in.
+- `too narrow for --places 0`, if there's no such gain. That's what the goal above gets with
+  `--places 0`. Ask for more places to see such a range.
 
 ## How far to trust it
 The proofs cover every gain that's a fraction, which is every gain that you can type. They say what
@@ -191,7 +193,9 @@ an answer is, and not that one always comes. All the rules below share two gaps:
 - A cancelled factor that's listed without NOT STABLE is stable at every gain. If it isn't marked
   MISSES THE GOAL either, it meets the goal at every gain.
 - Whatever the width, each end that `--places` rounds is less than one unit in its last place from
-  the endpoint that was found. That a bracket holds just one such endpoint is only tested.
+  the endpoint that was found. Two rounded ends never meet or cross, and a range is only called too
+  narrow if no gain with N places is strictly between its endpoints. That a bracket holds just one
+  endpoint is only tested.
 
 **Checked on every run,** by checks that are proved. If one failed, the program would crash, or in
 rare cases run forever, but it wouldn't print the range.
@@ -200,8 +204,8 @@ rare cases run forever, but it wouldn't print the range.
   the inner end of the bracket, and includes it. It says nothing about the gains inside a bracket.
 - Every gain inside a goal's range meets the goal by the same test as `--at`, and so is stable. This
   too covers the whole range, and a bracket's inner end.
-- With `--places`, both checks cover every gain inside a rounded range too, even where that reaches
-  into a bracket.
+- With `--places`, both checks cover every gain inside a rounded range too, and the one in a line
+  such as `K = 0.350`, even where that's inside a bracket.
 - Each bracket is no wider than was asked for, and the polynomial that defines its endpoint changes
   sign across it. An exact endpoint is a root of that polynomial. That it's the right polynomial,
   and the right root, is only tested.

@@ -938,7 +938,7 @@ test "--places doesn't round to the nearest, which would take in unstable gains"
 test "--places prints its line even if it's a repeat, or holds no gain" with scenarios {
   (formula, lines) = each(
     ("K / (s (s + 1) (s + 2))", "  0 < K < 6\n    0 < K < 6\n"),
-    ("(3 K - 1) (2 - 3 K) / s", "  1/3 < K < 2/3\n    1 < K < 0\n"),
+    ("(3 K - 1) (2 - 3 K) / s", "  1/3 < K < 2/3\n    too narrow for --places 0\n"),
   )
   with_tool(() => {
     outcome = run_command("--places 0", input: diagram_text(["a = {formula} <- r - a"]))
@@ -1095,30 +1095,42 @@ test "a bad --places exits with 2, and names the option" with scenarios {
   })
 }
 
-// Splits a report into its rounded ranges, and all the rest. Each has to be straight under a line
-// of the same form.
-fn without_rounded(stdout: Str, places: Places) -> (List<PrintedRange>, Text) {
-  var rounded = List<PrintedRange>(), rest = ""
+// Splits a report into the lines that `--places` added, and all the rest. An inequality has to be
+// straight under a line of the same form, and any other under a range with two ends.
+fn without_rounded(stdout: Str, places: Places) -> (List<Text>, Text) {
+  var added = List<Text>(), rest = ""
   lines = stdout.lines()
   for at, line in lines {
-    if not (line.starts_with("    ") and line.words().has("K")) {
+    if not (line.starts_with("    ") and line.words().any(word => word is "K" | "narrow")) {
       rest.add("{line}\n")
       continue
     }
 
-    above = lines[at - 1].words().list()
-    for position, word in line.words().list() {
+    added.push(line)
+    (above, words) = (lines[at - 1].words().list(), line.words().list())
+    if words[1] is "=" | "narrow" {
+      expect above is [_, "<", "K", "<", _]
+      continue
+    }
+
+    for position, word in words {
       if word is "K" | "<" | ">" {
         expect word == above[position]
       } else {
         expect word.cut('.').1?.size == if places > 0 { some(Int(places)) } else { none }
       }
     }
-
-    rounded.append(printed_ranges("Stable ranges:\n{line}"))
   }
 
-  (rounded, rest)
+  (added, rest)
+}
+
+// Returns the line for a range whose rounded ends would meet or cross, and otherwise none.
+fn PrintedRange.narrow_line(self, places: Places) -> Text? {
+  (from, to, unit) = (try @from, try @to, tenth_to(places))
+  first = from.high.round_up(unit)
+  if not to.low.is_below(first.add(unit)) { return none }
+  if @holds(first) { "K = {first.with_places(places)}" } else { "too narrow for --places {places}" }
 }
 
 fn tenth_to(power: Size) -> Ratio { Ratio.of(integer(1), integer(10).pow(power)) }
@@ -1144,7 +1156,7 @@ test "--places only adds lines, whose ends are under a unit inside the true ones
   with_tool(() => {
     options = "--width {each("10", "1e-6", "1e-25")}{goal}"
     outcome = run_command("{options} --places {places}", input: input)
-    (rounded, rest) = without_rounded(outcome.stdout, places)
+    (added, rest) = without_rounded(outcome.stdout, places)
     expect CommandResult { ..outcome, stdout: rest } == run_command(options, input: input)
 
     // These brackets have more places, so their midpoints round just as the true ends do.
@@ -1155,13 +1167,21 @@ test "--places only adds lines, whose ends are under a unit inside the true ones
     }
 
     exact.retain(((range, _)) => range.from is not none or range.to is not none)
-    expect rounded.size == exact.size
+    expect added.size == exact.size
     for at, (range, limits) in exact {
-      expect_rounded(rounded[at].from, range.from, unit)
-      expect_rounded(rounded[at].to, range.to, unit.neg())
-      for end in [rounded[at].from, rounded[at].to].filter_map(end => end) {
+      if range.narrow_line(places) is some(line) {
+        expect added[at] == "    {line}"
+        gain = Ratio.read(line.trim_prefix("K = ")) else continue
+        expect model.meets(parts, limits, gain)
+        continue
+      }
+
+      rounded = printed_ranges("Stable ranges:\n{added[at]}")[0]
+      expect_rounded(rounded.from, range.from, unit)
+      expect_rounded(rounded.to, range.to, unit.neg())
+      for end in [rounded.from, rounded.to].filter_map(end => end) {
         for gain in [end.low.sub(hair), end.low.add(hair)] {
-          if rounded[at].holds(gain) { expect model.meets(parts, limits, gain) }
+          if rounded.holds(gain) { expect model.meets(parts, limits, gain) }
         }
       }
     }

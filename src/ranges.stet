@@ -29,9 +29,11 @@ import ./verdict { is_stable_at, is_within_at, meets_goal_at }
 pub data Range { low: Endpoint?, high: Endpoint?, rounded: Rounded? = none }
 pub data Endpoint { root: Root, cause: Cause }
 
-// A range whose ends are rounded inward, so that it takes in no bad gain. If it's too narrow for
-// the places, its ends meet or cross, and it holds no gain at all.
-pub data Rounded { interval: Interval, places: Size }
+pub data Rounded { gains: Decimals, places: Size }
+
+// A range's ends are rounded inward, so that they take in no bad gain. If they then meet or cross,
+// it has `only` one gain with so few places, or is `too_narrow` to have any.
+pub type Decimals = between(Interval) | only(Ratio) | too_narrow
 
 // If a gain is critical for several reasons, the first of these is given.
 pub type Cause = divides_by_zero | order_drops | drifts | oscillates | decay_falls | damping_falls
@@ -158,7 +160,9 @@ fn passing(reduction: Reduction, trials: [Trial], width: Ratio, places: Size?) -
       if fine.holds(gain) { is_stable_at(reduction, gain) }
     }
 
-    ranges.push(Range { ..range, rounded: places.map(count => fine.round_inward(count)) })
+    found = Range { ..range, rounded: places.map(count => fine.round_inward(count)) }
+    prove found.is_rounded_to(places)
+    ranges.push(found)
   }
 
   ranges
@@ -170,6 +174,8 @@ fn Range.to_cells(self, places: Size) -> Range {
     if @holds(gain) { result.holds(gain) }
   }
 
+  claim result.settles(self, last_place(places))
+
   step = last_place(places)
   Range {
     low: @low.map(end => Endpoint { ..end, root: end.root.to_cell(step) }),
@@ -177,14 +183,39 @@ fn Range.to_cells(self, places: Size) -> Range {
   }
 }
 
+// Says that this is the other range, with brackets that have no multiple of `step` inside them.
+spec fn Range.settles(self, wide: Range, step: Ratio) -> Bool {
+  settles_end(@low, wide.low, step) and settles_end(@high, wide.high, step)
+}
+
+spec fn settles_end(fine: Endpoint?, wide: Endpoint?, step: Ratio) -> Bool {
+  match (fine, wide) {
+    (some(inner), some(outer)) => inner.root.narrows(outer.root) and inner.root.fits_cell(step)
+    else => fine is none and wide is none
+  }
+}
+
 fn Range.round_inward(self, places: Size) -> Rounded {
   claim every gain: Ratio {
-    if result.interval.holds(gain) { @holds(gain) }
+    if result.holds(gain) { @holds(gain) }
+  }
+
+  claim every wide: Range {
+    if @settles(wide, last_place(places)) { result.stands_for(wide.low, wide.high) }
   }
 
   step = last_place(places)
-  interval = Interval { low: @low?.root.round_up(step), high: @high?.root.round_down(step) }
-  Rounded { interval, places }
+  if @low is some(from) and @high is some(to) {
+    (low, high) = (from.root.round_up(step), to.root.round_down(step))
+    if not low.is_below(high) {
+      proof root.cells_coincide(from.root, to.root, low, high, step)
+      is_inside = from.root.is_surely_below(low) and to.root.is_surely_above(low)
+      return Rounded { gains: if is_inside { :only(low) } else { :too_narrow }, places }
+    }
+  }
+
+  ends = Interval { low: @low?.root.round_up(step), high: @high?.root.round_down(step) }
+  Rounded { gains: :between(ends), places }
 }
 
 // Returns one unit in the last of this many decimal places.
@@ -205,17 +236,43 @@ pub spec fn Range.holds(self, gain: Ratio) -> Bool {
 
 // Says that the report shows this gain to be in the range, on its own line or on the rounded one.
 pub spec fn Range.offers(self, gain: Ratio) -> Bool {
-  @holds(gain) or (@rounded is some(rounded) and rounded.interval.holds(gain))
+  @holds(gain) or (@rounded is some(rounded) and rounded.holds(gain))
 }
 
-// Says that the range is rounded just if `places` is given, and that each rounded end is less than
-// one unit in its last place from the true end. The rounded ends never meet or cross.
+spec fn Rounded.holds(self, gain: Ratio) -> Bool {
+  match @gains {
+    :between(ends) => ends.holds(gain)
+    :only(number) => gain == number
+    :too_narrow => false
+  }
+}
+
+// Says that the range is rounded just if `places` is given.
 pub spec fn Range.is_rounded_to(self, places: Size?) -> Bool {
   rounded = @rounded else return places is none
-  places == rounded.places
-    and rounded.interval.has_room()
-    and is_near(rounded.interval.low, @low, rounded.places)
-    and is_near(rounded.interval.high, @high, rounded.places)
+  places == rounded.places and rounded.stands_for(@low, @high)
+}
+
+// Says that each rounded end is less than one unit in its last place from the true end, that the
+// two don't meet or cross, and that a range is only called too narrow if it is.
+spec fn Rounded.stands_for(self, low: Endpoint?, high: Endpoint?) -> Bool {
+  match @gains {
+    :between(ends) =>
+      ends.has_room() and is_near(ends.low, low, @places) and is_near(ends.high, high, @places)
+    :only(gain) => is_near(gain, low, @places) and is_near(gain, high, @places)
+    :too_narrow =>
+      low is some(from) and high is some(to) and has_no_decimal(from.root, to.root, @places)
+  }
+}
+
+// Says that no number with this many places is strictly between the two roots.
+spec fn has_no_decimal(low: Root, high: Root, places: Size) -> Bool {
+  any from: Root, to: Root, unit: Ratio {
+    is_last_place(unit, places)
+      and from.narrows(low)
+      and to.narrows(high)
+      and ratio.shares_cell(from.low, to.high, unit)
+  }
 }
 
 spec fn is_near(number: Ratio?, end: Endpoint?, places: Size) -> Bool {

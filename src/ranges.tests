@@ -286,10 +286,15 @@ test "a goal's ranges hold exactly the gains that the model says meet it" (
 fn rounded_ranges_of(formula: Str, places: Size) -> Text {
   reduced = reduction.reduce(diagram_of(["a = {formula} <- r - a"]))
   found = stable(reduced, fraction(1, each(1, 1_000_000_000)), places)
-  found
-    .filter_map(range => range.rounded?.interval)
-    .map(ends => "({ends.low?.decimal() else "none"}, {ends.high?.decimal() else "none"})")
-    .join(" ")
+  found.filter_map(range => range.rounded?.gains).map(describe_decimals).join(" ")
+}
+
+fn describe_decimals(gains: Decimals) -> Text {
+  match gains {
+    :between(ends) => "({ends.low?.decimal() else "none"}, {ends.high?.decimal() else "none"})"
+    :only(gain) => "only {gain.decimal()}"
+    :too_narrow => "too narrow"
+  }
 }
 
 test "ends are rounded inward, even where the nearest decimal is outside" {
@@ -313,7 +318,15 @@ test "an end that's a hair from a decimal is rounded from the side that it's on"
   expect rounded_ranges_of("(K^2 - ({square})) / s", 1) == expected
 }
 
-test "the ends of a range that's too narrow for the places meet or cross" {
-  expect rounded_ranges_of("(K - 0.29) (0.31 - K) / s", 1) == "(0.3, 0.3)"
-  expect rounded_ranges_of("(K - 0.34) (0.36 - K) / s", 1) == "(0.4, 0.3)"
+test "ends that would meet or cross give way to the one gain inside, if there is one" {
+  (formula, expected) = each(
+    ("(K - 0.29) (0.31 - K) / s", "only 0.3"),
+    ("(K - 0.34) (0.36 - K) / s", "too narrow"),
+    ("(K - 0.3) (0.31 - K) / s", "too narrow"),
+    ("(K - 0.29) (0.3 - K) / s", "too narrow"),
+    ("(0.002 - K^2) / s", "only 0"),
+    ("(K^2 - 0.09 + 1e-60) (0.1 - K^2) / s", "only -0.3 only 0.3"),
+    ("(K^2 - 0.09 - 1e-60) (0.1 - K^2) / s", "too narrow too narrow"),
+  )
+  expect rounded_ranges_of(formula, 1) == expected
 }

@@ -111,7 +111,9 @@ pub fn Ratio.round_up(self, step: Ratio) -> Ratio {
   require step.sign() > 0
   claim not lies_below(result, self) and spans_less(self, result, step)
   claim every low: Ratio {
-    if shares_cell(low, self, step) { spans_at_most(low, result, step) }
+    if shares_cell(low, self, step) {
+      shares_cell(low, result, step) and spans_at_most(low, result, step)
+    }
   } by {
     prove -whole_steps(@neg(), step) <= whole_steps(low, step) + 1
     multiples_keep_order(result, -whole_steps(@neg(), step), whole_steps(low, step) + 1, step)

@@ -129,8 +129,13 @@ fn describe_range(range: Range, names: Names) -> List<Text> {
 }
 
 fn describe_rounded(rounded: Rounded, gain: Str) -> Text {
-  (ends, places) = (rounded.interval, rounded.places)
-  inequality(ends.low?.with_places(places), gain, ends.high?.with_places(places))
+  places = rounded.places
+  match rounded.gains {
+    :between(ends) =>
+      inequality(ends.low?.with_places(places), gain, ends.high?.with_places(places))
+    :only(number) => "{gain} = {number.with_places(places)}"
+    :too_narrow => "too narrow for --places {places}"
+  }
 }
 
 fn inequality(low_end: Text?, gain: Str, high_end: Text?) -> Text {

@@ -46,6 +46,18 @@ pub spec fn Root.is_above(self, x: Ratio) -> Bool {
   lies_below(x, @high) and not lies_below(@low, x)
 }
 
+pub fn Root.is_surely_below(self, x: Ratio) -> Bool {
+  claim result == @is_below(x)
+
+  @low.is_below(x) and not x.is_below(@high)
+}
+
+pub fn Root.is_surely_above(self, x: Ratio) -> Bool {
+  claim result == @is_above(x)
+
+  x.is_below(@high) and not @low.is_below(x)
+}
+
 // Says that this bracket lies within the other, and is of the same polynomial.
 pub spec fn Root.narrows(self, wide: Root) -> Bool {
   @polynomial == wide.polynomial
@@ -126,6 +138,30 @@ pub fn Root.round_down(self, step: Ratio) -> Ratio {
   rounded = @low.round_down(step)
   proof ratio.cell_is_one_step(rounded, @high, whole_steps(@low, step), step)
   rounded
+}
+
+// If two roots' rounded ends meet or cross, no multiple of `step` but `up` could be between them.
+pub proof fn cells_coincide(from: Root, to: Root, up: Ratio, down: Ratio, step: Ratio) {
+  require step.sign() > 0, not lies_below(up, from.high), not lies_below(up, down)
+  require ratio.excess(down, whole_steps(to.low, step), step) == 0
+
+  spec is_settled = ratio.shares_cell(from.low, up, step) and to.fits_cell(step)
+  claim if is_settled {
+    (from.is_below(up) and to.is_above(up)) or ratio.shares_cell(from.low, to.high, step)
+  }
+
+  claim if is_settled and to.is_above(up) { to.is_near(up, step) }
+
+  (first, last) = (whole_steps(from.low, step) + 1, whole_steps(to.low, step))
+  ratio.excess_gives_side(up, down, last, step)
+  ratio.cell_is_one_step(up, to.low, last, step)
+  ratio.cell_is_one_step(up, to.high, last, step)
+  if is_settled and last >= first {
+    prove ratio.excess(up, first, step) == 0 and first == last
+    ratio.excess_gives_side(from.low, up, first, step)
+    ratio.excess_gives_side(to.low, up, first, step)
+    ratio.excess_gives_side(to.high, up, first, step)
+  }
 }
 
 // Narrows two brackets until there's a space between them. The roots have to differ, or this would
