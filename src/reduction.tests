@@ -1,3 +1,4 @@
+import random
 import ./diagram { Block, Sign, Wire }
 import ./helpers { Smalls, bivariate, diagram_of, fraction, small_bivariate, univariate }
 import ./model
@@ -122,4 +123,103 @@ test "elimination agrees with expansion by minors, however blocks are wired" (sk
 
 test "a zero on the diagonal is stepped around" {
   expect polynomial_of(["a = 1 <- a + b", "b = K <- a"]) == bivariate("K")
+}
+
+// A plant in state-space form, with a block for each entry of its matrices. A state is one lag, or
+// a summing junction and then an integrator.
+data Plant { lacking: Lacking, tuned: Tuned, has_junctions: Bool, seed: u16 }
+
+// How far its order is below 16.
+type Lacking = Int where 0 <= it <= 15
+type Tuned = amplifier | entry | state
+
+// Returns its blocks in a random order.
+fn Plant.diagram(self) -> Diagram {
+  order = 16 - @lacking
+  var rng = random.new(@seed), blocks = List<Text>(), output = "r"
+  for i in 0..order {
+    var sum = "b{i}"
+    for j in 0..order {
+      gain = if @tuned is :entry and i + j == 0 { "K *" } else { "" }
+      blocks.push("a{i}_{j} = {gain} {decimal(edit rng)} <- x{j}")
+      sum.add(" - a{i}_{j}")
+    }
+
+    pole: Text = if @tuned is :state and i == 0 {
+      "K"
+    } else if @has_junctions {
+      "0"
+    } else {
+      decimal(edit rng)
+    }
+
+    if @has_junctions { blocks.push("sum{i} = 1 <- {replace(edit sum, "sum{i}")}") }
+    blocks.push("x{i} = 1 / (s + {pole}) <- {sum}")
+    blocks.push("b{i} = {decimal(edit rng)} <- amp")
+    blocks.push("c{i} = {decimal(edit rng)} <- x{i}")
+    output.add(" - c{i}")
+  }
+
+  blocks.push("amp = {if @tuned is :amplifier { "K" } else { "1" }} <- {output}")
+  rng.shuffle(edit blocks)
+  diagram_of(blocks.map(block => block[..]))
+}
+
+fn decimal(edit rng: random.Rng) -> Text { "0.{rng.below(1000).zero_pad(3)}" }
+
+// Works out the determinant at one s and one gain, as one would simplify a signal-flow graph: each
+// block in turn gives way to direct wires, from those that feed it to those that it feeds.
+fn determinant_at(drawn: Diagram, s: Ratio, gain: Ratio) -> Ratio {
+  var total = fraction(1, 1), weights = List<Map<Size, Ratio>>()
+  for block in drawn.blocks {
+    below = value_of(block.transfer.denominator, s, gain)
+    ratio = value_of(block.transfer.numerator, s, gain).div(below)
+    var feeds = Map<Size, Ratio>()
+    for wire in block.wires {
+      add_weight(edit feeds, wire.source, ratio.mul(fraction(wire.sign, 1)))
+    }
+
+    weights.push(feeds)
+    total = total.mul(below)
+  }
+
+  for gone in List.filled_by(weights.size, at => at).sorted_by(at => drawn.blocks[at].name[..]) {
+    var feeds = replace(edit weights[gone], Map())
+    own_loop = fraction(1, 1).sub(feeds.swap_remove(gone) else fraction(0, 1))
+    total = total.mul(own_loop)
+    for edit fed in weights {
+      through = (fed.swap_remove(gone) else continue).div(own_loop)
+      for source, weight in feeds { add_weight(edit fed, source, weight.mul(through)) }
+    }
+  }
+
+  total
+}
+
+fn add_weight(edit feeds: Map<Size, Ratio>, source: Size, weight: Ratio) {
+  feeds[source] = weight.add(feeds.get(source) else fraction(0, 1))
+}
+
+fn value_of(polynomial: Bivariate, s: Ratio, gain: Ratio) -> Ratio {
+  var total = fraction(0, 1)
+  for coefficient in reverse model.with_gain(polynomial, gain) {
+    total = total.mul(s).add(coefficient)
+  }
+
+  total
+}
+
+// It's the limit on a test's steps that fails a slow answer.
+test "a plant in state-space form is reduced quickly, however it's drawn and listed" (
+  plant: Plant,
+) {
+  drawn = plant.diagram()
+  found = reduce(drawn).polynomial
+
+  // They may differ by a constant. Each s is so large that no loop's gain comes near 1.
+  multiples = [(fraction(101, 1), fraction(2, 1)), (fraction(997, 1), fraction(-3, 1))].map(
+    ((s, gain)) => value_of(found, s, gain).div(determinant_at(drawn, s, gain))
+  )
+  expect found.degree() == 16 - plant.lacking
+  expect multiples[0] == multiples[1]
 }
