@@ -93,9 +93,12 @@ and feedback moves only one of them, a zero is listed with both. The ranges are 
 
 There's no limit on a diagram's size, but the exact numbers grow quickly. With three-digit decimals
 in every block, a loop of order 20 takes a fraction of a second, and one of order 50 can take 20
-seconds. It's slower if the gain is in several places in one group. Each group's ranges are found
-separately, so twenty drives of order 3 that share the gain, or five of order 12, take a fraction of
-a second. But `--table` prints one table for the whole diagram, and can take minutes for those.
+seconds. It's slower if the gain is in several places in one group. Blocks that are just numbers
+cost little: a plant of order 16, with a block for each entry of its matrix, takes under a second.
+
+Each group's ranges are found separately, so twenty drives of order 3 that share the gain, or five
+of order 12, take a fraction of a second. But `--table` prints one table for the whole diagram, and
+can take minutes for those.
 
 ## Setting a goal
 Give `--decay`, `--damping` or both, written as for `--width`. A root's damping is minus its real

@@ -119,10 +119,21 @@ test "elimination agrees with expansion by minors, however blocks are wired" (sk
   rows = equations(Diagram { gain: "K", blocks })
   found = determinant_up_to_sign(rows)
   expect found == by_minors(rows) or found.neg() == by_minors(rows)
+
+  smaller = determinant_up_to_sign(without_plain_blocks(rows))
+  expect smaller.is_zero() == found.is_zero()
+  expect found.is_zero() or in_lowest_terms(smaller) == in_lowest_terms(found)
 }
 
 test "a zero on the diagonal is stepped around" {
   expect polynomial_of(["a = 1 <- a + b", "b = K <- a"]) == bivariate("K")
+}
+
+test "blocks that are just numbers may make a loop of their own" {
+  expect polynomial_of(["a = 0.5 <- b", "b = 3 <- a"]) == bivariate("1")
+  expect polynomial_of(["a = 0.5 <- b", "b = 2 <- a"]) fails IllPosed {}
+  expect polynomial_of(["a = 0.5 <- b - c", "b = 3 <- a", "c = K / s <- b"]) == bivariate("s - 3 K")
+  expect polynomial_of(["a = 0.5 <- b - c", "b = 2 <- a", "c = K / s <- b"]) fails IllPosed {}
 }
 
 // A plant in state-space form, with a block for each entry of its matrices. A state is one lag, or
