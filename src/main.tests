@@ -244,6 +244,56 @@ test "a field of drives is answered quickly, and as the whole diagram's exact te
   }
 }
 
+test "one drive is tuned among others that are set" with scenarios {
+  input = """
+    gain K
+    block d101 = K / (s (0.101 s + 1) (0.0101 s + 1)) <- -d101
+    block d102 = 2.345 / (s (0.102 s + 1) (0.0102 s + 1)) <- -d102
+    block d103 = 2.345 / (s (0.103 s + 1) (0.0103 s + 1)) <- -d103
+    block d104 = 2.345 / (s (0.104 s + 1) (0.0104 s + 1)) <- -d104
+    block d105 = 2.345 / (s (0.105 s + 1) (0.0105 s + 1)) <- -d105
+    block d106 = 2.345 / (s (0.106 s + 1) (0.0106 s + 1)) <- -d106
+    """
+  stdout = """
+    Characteristic polynomial:
+      235718991196451285796 s^18 + 150354505374884381270700 s^17 + 41279326148248208923725000 s^16 + (231074395840065960000000 K + 6368087807986170816636593625) s^15 + (122225409270711747000000000 K + 605207385901993541157202375000) s^14 + (26927760790542170250000000000 K + 36674984420302640398349218750000) s^13 + (3190067811867683516186250000000 K + 1432080763075289032353536390625000) s^12 + (219452103924077769100000000000000 K + 36442165167343651260797000000000000) s^11 + (8924407276217936217187500000000000 K + 626927190938566594591208593750000000) s^10 + (216769935068521271957656250000000000 K + 7563184456822543903019916347656250000) s^9 + (3366942559565730545156250000000000000 K + 65703732026589678666305214843750000000) s^8 + (35378823156840171617187500000000000000 K + 417239074716785122420019531250000000000) s^7 + (260420198541192325452539062500000000000 K + 1943580685079852398289931640625000000000) s^6 + (1364792482916419656250000000000000000000 K + 6581081103767804963779296875000000000000) s^5 + (5088159321222010742187500000000000000000 K + 15790712902690554951171875000000000000000) s^4 + (13227822346502645410156250000000000000000 K + 25487383796810343415478515625000000000000) s^3 + (22851406577149609375000000000000000000000 K + 24855406749516149365234375000000000000000) s^2 + (23624434336425781250000000000000000000000 K + 11079859703783691406250000000000000000000) s + 11079859703783691406250000000000000000000 K
+
+    Stable ranges:
+      0 < K < 11000/101
+
+    Endpoints:
+      at K = 0, a root reaches s = 0, so an error never dies away
+      at K = 11000/101 (108.9108...), the loop oscillates forever
+
+    """
+  with_tool(() => {
+    expect run_command("", input: input) == CommandResult { stdout }
+  })
+}
+
+test "a set drive that isn't stable leaves no range, and is listed with the others" with scenarios {
+  input = """
+    gain K
+    block d101 = K / (s (0.101 s + 1) (0.0101 s + 1)) <- -d101
+    block d102 = 2.345 / (s (0.102 s + 1) (0.0102 s + 1)) <- -d102
+    block d220 = 50 / (s (0.220 s + 1) (0.0220 s + 1)) <- -d220
+    """
+  stdout = """
+    Characteristic polynomial:
+      3210468921 s^9 + 856405517550 s^8 + 79398331600000 s^7 + (3147210000000 K + 3056707395612500) s^6 + (496765500000000 K + 54216601455625000) s^5 + (20645500000000000 K + 792741295937500000) s^4 + (260981125000000000 K + 8195391390625000000) s^3 + (4485931250000000000 K + 40857171875000000000) s^2 + (32715625000000000000 K + 73281250000000000000) s + 73281250000000000000 K
+
+    Hidden factors:
+      314721 s^6 + 49676550 s^5 + 2064550000 s^4 + 26098112500 s^3 + 448593125000 s^2 + 3271562500000 s + 7328125000000 is out of the gain's reach, and is NOT STABLE
+
+    Stable ranges:
+      none
+
+    """
+  with_tool(() => {
+    expect run_command("", input: input) == CommandResult { exit_code: 1, stdout }
+  })
+}
+
 test "a range may take its ends from different drives" with scenarios {
   input = diagram_text([
     "east = K (1 + 1 / s) / ((s - 1) (s^2 + 4 s + 16)) <- r - east",

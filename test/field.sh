@@ -56,3 +56,22 @@ grep -qxF '  38001/512 < K < K_1' out
 sed 's/= K <-/= 0.001 <-/' five > fixed
 timeout 10 "$PROGRAM" fixed --decay 0.013 --damping 0.999 > out || [ $? = 1 ]
 grep -qF "is out of the gain's reach, and is stable, but MISSES THE GOAL" out
+
+{
+  echo "gain K"
+  for n in $(seq 101 220); do
+    echo "block d$n = K / (s (0.$n s + 1) (0.0$n s + 1)) <- -d$n"
+  done
+} > field
+
+# If only one of 120 drives is tuned, the others' 357 roots are one factor that no gain moves.
+sed '3,$s/= K/= 2.345/' field > one
+timeout 10 "$PROGRAM" one > out
+grep -qxF '  0 < K < 11000/101' out
+[ "$(grep -c 'Hidden factors' out)" = 0 ]
+
+# At a gain of 50 the last drive oscillates forever.
+sed '$s/= 2.345/= 50/' one > ringing
+timeout 10 "$PROGRAM" ringing > out || [ $? = 1 ]
+grep -qE "^  [0-9]+ s\^357 .* is out of the gain's reach, and is NOT STABLE$" out
+[ "$(tail -n 2 out)" = "$(printf 'Stable ranges:\n  none')" ]
