@@ -42,3 +42,17 @@ pub fn diagram_text(blocks: [Str]) -> Text {
 }
 
 pub fn diagram_of(blocks: [Str]) -> Diagram { diagram.parse(diagram_text(blocks)) }
+
+// A field of up to 120 separate drives, each of which is stable for 0 < gain < 11000 / its number.
+pub data Drives { lacking: Lacking }
+pub type Lacking = Int where 0 <= it < 120
+
+pub fn Drives.numbers(self) -> List<Int> { List.filled_by(120 - @lacking, at => 101 + at) }
+
+pub fn drive_block(number: Int, gain: Str) -> Text {
+  "d{number} = ({gain}) / (s (0.{number} s + 1) (0.0{number} s + 1)) <- r - d{number}"
+}
+
+pub fn drive_settles(number: Int, gain: Ratio) -> Bool {
+  gain.sign() > 0 and gain.is_below(fraction(11_000, number))
+}

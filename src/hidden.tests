@@ -1,4 +1,4 @@
-import ./helpers { Small, bivariate, diagram_of, fraction }
+import ./helpers { Drives, Small, bivariate, diagram_of, drive_block, drive_settles, fraction }
 import ./model { Link, Part, Piece, Sketch, Source, Wish, ordinary_gain }
 
 fn factors_of(blocks: [Str], goal: [Limit] = []) -> List<Factor> {
@@ -194,6 +194,43 @@ test "the factor that no gain moves is listed whole if any of its roots misses t
   expect factors_of(blocks, goal)
     == [Factor { ..fixed("(s + 5) (s^2 + 6 s + 25)"), stability: :misses_goal }]
   expect factors_of(blocks + ["d = 1 / s <- r"], goal) == [fixed("s (s + 5) (s^2 + 6 s + 25)")]
+}
+
+type Tuned = List<u8> where it.size <= 3
+
+// It's the limit on a test's steps that fails a slow answer.
+test "the set drives of a field are judged quickly, and listed just if one isn't stable" (
+  drives: Drives,
+  tuned: Tuned,
+  odd_one: u8,
+  halves: Small,
+) {
+  numbers = drives.numbers()
+  var blocks = List<Text>(), set_count = 0, all_settle = true
+  for at, number in numbers {
+    if tuned.any(other => Int(other) % numbers.size == at) {
+      blocks.push(drive_block(number, "K"))
+      continue
+    }
+
+    // One drive's gain is a number of halves of its limit.
+    gain = if Int(odd_one) % numbers.size == at {
+      fraction(5500 * halves, number)
+    } else {
+      fraction(2345, 1000)
+    }
+
+    blocks.push(drive_block(number, "{gain}"))
+    set_count += 1
+    all_settle = all_settle and drive_settles(number, gain)
+  }
+
+  found = factors_of(blocks.map(block => block[..]))
+  expect found.size == if all_settle { 0 } else { 1 }
+  for factor in found {
+    expect factor.origin is :fixed and factor.stability is :at_no_gain
+    expect factor.polynomial.degree() == 3 * set_count
+  }
 }
 
 test "a goal adds just the model's warnings, and a factor that misses it leaves no range" (
