@@ -35,15 +35,14 @@ pub fn factors(drawn: Diagram, reduced: Reduction, goal: [Limit] = []) -> List<F
   claim lists_cancellations(result, drawn, reduced)
   claim every factor in result { is_fairly_judged(factor.polynomial, factor.stability, goal) }
 
-  var found = cancellations(drawn, reduced, goal), fixed = fixed_factor(reduced.polynomial)
-  for factor in found {
-    fixed = fixed.div_exact(fixed.common_factor(factor.polynomial))
-  }
+  var found = cancellations(drawn, reduced, goal)
+  fixed = unexplained(reduced, found)
 
-  if stability(fixed, []) is not :at_every_gain {
-    found.push(Factor { polynomial: fixed, origin: :fixed, stability: :at_no_gain })
-  } else if not goal.is_empty() and misses_goal(fixed, reduced, goal) {
-    found.push(Factor { polynomial: fixed, origin: :fixed, stability: :misses_goal })
+  // Each group's share is tested by itself, since one table for them all could take minutes.
+  if not fixed.groups.all(share => stability(share.polynomial, []) is :at_every_gain) {
+    found.push(Factor { polynomial: fixed.polynomial, origin: :fixed, stability: :at_no_gain })
+  } else if verdict.missed_limit(fixed, goal, Ratio.of_int(0)) is not none {
+    found.push(Factor { polynomial: fixed.polynomial, origin: :fixed, stability: :misses_goal })
   }
 
   found
@@ -156,6 +155,24 @@ fn cancelled(zero: Block, pole: Block, pole_group: Group) -> Bivariate? {
   if factor.degree() < 1 { none } else { factor }
 }
 
+// Returns the fixed factor, less the roots that these cancellations explain, as a share for each
+// group.
+fn unexplained(reduced: Reduction, found: [Factor]) -> Reduction {
+  var shares =
+    reduced.groups.map(group => Group { ..group, polynomial: fixed_factor(group.polynomial) })
+  for factor in found {
+    var left = factor.polynomial
+    for edit share in shares {
+      if left.degree() < 1 or share.polynomial.degree() < 1 { continue }
+      common = share.polynomial.common_factor(left)
+      share = Group { ..share, polynomial: share.polynomial.div_exact(common) }
+      left = left.div_exact(common)
+    }
+  }
+
+  Reduction.of(shares, Univariate.of_int(1))
+}
+
 // Returns the largest factor that doesn't hold the gain.
 fn fixed_factor(characteristic: Bivariate) -> Bivariate {
   var common = Univariate.of_int(0)
@@ -165,14 +182,6 @@ fn fixed_factor(characteristic: Bivariate) -> Bivariate {
   }
 
   Polynomial.of(common.coefficients.map(coefficient => Polynomial.constant(coefficient)))
-}
-
-// Each group's share of the fixed factor is tested by itself, since the whole may be large.
-fn misses_goal(fixed: Bivariate, reduced: Reduction, goal: [Limit]) -> Bool {
-  reduced.groups.any(group => {
-    share = Reduction.alone(group.polynomial.common_factor(fixed))
-    verdict.missed_limit(share, goal, Ratio.of_int(0)) is not none
-  })
 }
 
 fn stability(factor: Bivariate, goal: [Limit]) -> Stability {

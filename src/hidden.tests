@@ -170,6 +170,12 @@ test "a pole that's listed with two zeros explains two roots" {
     == [cancels("s", "a", "c", :at_no_gain), cancels("s", "b", "c", :at_no_gain)]
 }
 
+test "one cancellation doesn't explain the same root in two groups" {
+  (zero, pole, meter) = ("a = s / (s + K) <- r", "b = 1 / s <- a", "meter = 1 / s <- r")
+  expect factors_of(each([zero, pole, meter], [meter, zero, pole]))
+    == [cancels("s", "a", "b", :at_no_gain), fixed("s")]
+}
+
 test "a stable factor that cancels is judged by the whole goal" {
   goal: List<Limit> = [:decay(fraction(1, 1)), :damping(fraction(1, 2))]
   (factor, expected): (Str, Stability) = each(
