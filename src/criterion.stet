@@ -2,7 +2,12 @@
 // program's two tables are both proved against it. None of this runs.
 //
 // A polynomial is a list of terms, with the constant first. A row starts at its highest power.
-part proofs/criterion, proofs/hermite, proofs/converse, proofs/product
+part proofs/criterion
+part proofs/hermite
+part proofs/converse
+part proofs/product
+part proofs/factor
+part proofs/solution
 
 import ./algebra { Whole, is_product, product_term }
 import ./complex { Complex, Point, complex_value }
@@ -98,6 +103,17 @@ pub proof fn product_passes(product: [Int], a: [Int], b: [Int]) {
     failing_means_weak_motion(product, now)
     product_holds_energy(product, a, b, top_rows(product).weak_motion(now), now)
   }
+}
+
+// And this is what lets one factor's table fail the whole polynomial.
+pub proof fn factor_passes(product: [Int], a: [Int], b: [Int]) {
+  require is_product(product, a, b), product.size == a.size + b.size - 1, passes(product)
+  claim passes(a) and passes(b)
+
+  prove term(product, a.size + b.size - 2) == term(a, a.size - 1) * term(b, b.size - 1)
+
+  if not passes(a) { product_has_weak_motion(product, a, b) }
+  if not passes(b) { product_has_weak_motion(product, b, a) }
 }
 
 // Up to the third order, the criterion comes to the rules that engineers know by heart.

@@ -57,12 +57,11 @@ spec fn Rows.next(self) -> Rows {
   Rows { upper: @lower, lower: next_row(@upper, @lower), power: @power - 1 }
 }
 
-spec fn Rows.are_well_formed(self) -> Bool {
-  @power >= 0
-    and @upper.size == @power / 2 + 1
-    and @lower.size == (@power + 1) / 2
-    and term(@upper, 0) > 0
+spec fn Rows.fit_power(self) -> Bool {
+  @power >= 0 and @upper.size == @power / 2 + 1 and @lower.size == (@power + 1) / 2
 }
+
+spec fn Rows.are_well_formed(self) -> Bool { @fit_power() and term(@upper, 0) > 0 }
 
 spec fn Rows.pass(self) -> Bool { has_positive_pivots(@upper, @lower) }
 
@@ -201,7 +200,7 @@ proof fn pairing_is_zero(a: [Int], b: [Int], low: Int, high: Int) {
 }
 
 proof fn square_splits_off(rows: Rows, motion: [Int], now: Int) {
-  require rows.are_well_formed(), rows.power > 0, is_motion(motion, now), now >= 0
+  require rows.fit_power(), rows.power > 0, is_motion(motion, now), now >= 0
 
   spec b = rows.lower_times(motion)
   claim term(rows.lower, 0) * rows.energy(motion, now)
@@ -239,7 +238,7 @@ proof fn pairing_steps(
 }
 
 proof fn rows_step(rows: Rows, motion: [Int], at: Int) {
-  require rows.are_well_formed(), rows.power > 0, 0 <= at < motion.size
+  require rows.fit_power(), rows.power > 0, 0 <= at < motion.size
   claim term(rows.lower, 0) * term(rows.upper_times(motion), at)
     == term(rows.upper, 0) * term(rows.lower_times(motion), at - 1)
       + term(rows.next().lower_times(motion), at)
