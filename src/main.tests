@@ -570,6 +570,27 @@ test "--at tests one gain, and exits with 1 if it isn't stable" with scenarios {
   })
 }
 
+test "--at fails a field at the gain where one of its drives oscillates" with scenarios {
+  input = """
+    gain K
+    block d101 = K / (s (0.101 s + 1) (0.0101 s + 1)) <- -d101
+    block d102 = K / (s (0.102 s + 1) (0.0102 s + 1)) <- -d102
+    block d103 = K / (s (0.103 s + 1) (0.0103 s + 1)) <- -d103
+    block d220 = K / (s (0.220 s + 1) (0.0220 s + 1)) <- -d220
+    """
+  stdout = """
+    Characteristic polynomial:
+      34059864782889 s^12 + 12723067423180950 s^11 + 1844749040538550000 s^10 + (105267880967725000 K + 130522346612487500000) s^9 + (28375428492537500000 K + 4698174938862500000000) s^8 + (2676740611850000000000 K + 85227857412500000000000) s^7 + (114717953062500000000 K^2 + 104508607912500000000000 K + 794899437500000000000000) s^6 + (19280750500000000000000 K^2 + 1639557625000000000000000 K + 3616250000000000000000000) s^5 + (894416937500000000000000 K^2 + 10848750000000000000000000 K + 6250000000000000000000000) s^4 + (49758750000000000000000 K^3 + 10848750000000000000000000 K^2 + 25000000000000000000000000 K) s^3 + (3616250000000000000000000 K^3 + 37500000000000000000000000 K^2) s^2 + 25000000000000000000000000 K^3 s + 6250000000000000000000000 K^4
+
+    Exact test at K = 50:
+      not stable: some disturbance never dies away
+
+    """
+  with_tool(() => {
+    expect run_command("--at 50", input: input) == CommandResult { exit_code: 1, stdout }
+  })
+}
+
 test "a goal's ranges follow the report on stability, which stays as it is" with scenarios {
   decay = """
 

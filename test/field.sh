@@ -64,6 +64,14 @@ grep -qF "is out of the gain's reach, and is stable, but MISSES THE GOAL" out
   done
 } > field
 
+# Testing one gain is no slower than deciding them all.
+timeout 10 "$PROGRAM" field > out
+grep -qxF '  0 < K < 50' out
+timeout 10 "$PROGRAM" field --at 2.345 > out
+grep -qxF '  stable' out
+timeout 10 "$PROGRAM" field --at 50 > out || [ $? = 1 ]
+grep -qxF '  not stable: some disturbance never dies away' out
+
 # If only one of 120 drives is tuned, the others' 357 roots are one factor that no gain moves.
 sed '3,$s/= K/= 2.345/' field > one
 timeout 10 "$PROGRAM" one > out
