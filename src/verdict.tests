@@ -1,5 +1,5 @@
 import ./diagram
-import ./helpers { diagram_of, fraction }
+import ./helpers { Drives, diagram_of, drive_block, drive_settles, fraction }
 import ./model
 
 fn verdict_of(formula: Str, numerator: Int, denominator: Int = 1) -> Verdict {
@@ -38,6 +38,27 @@ test "the verdict on a diagram is the model's" (sketch: model.Sketch) {
     expect (gain, found is :divides_by_zero) == (gain, model.divides_by_zero(parts, gain))
   }
 }
+
+// It's the limit on a test's steps that fails a slow answer.
+test "a field is tested quickly, and passes just if all its drives do" (
+  drives: Drives,
+  spacing: Spacing,
+  thousandths: u16,
+) {
+  numbers = drives.numbers()
+  blocks =
+    numbers.map(number => drive_block(number, if number % spacing == 0 { "K" } else { "2.345" }))
+  reduced = reduction.reduce(diagram_of(blocks.map(block => block[..])))
+  tuned = numbers.filter(number => number % spacing == 0)
+  limits = tuned.last_items(1).map(number => fraction(11_000, number))
+  for gain in limits + [fraction(thousandths, 1000)] {
+    settles = tuned.all(number => drive_settles(number, gain))
+    expect (gain, at(reduced, gain)) == (gain, if settles { Verdict.stable } else { :unstable })
+  }
+}
+
+// The gain is in every drive whose number is a multiple of this.
+type Spacing = Int where 1 <= it <= 20
 
 test "decay is blamed before damping, whichever group misses it" {
   (rings, slow) = ("a = 1 / (s^2 + 4 s + 100) <- r", "b = K / s <- r - b")
