@@ -177,6 +177,11 @@ pub proof fn product_is_whole(product: [Int], a: [Int], b: [Int]) {
   claim is_product(product, a, b)
 }
 
+pub proof fn top_terms_multiply(product: [Int], a: [Int], b: [Int]) {
+  require is_product(product, a, b)
+  claim term(product, a.size + b.size - 2) == term(a, a.size - 1) * term(b, b.size - 1)
+}
+
 pub proof fn trimming_keeps_product(product: [Int], a: [Int], trimmed: [Int], b: [Int]) {
   require is_product(product, a, b), is_multiple(trimmed, a, 1), trimmed.size <= a.size
   claim is_product(product, trimmed, b)
@@ -233,6 +238,22 @@ proof fn only_zero_always_vanishes(terms: [Int]) {
 
     only_zero_always_vanishes(terms[1..])
   }
+}
+
+// No whole root is above this, unless the polynomial is zero.
+pub spec fn root_bound(terms: [Int]) -> Int {
+  decreases terms.size
+
+  if terms.size == 0 { 0 } else { max(max(terms[0], -terms[0]), root_bound(terms[1..])) }
+}
+
+pub proof fn no_root_is_large(terms: [Int], x: Int) {
+  require term(terms, terms.size - 1) != 0
+  decreases terms.size
+  claim x <= root_bound(terms) or whole_value(terms, x) != 0
+
+  constant_splits_off(terms, x)
+  if terms.size > 1 { no_root_is_large(terms[1..], x) }
 }
 
 proof fn constant_splits_off(terms: [Int], x: Int) {

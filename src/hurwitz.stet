@@ -4,6 +4,7 @@
 part proofs/hurwitz
 
 import big { Integer }
+import ./algebra
 import ./criterion {
   cross_term, has_decaying_roots, follows, has_positive_pivots, passes, times, top_row,
 }
@@ -20,6 +21,11 @@ pub spec fn alternate(terms: [Int], first: Int) -> [Int] {
   range_list(0, (terms.size - first + 1) / 2).map(at => term(terms, first + 2 * at))
 }
 
+pub proof fn passing_means_no_oscillation(terms: [Int]) {
+  require passes(terms)
+  claim every u: Int, v: Int { not oscillates(terms, u, v) } by { oscillation_fails(terms, u, v) }
+}
+
 // The constant term comes first. A zero at the top fails the test.
 pub fn is_stable(coefficients: [Integer]) -> Bool {
   spec terms = values(coefficients)
@@ -32,6 +38,8 @@ pub fn is_stable(coefficients: [Integer]) -> Bool {
 
   claim if result {
     every u: Int, v: Int { not oscillates(terms, u, v) }
+  } by {
+    passing_means_no_oscillation(terms)
   }
 
   top = coefficients.last() else return false
@@ -39,14 +47,6 @@ pub fn is_stable(coefficients: [Integer]) -> Bool {
   sign = top.sign()
   order = coefficients.size - 1
   var upper = every_other(coefficients, order), lower = every_other(coefficients, order - 1)
-  prove every u: Int, v: Int {
-    if oscillates(terms, u, v) {
-      vanishes(values(upper), v, -u) and vanishes(values(lower), v, -u)
-    }
-  } by {
-    top_row_vanishes(terms, order, u, v)
-    top_row_vanishes(terms, order - 1, u, v)
-  }
 
   // Dividing by the pivot from two steps before keeps the numbers small, and is always exact. The
   // first two divisors have the sign that every pivot has to have.
@@ -56,11 +56,6 @@ pub fn is_stable(coefficients: [Integer]) -> Bool {
     invariant divisor.value() * sign > 0, next_divisor.value() * sign > 0
     invariant passes(terms)
       == has_positive_pivots(times(values(upper), sign), times(values(lower), sign))
-    invariant every u: Int, v: Int {
-      if oscillates(terms, u, v) {
-        vanishes(values(upper), v, -u) and vanishes(values(lower), v, -u)
-      }
-    }
 
     if lower[0].sign() != sign { return false }
     next = eliminate(upper, lower, divisor)
@@ -91,13 +86,6 @@ fn every_other(coefficients: [Integer], power: Int) -> List<Integer> {
 fn eliminate(upper: [Integer], lower: [Integer], divisor: Integer) -> List<Integer> {
   require 0 < lower.size <= upper.size
   claim follows(values(result), values(upper), values(lower), divisor.value())
-  claim every u: Int, v: Int {
-    if v != 0 and vanishes(values(upper), v, -u) and vanishes(values(lower), v, -u) {
-      vanishes(values(result), v, -u)
-    }
-  } by {
-    root_is_kept(values(upper), values(lower), values(result), divisor.value(), v, -u)
-  }
 
   var next = List<Integer>()
   for column in 1..upper.size {

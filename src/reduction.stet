@@ -11,7 +11,8 @@ import ./ratio { Ratio }
 import ./transfer
 
 // The positions of blocks that feed each other, and the polynomial that they'd have by themselves.
-pub data Group { blocks: List<Size>, polynomial: Bivariate } where not polynomial.is_zero()
+pub data Group { blocks: List<Size>, polynomial: Bivariate }
+  where not polynomial.leading().leading().is_zero()
 
 pub type Reduction {
   pub readonly groups: List<Group>,
@@ -22,11 +23,11 @@ pub type Reduction {
 } where not polynomial.is_zero() and not divisor.is_zero()
   claim passes_with(@polynomial, @groups)
 
-// Says that the polynomial passes Routh's criterion at each gain where all the groups do.
+// Says that the polynomial passes Routh's criterion at just those gains where all the groups do.
 pub spec fn passes_with(polynomial: Bivariate, groups: [Group]) -> Bool {
   every gain: Ratio {
     passes(terms_at(polynomial, gain))
-      or any group in groups { not passes(terms_at(group.polynomial, gain)) }
+      == every group in groups { passes(terms_at(group.polynomial, gain)) }
   }
 }
 
@@ -35,13 +36,21 @@ pub fn Reduction.of(take groups: List<Group>, take divisor: Univariate) -> Reduc
   claim result.groups == groups and result.divisor == divisor
 
   var polynomial = groups[0].polynomial
+  proof group_has_top_term(groups[0])
   for at in 1..groups.size {
+    invariant has_top_term(polynomial)
+    invariant every gain: Ratio {
+      passes(terms_at(polynomial, gain))
+        == every done in 0..at { passes(terms_at(groups[done].polynomial, gain)) }
+    }
+
     spec before = polynomial
     polynomial = polynomial.mul(groups[at].polynomial)
+    proof group_has_top_term(groups[at])
+    proof orders_add(polynomial, before, groups[at].polynomial)
     prove every gain: Ratio {
-      if passes(terms_at(before, gain)) and passes(terms_at(groups[at].polynomial, gain)) {
-        passes(terms_at(polynomial, gain))
-      }
+      passes(terms_at(polynomial, gain))
+        == (passes(terms_at(before, gain)) and passes(terms_at(groups[at].polynomial, gain)))
     } by {
       product_passes_at(polynomial, before, groups[at].polynomial, gain)
     }

@@ -21,7 +21,16 @@ pub fn at(reduction: Reduction, gain: Ratio) -> Verdict {
     gain,
   )
   if sign_at(reduction.polynomial.leading(), gain) == 0 { return :order_drops }
-  if hurwitz.is_stable(at_gain(reduction.polynomial, gain)) { :stable } else { :unstable }
+
+  // The whole diagram passes just if each group does, and one table for them all could take
+  // minutes.
+  for group in reduction.groups {
+    if not hurwitz.is_stable(at_gain(group.polynomial, gain)) { return :unstable }
+  }
+
+  proof criterion.passing_means_decay(terms_at(reduction.polynomial, gain))
+  proof hurwitz.passing_means_no_oscillation(terms_at(reduction.polynomial, gain))
+  :stable
 }
 
 // What it means for a gain to pass the exact test.

@@ -1,4 +1,4 @@
-// Why the whole polynomial passes at a gain if each group's does.
+// Why the whole polynomial passes at a gain just if each group's does.
 //
 // `mul` only says what a product is at gains that are whole numbers. But two polynomials that agree
 // at all of those have the same terms, and so they agree at fractions too.
@@ -31,11 +31,69 @@ spec fn is_product_at_whole_gains(product: Bivariate, a: Bivariate, b: Bivariate
   }
 }
 
+// Says that the highest power of s doesn't drop out at any whole gain that's large enough.
+spec fn has_top_term(polynomial: Bivariate) -> Bool {
+  any bound: Whole { keeps_order_above(polynomial, bound) }
+}
+
+spec fn keeps_order_above(polynomial: Bivariate, bound: Whole) -> Bool {
+  every place: Place {
+    place.first() <= bound.value or term(polynomial.terms(place), polynomial.degree()) != 0
+  }
+}
+
+proof fn group_has_top_term(group: Group) {
+  claim has_top_term(group.polynomial)
+
+  top = numbers_at(group.polynomial, group.polynomial.degree())
+  prove term(top, top.size - 1) != 0
+  bound = Whole { value: algebra.root_bound(top) }
+  prove every place: Place {
+    place.first() <= bound.value
+      or term(group.polynomial.terms(place), group.polynomial.degree()) != 0
+  } by {
+    algebra.no_root_is_large(top, place.first())
+    prove term(group.polynomial.terms(place), group.polynomial.degree())
+      == algebra.whole_value(top, place.first())
+  }
+
+  prove keeps_order_above(group.polynomial, bound)
+}
+
+proof fn orders_add(product: Bivariate, a: Bivariate, b: Bivariate) {
+  require is_product_at_whole_gains(product, a, b), has_top_term(a), has_top_term(b)
+  require product.coefficients.size <= max(a.coefficients.size + b.coefficients.size - 1, 0)
+  claim product.degree() == a.degree() + b.degree() and has_top_term(product)
+
+  prove every first: Whole, second: Whole {
+    if keeps_order_above(a, first) and keeps_order_above(b, second) {
+      product.degree() == a.degree() + b.degree() and has_top_term(product)
+    }
+  } by {
+    orders_add_above(product, a, b, Whole { value: max(first.value, second.value) })
+  }
+}
+
+proof fn orders_add_above(product: Bivariate, a: Bivariate, b: Bivariate, bound: Whole) {
+  require is_product_at_whole_gains(product, a, b)
+  require keeps_order_above(a, bound), keeps_order_above(b, bound)
+  require product.coefficients.size <= max(a.coefficients.size + b.coefficients.size - 1, 0)
+  claim product.degree() == a.degree() + b.degree() and keeps_order_above(product, bound)
+
+  prove every place: Place {
+    place.first() <= bound.value or term(product.terms(place), a.degree() + b.degree()) != 0
+  } by {
+    algebra.top_terms_multiply(product.terms(place), a.terms(place), b.terms(place))
+  }
+
+  large = Place { numbers: [bound.value + 1] }
+  prove term(product.terms(large), a.degree() + b.degree()) != 0
+}
+
 proof fn product_passes_at(product: Bivariate, a: Bivariate, b: Bivariate, gain: Ratio) {
   require is_product_at_whole_gains(product, a, b)
-  require product.coefficients.size <= a.coefficients.size + b.coefficients.size - 1
-  require passes(terms_at(a, gain)), passes(terms_at(b, gain))
-  claim passes(terms_at(product, gain))
+  require product.coefficients.size == a.coefficients.size + b.coefficients.size - 1
+  claim passes(terms_at(product, gain)) == (passes(terms_at(a, gain)) and passes(terms_at(b, gain)))
 
   (u, v) = (gain.numerator.value(), gain.denominator.value())
   (a_count, b_count) = (most_terms(a), most_terms(product) + most_terms(b) + 1)
@@ -49,7 +107,9 @@ proof fn product_passes_at(product: Bivariate, a: Bivariate, b: Bivariate, gain:
 
   padding_keeps_verdict(b, b_count, gain)
   padding_keeps_verdict(product, a_count + b_count - 1, gain)
-  criterion.product_passes(whole, first, second)
+  padding_keeps_verdict(a, a_count, gain)
+  if passes(first) and passes(second) { criterion.product_passes(whole, first, second) }
+  if passes(whole) { criterion.factor_passes(whole, first, second) }
 }
 
 proof fn padding_keeps_verdict(polynomial: Bivariate, count: Int, gain: Ratio) {

@@ -1,6 +1,35 @@
 // Why a step of the Routh table can't lose a root that its two rows share.
 part of hurwitz
 
+proof fn oscillation_fails(terms: [Int], u: Int, v: Int) {
+  claim not (oscillates(terms, u, v) and passes(terms))
+
+  if oscillates(terms, u, v) and passes(terms) {
+    order = terms.size - 1
+    sign = term(terms, order).sign()
+    (upper, lower) = (top_row(terms, order), top_row(terms, order - 1))
+    top_row_vanishes(terms, order, u, v)
+    top_row_vanishes(terms, order - 1, u, v)
+    algebra.values_scale(times(upper, sign), upper, sign, upper.size, v, -u)
+    algebra.values_scale(times(lower, sign), lower, sign, lower.size, v, -u)
+    shared_root_fails(times(upper, sign), times(lower, sign), v, -u)
+  }
+}
+
+// The root would last to the bottom row, which is just its pivot.
+proof fn shared_root_fails(upper: [Int], lower: [Int], u: Int, v: Int) {
+  require term(upper, 0) != 0, lower.size <= upper.size <= lower.size + 1
+  require u != 0, vanishes(upper, u, v), vanishes(lower, u, v)
+  decreases upper.size + lower.size
+  claim not has_positive_pivots(upper, lower)
+
+  if term(lower, 0) > 0 {
+    next = criterion.next_row(upper, lower)
+    root_is_kept(upper, lower, next, 1, u, v)
+    shared_root_fails(lower, next, u, v)
+  }
+}
+
 // A row starts at its highest power, so its roots are the reciprocals of those of its terms.
 proof fn top_row_vanishes(terms: [Int], power: Int, u: Int, v: Int) {
   require terms.size > 0, terms.size - 2 <= power < terms.size
