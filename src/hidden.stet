@@ -160,7 +160,11 @@ fn cancelled(zero: Block, pole: Block, pole_group: Group) -> Bivariate? {
 fn unexplained(reduced: Reduction, found: [Factor]) -> Reduction {
   var shares =
     reduced.groups.map(group => Group { ..group, polynomial: fixed_factor(group.polynomial) })
+
+  // Thousands of pairs may list one factor, so it's skipped once no share has any of it left.
+  var spent = List<Bivariate>()
   for factor in found {
+    if spent.has(factor.polynomial) { continue }
     var left = factor.polynomial
     for edit share in shares {
       if left.degree() < 1 or share.polynomial.degree() < 1 { continue }
@@ -168,6 +172,8 @@ fn unexplained(reduced: Reduction, found: [Factor]) -> Reduction {
       share = Group { ..share, polynomial: share.polynomial.div_exact(common) }
       left = left.div_exact(common)
     }
+
+    if left == factor.polynomial { spent.push(left) }
   }
 
   Reduction.of(shares, Univariate.of_int(1))
