@@ -44,6 +44,11 @@ two things.
 lets you write a closed loop as `G / (1 + G)`. But `K / (s - 1) / ((s + 2) / (s - 1))` loses the
 unstable `s - 1`, and gets a stable range. So write parts that really exist as separate blocks.
 
+**A sum inside one block can hide an unstable pole too, since a pole that its terms share counts
+only once.** `block a = K (1 / (s - 1) + 2 / (s - 1)) <- -a` gets `K > 1/3`, as `3 K / (s - 1)`
+would. But two such paths that really exist could never be made stable. A formula can't tell which
+you mean, so give each real path a block of its own, and the report says NOT STABLE.
+
 ## Options
 With no file, or `-`, the diagram is read from standard input.
 

@@ -415,6 +415,18 @@ test "a quotient in one block drops a pole that separate blocks keep" with scena
   })
 }
 
+test "a sum in one block drops a pole that separate blocks keep" with scenarios {
+  with_tool(() => {
+    one = diagram_text(["a = K (1 / (s - 1) + 2 / (s - 1)) <- -a"])
+    expect run_command("", input: one).stdout
+      .contains("  s + 3 K - 1\n\nStable ranges:\n  K > 1/3\n")
+    two = diagram_text(["a = K / (s - 1) <- -a - b", "b = 2 K / (s - 1) <- -a - b"])
+    expect run_command("", input: two).stdout.ends_with(
+      "  s - 1 is out of the gain's reach, and is NOT STABLE\n\nStable ranges:\n  none\n"
+    )
+  })
+}
+
 test "a sound drive isn't blamed for a meter's pole" with scenarios {
   input = diagram_text([
     "amp = K <- r - motor - tacho",
