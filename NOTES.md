@@ -27,6 +27,9 @@ None.
     whatever `--width` is.
 
 ## Other rules
+- These take a few seconds at most, with or without `--at`: a field of 120 separate drives of order
+  3, whichever of them hold the gain, and a state-space plant up to order 16 with three-digit
+  decimals and the gain in one place, in whatever order its blocks are listed.
 - Time is continuous. Blocks are in s, and there are no sampled blocks or pure delays.
 - Negative gains count. The ranges cover every real gain.
 - A gain where the polynomial loses its highest power of s is never stable, even in the odd case

@@ -101,9 +101,9 @@ in every block, a loop of order 20 takes a fraction of a second, and one of orde
 seconds. It's slower if the gain is in several places in one group. Blocks that are just numbers
 cost little: a plant of order 16, with a block for each entry of its matrix, takes under a second.
 
-Each group's ranges are found separately, so twenty drives of order 3 that share the gain, or five
-of order 12, take a fraction of a second. But `--table` prints one table for the whole diagram, and
-can take minutes for those.
+Each group is judged separately, for the ranges and for `--at`. So 120 drives of order 3, or five of
+order 12, take about a second or less, whether they share the gain or only one has it. But `--table`
+prints one table for the whole diagram, and can take minutes for just twenty such drives.
 
 ## Setting a goal
 Give `--decay`, `--damping` or both, written as for `--width`. A root's damping is minus its real
@@ -146,6 +146,10 @@ about 3 seconds, and one of order 30 about 40. The gain in several places in one
 five loops of order 12 take under 2 seconds if it's in two blocks of each, and up to 30 if it's in
 every block. `--at` stays quick for all of these.
 
+**A goal on many drives that are coupled into one group can take minutes.** Ten of the mirror's
+drives, joined by one shared lag into a group of order 31, take under a second for stability alone,
+and about four minutes with both options.
+
 ## Ranges in plain decimals
 `--places N` adds a line under each range that has an end, stable or a goal's. The digits are those
 of the true endpoints, whatever `--width` is. Nothing else in the report changes.
@@ -179,14 +183,14 @@ an answer is, and not that one always comes. All the rules below share two gaps:
   and the exit code, are only tested.
 
 **Proved.**
-- A gain passes the *exact test*, which `--at` runs, just when the polynomial meets Routh's
-  criterion there and no block was found to divide by zero. Finding the gains at which a formula
-  divides by zero is only tested.
+- A gain passes the *exact test*, which `--at` runs, just when the whole diagram's polynomial meets
+  Routh's criterion there and no block was found to divide by zero. Finding the gains at which a
+  formula divides by zero is only tested.
 - At a gain that passes, every root has a negative real part. So nothing grows, drifts or
   oscillates forever, at any frequency.
 - At every gain, the first column of the Routh table gives the verdict of Routh's criterion. Turning
   the table into the textbook's form for `--table` is only tested.
-- Wherever every group meets Routh's criterion, so does the whole diagram.
+- The whole diagram meets Routh's criterion just where every group does.
 - `--at` finds that a gain meets a goal just when it passes the exact test, and every group passes
   the criterion for each part of the goal. So every gain that meets a goal is stable.
 - At a gain that meets a goal, every root of every group has the damping and the decay that you
@@ -220,7 +224,8 @@ rare cases run forever, but it wouldn't print the range.
 
 **Only tested,** by examples and generated inputs. The generated diagrams have up to four blocks,
 wired in any way. They're compared with a plain model that works by Mason's rule, in
-src/model.tests.
+src/model.tests. Fields of up to 120 drives, and state-space plants up to order 16, are generated
+too, and have to be answered quickly.
 - The polynomial is the diagram's, so it keeps each factor that cancels, and no gain is stable if it
   makes a block divide by zero.
 - No stable gain is left out of the ranges, so `none` means that there's none. That relies on
