@@ -112,6 +112,7 @@ pub proof fn factor_passes(product: [Int], a: [Int], b: [Int]) {
 
   prove term(product, a.size + b.size - 2) == term(a, a.size - 1) * term(b, b.size - 1)
 
+  // The argument is the same for either factor.
   if not passes(a) { product_has_weak_motion(product, a, b) }
   if not passes(b) { product_has_weak_motion(product, b, a) }
 }

@@ -38,7 +38,6 @@ pub fn Reduction.of(take groups: List<Group>, take divisor: Univariate) -> Reduc
   var polynomial = groups[0].polynomial
   proof group_has_top_term(groups[0])
   for at in 1..groups.size {
-    invariant has_top_term(polynomial)
     invariant every gain: Ratio {
       passes(terms_at(polynomial, gain))
         == every done in 0..at { passes(terms_at(groups[done].polynomial, gain)) }

@@ -48,7 +48,7 @@ proof fn motion_is_weak(rows: Rows, motion: [Int], factor: Int, now: Int) {
   pivot = term(rows.lower, 0)
   prove rows.power > 0
   if pivot <= 0 {
-    one_square_is_left(rows, motion, now)
+    highest_derivative_decides(rows, motion, now)
   } else {
     inner = rows.next().weak_motion(now)
     prove every at in highest + 1..motion.size {
@@ -61,28 +61,4 @@ proof fn motion_is_weak(rows: Rows, motion: [Int], factor: Int, now: Int) {
     prove term(rows.lower_times(motion), now) == 0
     square_splits_off(rows, motion, now)
   }
-}
-
-proof fn one_square_is_left(rows: Rows, motion: [Int], now: Int) {
-  spec highest = now + 1 - rows.power
-
-  require 0 < rows.power <= now, is_motion(motion, now)
-  require every at in highest + 1..motion.size { term(motion, at) == 0 }
-
-  claim rows.energy(motion, now)
-    == term(rows.upper, 0) * term(rows.lower, 0) * term(motion, highest) * term(motion, highest)
-
-  (a, b) = (rows.upper_times(motion), rows.lower_times(motion))
-  row_product_ends(rows.upper, rows.power, motion, highest)
-  row_product_ends(rows.lower, rows.power - 1, motion, highest)
-  pairing_is_zero(a, b, now - 1, now + 2)
-}
-
-proof fn row_product_ends(row: [Int], power: Int, motion: [Int], last: Int) {
-  require power >= 0, last >= 0, last + power < motion.size
-  require every at in last + 1..motion.size { term(motion, at) == 0 }
-
-  spec product = apply_row(row, power, motion)
-  claim term(product, last + power) == term(row, 0) * term(motion, last)
-  claim every at in last + power + 1..motion.size { term(product, at) == 0 }
 }

@@ -32,21 +32,14 @@ proof fn product_has_weak_motion(product: [Int], a: [Int], b: [Int]) {
   claim not passes(product)
 
   (factors, now) = (Factors { failing: a, other: b }, product.size)
-  prove a.size > 1
   derivatives = range_list(now + 1 - factors.order(), now + 1)
   motion = factors.solution(factors.order() - 1, derivatives, now)
   solution_is_found(factors, factors.order() - 1, derivatives, now)
+
+  // So a product that passed would have some energy, but neither factor gives it any.
   prove not is_at_rest(motion, now, product.size - 1)
 
   (first, second) = (apply(b, motion), apply(mirror(a), motion))
-  prove every index in 0..a.size - 2 { top_rows(a).residual(index, first, now) == 0 } by {
-    prove factors.residual(index + b.size - 1, motion, now) == 0
-  }
-
-  prove every at in now + 2 - b.size..now + 1 { term(second, at) == 0 } by {
-    prove factors.residual(now - at, motion, now) == 0
-  }
-
   rows_have_the_energy(a, first, now)
   rows_have_the_energy(b, second, now)
   residuals_bound_energy(top_rows(a), first, now)
@@ -66,8 +59,6 @@ proof fn residuals_bound_energy(rows: Rows, motion: [Int], now: Int) {
   decreases rows.power
   claim rows.energy(motion, now) <= 0
 
-  prove rows.power > 0
-
   if term(rows.lower, 0) <= 0 {
     prove every at in now + 2 - rows.power..now + 1 { term(motion, at) == 0 } by {
       prove rows.residual(now - at, motion, now) == 0
@@ -75,14 +66,7 @@ proof fn residuals_bound_energy(rows: Rows, motion: [Int], now: Int) {
 
     highest_derivative_decides(rows, motion, now)
   } else {
-    prove rows.next().are_well_formed() and not rows.next().pass()
-    prove rows.power > 1
-    prove every index in 0..rows.power - 2 { rows.next().residual(index, motion, now) == 0 } by {
-      prove rows.residual(index, motion, now) == 0
-    }
-
     residuals_bound_energy(rows.next(), motion, now)
-    prove rows.residual(rows.power - 2, motion, now) == 0
     prove term(rows.lower_times(motion), now) == 0
     square_splits_off(rows, motion, now)
   }
@@ -101,7 +85,7 @@ proof fn rest_has_no_energy(rows: Rows, motion: [Int], now: Int) {
   }
 }
 
-// This is `one_square_is_left` for a motion that has any integrals.
+// If all the lower derivatives are zero, one square is left, whatever the integrals are.
 proof fn highest_derivative_decides(rows: Rows, motion: [Int], now: Int) {
   require rows.fit_power(), 0 < rows.power <= now, is_motion(motion, now)
   require is_at_rest(motion, now, rows.power - 1)
@@ -123,9 +107,6 @@ proof fn highest_derivative_decides(rows: Rows, motion: [Int], now: Int) {
     lowered = Rows { ..rows, lower: [-1] + times(rows.lower[1..], 0) }
     highest_derivative_decides(raised, motion, now)
     highest_derivative_decides(lowered, motion, now)
-    prove every column in 0..rows.lower.size {
-      term(rows.lower, column) == term(raised.lower, column) + term(lowered.lower, column)
-    }
 
     (sum, a, b) =
       (rows.lower_times(motion), raised.lower_times(motion), lowered.lower_times(motion))

@@ -46,18 +46,13 @@ proof fn group_has_top_term(group: Group) {
   claim has_top_term(group.polynomial)
 
   top = numbers_at(group.polynomial, group.polynomial.degree())
-  prove term(top, top.size - 1) != 0
   bound = Whole { value: algebra.root_bound(top) }
   prove every place: Place {
     place.first() <= bound.value
       or term(group.polynomial.terms(place), group.polynomial.degree()) != 0
   } by {
     algebra.no_root_is_large(top, place.first())
-    prove term(group.polynomial.terms(place), group.polynomial.degree())
-      == algebra.whole_value(top, place.first())
   }
-
-  prove keeps_order_above(group.polynomial, bound)
 }
 
 proof fn orders_add(product: Bivariate, a: Bivariate, b: Bivariate) {

@@ -59,13 +59,10 @@ proof fn solution_is_found(factors: Factors, count: Int, free: [Int], now: Int) 
   claim moves_only_at(motion, free)
   claim every index in 0..count { factors.residual(index, motion, now) == 0 }
 
-  if count == 0 {
-    prove term(motion, free[0]) == 1
-  } else {
+  if count > 0 {
     x = factors.solution(count - 1, free, now)
     solution_is_found(factors, count - 1, free, now)
     removed = first_moving(x, free)
-    prove 0 <= removed < free.size and term(x, free[removed]) != 0
     others = without(free, removed)
     one_position_goes(free, removed, now)
     y = factors.solution(count - 1, others, now)
@@ -100,9 +97,7 @@ proof fn residuals_blend(factors: Factors, index: Int, blend: Blend, now: Int) {
 
   if index < factors.other.size - 1 {
     products_blend(mirror(factors.failing), blend)
-    terms_blend(blend.through(mirror(factors.failing)), now - index)
   } else {
-    products_blend(factors.other, blend)
     row_residuals_blend(
       top_rows(factors.failing),
       index - (factors.other.size - 1),
@@ -151,13 +146,8 @@ proof fn row_residuals_blend(rows: Rows, index: Int, blend: Blend, now: Int) {
   claim rows.residual(index, blend.motion(), now)
     == blend.p * rows.residual(index, blend.x, now) + blend.q * rows.residual(index, blend.y, now)
 
-  if rows.power <= 0 or term(rows.lower, 0) <= 0 {
-    terms_blend(blend, now - index)
-  } else if index == rows.power - 2 {
-    row_terms_blend(rows.lower, 0, rows.power - 1, blend, now)
-  } else {
-    row_residuals_blend(rows.next(), index, blend, now)
-  }
+  row_terms_blend(rows.lower, 0, rows.power - 1, blend, now)
+  if rows.power > 0 { row_residuals_blend(rows.next(), index, blend, now) }
 }
 
 proof fn row_terms_blend(row: [Int], column: Int, power: Int, blend: Blend, at: Int) {
