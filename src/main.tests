@@ -1254,8 +1254,6 @@ test "--places only adds lines, whose ends are under a unit inside the true ones
     for at, (range, limits) in exact {
       if range.narrow_line(places) is some(line) {
         expect added[at] == "    {line}"
-        gain = Ratio.read(line.trim_prefix("K = ")) else continue
-        expect model.meets(parts, limits, gain)
         continue
       }
 
@@ -1301,10 +1299,14 @@ test "a narrow range's added line holds some gain, or says that none has so few 
   (decay, goal, title) = each((0, "", "Stable ranges"), (1, " --decay 1", "Ranges with"))
   with_tool(() => {
     options = "--places {places} --width {each("10", "1e-25")}{goal}"
-    stdout = run_command(options, input: narrow.text(places, decay)).stdout
+    input = narrow.text(places, decay)
+    stdout = run_command(options, input: input).stdout
     lines = (stdout.cut_text(title).1 else panic("there's always this section")).lines()
     expect lines[2] == "    {narrow.line(places, -1)}"
     expect lines[4] == "    {narrow.line(places, 1)}"
+    for gain in lines.filter_map(line => line.strip_prefix("    K = ")) {
+      expect run_command("--at {gain}{goal}", input: input).exit_code == 0
+    }
   })
 }
 
