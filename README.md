@@ -148,7 +148,7 @@ every block. `--at` stays quick for all of these.
 
 **A goal on many drives that are coupled into one group can take minutes.** Ten of the mirror's
 drives, joined by one shared lag into a group of order 31, take under a second for stability alone,
-and about four minutes with both options.
+and two to four minutes with both options.
 
 ## Ranges in plain decimals
 `--places N` adds a line under each range that has an end, stable or a goal's. The digits are those
