@@ -1,6 +1,7 @@
 #!/bin/sh
 # Runs the built program, $PROGRAM, on many drives that share the gain.
 set -eu
+. "$(dirname "$0")/helpers.sh"
 
 {
   echo "gain K"
@@ -45,7 +46,7 @@ for drives in first five; do
 done
 
 # If there's no range, each part of the goal is tried alone.
-timeout 10 "$PROGRAM" five --decay 5.123 --damping 0.707 > out || [ $? = 1 ]
+expect_exit 1 timeout 10 "$PROGRAM" five --decay 5.123 --damping 0.707
 [ "$(tail -n 2 out)" = "$(printf '  none\n  no gain has enough decay')" ]
 
 # The last of the twenty has a root at -1/8 when K = 1/8 · 159/8 · 239/8.
@@ -54,7 +55,7 @@ grep -qxF '  38001/512 < K < K_1' out
 
 # With no gain in them, all sixty roots are one hidden factor.
 sed 's/= K <-/= 0.001 <-/' five > fixed
-timeout 10 "$PROGRAM" fixed --decay 0.013 --damping 0.999 > out || [ $? = 1 ]
+expect_exit 1 timeout 10 "$PROGRAM" fixed --decay 0.013 --damping 0.999
 grep -qF "is out of the gain's reach, and is stable, but MISSES THE GOAL" out
 
 {
@@ -69,7 +70,7 @@ timeout 10 "$PROGRAM" field > out
 grep -qxF '  0 < K < 50' out
 timeout 10 "$PROGRAM" field --at 2.345 > out
 grep -qxF '  stable' out
-timeout 10 "$PROGRAM" field --at 50 > out || [ $? = 1 ]
+expect_exit 1 timeout 10 "$PROGRAM" field --at 50
 grep -qxF '  not stable: some disturbance never dies away' out
 
 # If only one of 120 drives is tuned, the others' 357 roots are one factor that no gain moves.
@@ -80,6 +81,6 @@ grep -qxF '  0 < K < 11000/101' out
 
 # At a gain of 50 the last drive oscillates forever.
 sed '$s/= 2.345/= 50/' one > ringing
-timeout 10 "$PROGRAM" ringing > out || [ $? = 1 ]
+expect_exit 1 timeout 10 "$PROGRAM" ringing
 grep -qE "^  [0-9]+ s\^357 .* is out of the gain's reach, and is NOT STABLE$" out
 [ "$(tail -n 2 out)" = "$(printf 'Stable ranges:\n  none')" ]

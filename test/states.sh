@@ -2,6 +2,7 @@
 # Runs the built program, $PROGRAM, on a plant of order 16 that has a block for each state, and one
 # for each entry of its matrix.
 set -eu
+. "$(dirname "$0")/helpers.sh"
 
 {
   echo "block amp = K <- -x16"
@@ -24,6 +25,6 @@ for arrange in cat sort 'sort -r'; do
 
   timeout 10 "$PROGRAM" states --at 73.394 > out
   grep -qxF '  stable' out
-  timeout 10 "$PROGRAM" states --at 73.395 > out || [ $? = 1 ]
+  expect_exit 1 timeout 10 "$PROGRAM" states --at 73.395
   grep -qxF '  not stable: some disturbance never dies away' out
 done
