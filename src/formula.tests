@@ -1,5 +1,4 @@
-import ./helpers { Small, fraction, univariate }
-import ./integers { integer }
+import ./helpers { Small, fraction, ten_to, univariate }
 import ./model
 import ./polynomial { Bivariate, Polynomial }
 import ./ratio { Ratio }
@@ -84,11 +83,6 @@ type Steps = List<Step> where it.size <= 6
 
 const some_s = fraction(101, 103)
 
-fn ten_to(power: Int) -> Ratio {
-  size = Ratio.whole(integer(10).pow(power.abs()))
-  if power < 0 { Ratio.of_int(1).div(size) } else { size }
-}
-
 fn Operand.written(self) -> (Text, Ratio) {
   match self {
     :s => ("s", some_s)
@@ -100,15 +94,6 @@ fn Operand.written(self) -> (Text, Ratio) {
       (text, Ratio.of_int(units).mul(ten_to(exponent - places)))
     }
   }
-}
-
-fn value_of(polynomial: Bivariate) -> Ratio {
-  var total = Ratio.of_int(0)
-  for term in reverse model.with_gain(polynomial, model.ordinary_gain) {
-    total = total.mul(some_s).add(term)
-  }
-
-  total
 }
 
 test "a formula has exactly the value that's written" (first: Operand, steps: Steps) {
@@ -136,5 +121,7 @@ test "a formula has exactly the value that's written" (first: Operand, steps: St
   }
 
   transfer = parse(text)
-  expect (text, value_of(transfer.numerator).div(value_of(transfer.denominator))) == (text, value)
+  above = model.value_of(transfer.numerator, some_s, model.ordinary_gain)
+  below = model.value_of(transfer.denominator, some_s, model.ordinary_gain)
+  expect (text, above.div(below)) == (text, value)
 }

@@ -28,6 +28,11 @@ pub fn fraction(numerator: Int, denominator: Int) -> Ratio {
   Ratio.of(integer(numerator), integer(denominator))
 }
 
+pub fn ten_to(power: Int) -> Ratio {
+  size = Ratio.whole(integer(10).pow(power.abs()))
+  if power < 0 { Ratio.of_int(1).div(size) } else { size }
+}
+
 // Reads a polynomial in s and K that has whole coefficients.
 pub fn bivariate(text: Str) -> Bivariate {
   var input = scan.new(text)

@@ -1,8 +1,7 @@
 // These tests run the real main on a simulated machine.
 import random
 import server/scenarios { CommandResult, run_command, start_command, write_file }
-import ./helpers { diagram_text, fraction }
-import ./integers { integer }
+import ./helpers { diagram_text, fraction, ten_to }
 import ./model { Link, Sketch, Source, Wish }
 
 const mirror: Str = embed "../examples/mirror.txt"
@@ -1210,13 +1209,11 @@ fn without_rounded(stdout: Str, places: Places) -> (List<Text>, Text) {
 
 // Returns the line for a range whose rounded ends would meet or cross, and otherwise none.
 fn PrintedRange.narrow_line(self, places: Places) -> Text? {
-  (from, to, unit) = (try @from, try @to, tenth_to(places))
+  (from, to, unit) = (try @from, try @to, ten_to(-places))
   first = from.high.round_up(unit)
   if not to.low.is_below(first.add(unit)) { return none }
   if @holds(first) { "K = {first.with_places(places)}" } else { "too narrow for --places {places}" }
 }
-
-fn tenth_to(power: Size) -> Ratio { Ratio.of(integer(1), integer(10).pow(power)) }
 
 // `inward` is one unit in the last place, with the sign that leads into the range.
 fn expect_rounded(rounded: PrintedEnd?, true_end: PrintedEnd?, inward: Ratio) {
@@ -1234,7 +1231,7 @@ test "--places only adds lines, whose ends are under a unit inside the true ones
   parts = sketch.parts()
   if model.is_ill_posed(parts) { return }
   (input, goal) = (model.text_of(parts), goal_options(wish))
-  (unit, hair) = (tenth_to(places), tenth_to(30))
+  (unit, hair) = (ten_to(-places), ten_to(-30))
 
   with_tool(() => {
     options = "--width {each("10", "1e-6", "1e-25")}{goal}"
@@ -1286,7 +1283,7 @@ fn Narrow.text(self, places: Places, decay: Int) -> Text {
 fn Narrow.line(self, places: Places, sign: Int) -> Text {
   (low, high) = (@low, @low + @gap)
   reached = [1, 2, 3].map(n => sign * n).filter(n => low <= 4 * n * n <= high).sorted()
-  numbers = reached.map(n => fraction(n, 1).mul(tenth_to(places)).with_places(places))
+  numbers = reached.map(n => fraction(n, 1).mul(ten_to(-places)).with_places(places))
   if numbers.size > 1 { return "{numbers[0]} < K < {numbers[numbers.size - 1]}" }
   if reached.any(n => low < 4 * n * n < high) { return "K = {numbers[0]}" }
   "too narrow for --places {places}"

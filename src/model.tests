@@ -271,3 +271,11 @@ pub fn with_gain(polynomial: Bivariate, gain: Ratio) -> InS {
     total
   }))
 }
+
+// Puts in a value for s too.
+pub fn value_of(polynomial: Bivariate, s: Ratio, gain: Ratio) -> Ratio {
+  var total = fraction(0, 1)
+  for coefficient in reverse with_gain(polynomial, gain) { total = total.mul(s).add(coefficient) }
+
+  total
+}

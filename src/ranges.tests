@@ -1,4 +1,4 @@
-import ./helpers { Small, bivariate, diagram_of, fraction, small_univariate, univariate }
+import ./helpers { Small, bivariate, diagram_of, fraction, small_univariate, ten_to, univariate }
 import ./model { Wish }
 import ./polynomial { Bivariate, Polynomial }
 
@@ -85,7 +85,7 @@ test "the ranges hold exactly the gains that pass the exact test" (order: Order,
 
   var gains = List.filled_by(97, at => fraction(at - 48, 12))
   gains.extend([fraction(-1_000_000, 1), fraction(1_000_000, 1)])
-  hair = Ratio.of(integer(1), integer(10).pow(30))
+  hair = ten_to(-30)
   for range in found {
     for end in [range.low, range.high] {
       root = (end else continue).root
@@ -194,7 +194,7 @@ test "ranges that are tiny, huge or very tightly bracketed pass the check" {
   expect ranges_of("1e-30 K / (s (s + 1) (s + 2))") == "(0 drifts, 6{"0".repeat(30)} oscillates)"
   reduced =
     reduction.reduce(diagram_of(["a = 1 / (s^3 + (K^2 - 2)^2 s^2 + 2 s) * (K^2 - 2)^2 <- -a"]))
-  expect stable(reduced, Ratio.of(integer(1), integer(10).pow(300))).size == 3
+  expect stable(reduced, ten_to(-300)).size == 3
 }
 
 fn decay(top: Int, bottom: Int = 1) -> Limit { :decay(fraction(top, bottom)) }

@@ -183,8 +183,8 @@ fn decimal(edit rng: random.Rng) -> Text { "0.{rng.below(1000).zero_pad(3)}" }
 fn determinant_at(drawn: Diagram, s: Ratio, gain: Ratio) -> Ratio {
   var total = fraction(1, 1), weights = List<Map<Size, Ratio>>()
   for block in drawn.blocks {
-    below = value_of(block.transfer.denominator, s, gain)
-    ratio = value_of(block.transfer.numerator, s, gain).div(below)
+    below = model.value_of(block.transfer.denominator, s, gain)
+    ratio = model.value_of(block.transfer.numerator, s, gain).div(below)
     var feeds = Map<Size, Ratio>()
     for wire in block.wires {
       add_weight(edit feeds, wire.source, ratio.mul(fraction(wire.sign, 1)))
@@ -211,15 +211,6 @@ fn add_weight(edit feeds: Map<Size, Ratio>, source: Size, weight: Ratio) {
   feeds[source] = weight.add(feeds.get(source) else fraction(0, 1))
 }
 
-fn value_of(polynomial: Bivariate, s: Ratio, gain: Ratio) -> Ratio {
-  var total = fraction(0, 1)
-  for coefficient in reverse model.with_gain(polynomial, gain) {
-    total = total.mul(s).add(coefficient)
-  }
-
-  total
-}
-
 // It's the limit on a test's steps that fails a slow answer.
 test "a plant in state-space form is reduced quickly, however it's drawn and listed" (
   plant: Plant,
@@ -229,7 +220,7 @@ test "a plant in state-space form is reduced quickly, however it's drawn and lis
 
   // They may differ by a constant. Each s is so large that no loop's gain comes near 1.
   multiples = [(fraction(101, 1), fraction(2, 1)), (fraction(997, 1), fraction(-3, 1))].map(
-    ((s, gain)) => value_of(found, s, gain).div(determinant_at(drawn, s, gain))
+    ((s, gain)) => model.value_of(found, s, gain).div(determinant_at(drawn, s, gain))
   )
   expect found.degree() == 16 - plant.lacking
   expect multiples[0] == multiples[1]
