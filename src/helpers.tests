@@ -41,6 +41,18 @@ pub fn bivariate(text: Str) -> Bivariate {
   transfer.numerator
 }
 
+// What to add to one coefficient, as a polynomial in the gain.
+pub type Change = [Small; 3]
+pub type Changes = List<Change> where it.size <= 7
+pub type Order = Int where 0 <= it <= 6
+
+// Returns (s + rate)^order, with a change to each of its lowest terms. Starting from a stable
+// polynomial makes it likely that some gains are stable.
+pub fn nearly_stable(rate: Int, order: Size, changes: [Change]) -> Bivariate {
+  change = Polynomial.of(changes.map(in_gain => small_univariate(in_gain)))
+  bivariate("s + {rate}").pow(order).add(change)
+}
+
 // The gain is K, the input is r, and each block is written without the word `block`.
 pub fn diagram_text(blocks: [Str]) -> Text {
   "gain K\ninput r\n" + blocks.map(block => "block {block}\n").join("")

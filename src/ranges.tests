@@ -1,4 +1,6 @@
-import ./helpers { Small, bivariate, diagram_of, fraction, small_univariate, ten_to, univariate }
+import ./helpers {
+  Change, Changes, Order, Small, bivariate, diagram_of, fraction, nearly_stable, ten_to, univariate,
+}
 import ./model { Wish }
 import ./polynomial { Bivariate, Polynomial }
 
@@ -72,13 +74,8 @@ fn side_of(end: Endpoint?, gain: Ratio, if_infinite: Int) -> Int? {
   if not root.low.is_below(gain) { -1 } else if not gain.is_below(root.high) { 1 } else { none }
 }
 
-type Order = Int where 0 <= it <= 6
-type Changes = List<[Small; 3]> where it.size <= 7
-
-// Starting from a stable polynomial makes it likely that there are ranges to find.
 test "the ranges hold exactly the gains that pass the exact test" (order: Order, changes: Changes) {
-  change = Polynomial.of(changes.map(in_gain => small_univariate(in_gain)))
-  polynomial = bivariate("s + 1").pow(order).add(change)
+  polynomial = nearly_stable(1, order, changes)
   if polynomial.is_zero() { return }
   reduced = Reduction.alone(polynomial)
   found = stable(reduced, fraction(1, 1000))
@@ -103,14 +100,10 @@ test "the ranges hold exactly the gains that pass the exact test" (order: Order,
 // A stable polynomial of this order, with a change to its lowest terms.
 data Drive { order: LowOrder, changes: LowChanges }
 type LowOrder = Int where 0 <= it <= 3
-type LowChanges = List<[Small; 3]> where it.size <= 3
+type LowChanges = List<Change> where it.size <= 3
 
 fn side_by_side(drives: [Drive]) -> Reduction? {
-  polynomials = drives.map(drive => {
-    change = Polynomial.of(drive.changes.map(in_gain => small_univariate(in_gain)))
-    bivariate("s + 2").pow(drive.order).add(change)
-  })
-
+  polynomials = drives.map(drive => nearly_stable(2, drive.order, drive.changes))
   if polynomials.any(polynomial => polynomial.is_zero()) { return none }
   groups = polynomials.map(polynomial => reduction.Group { blocks: [], polynomial })
   Reduction.of(groups, univariate([1]))

@@ -1,6 +1,6 @@
 import ./evaluation { at_gain, sign_at }
 import ./goal { Limit }
-import ./helpers { Small, bivariate, fraction, small_univariate, univariate }
+import ./helpers { Changes, Order, bivariate, fraction, nearly_stable, univariate }
 import ./model { Eighths }
 
 test "a second-order loop's margins come to the textbook's rule" {
@@ -17,16 +17,12 @@ test "the chain ends at a margin that's zero at every gain" {
 expect not is_damped([], fraction(1, 2))
 expect not is_damped([integer(1), integer(1), integer(0)], fraction(1, 2))
 
-type Order = Int where 0 <= it <= 6
-type Changes = List<[Small; 3]> where it.size <= 5
-
 test "the margins and the exact test agree with the model at any gain" (
   order: Order,
   changes: Changes,
   eighths: Eighths,
 ) {
-  change = Polynomial.of(changes.map(in_gain => small_univariate(in_gain)))
-  polynomial = bivariate("s + 3").pow(order).add(change)
+  polynomial = nearly_stable(3, order, changes)
   if polynomial.is_zero() { return }
   ratio = fraction(eighths, 8)
   found = margins(polynomial, ratio)
