@@ -60,11 +60,18 @@ pub fn diagram_text(blocks: [Str]) -> Text {
 
 pub fn diagram_of(blocks: [Str]) -> Diagram { diagram.parse(diagram_text(blocks)) }
 
-// A field of up to 120 separate drives, each of which is stable for 0 < gain < 11000 / its number.
-pub data Drives { lacking: Lacking }
-pub type Lacking = Int where 0 <= it < 120
+// Up to 120 separate drives, each of which is stable for 0 < gain < 11000 / its number.
+//
+// Generated numbers lean toward 0, and it's the largest fields that show up slow code. So the size
+// is counted down from the largest.
+pub data NumberedDrives { missing: MissingDrives }
+pub type MissingDrives = Int where 0 <= it < most_drives
 
-pub fn Drives.numbers(self) -> List<Int> { List.filled_by(120 - @lacking, at => 101 + at) }
+const most_drives = 120
+
+pub fn NumberedDrives.numbers(self) -> List<Int> {
+  List.filled_by(most_drives - @missing, at => 101 + at)
+}
 
 pub fn drive_block(number: Int, gain: Str) -> Text {
   "d{number} = ({gain}) / (s (0.{number} s + 1) (0.0{number} s + 1)) <- r - d{number}"

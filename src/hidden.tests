@@ -1,4 +1,6 @@
-import ./helpers { Drives, Small, bivariate, diagram_of, drive_block, drive_settles, fraction }
+import ./helpers {
+  NumberedDrives, Small, bivariate, diagram_of, drive_block, drive_settles, fraction,
+}
 import ./model { Link, Part, Piece, Sketch, Source, Wish, ordinary_gain }
 
 fn factors_of(blocks: [Str], goal: [Limit] = []) -> List<Factor> {
@@ -202,12 +204,12 @@ test "the factor that no gain moves is listed whole if any of its roots misses t
   expect factors_of(blocks + ["d = 1 / s <- r"], goal) == [fixed("s (s + 5) (s^2 + 6 s + 25)")]
 }
 
-type Tuned = List<u8> where it.size <= 3
+type TunedDrives = List<u8> where it.size <= 3
 
 // It's the limit on a test's steps that fails a slow answer.
 test "the set drives of a field are judged quickly, and listed just if one isn't stable" (
-  drives: Drives,
-  tuned: Tuned,
+  drives: NumberedDrives,
+  tuned: TunedDrives,
   odd_one: u8,
   halves: Small,
 ) {

@@ -1,8 +1,8 @@
 import ./helpers { Small, fraction, univariate }
 
-type Smalls = List<Small> where it.size <= 4
+type Roots = List<Small> where it.size <= 4
 
-test "the sign is kept just where no root is inside" (roots: Smalls, low: Small?, high: Small?) {
+test "the sign is kept just where no root is inside" (roots: Roots, low: Small?, high: Small?) {
   if low is some(from) and high is some(to) and from >= to { return }
 
   // The first factor has no real root, but comes close enough to need splitting.

@@ -194,10 +194,10 @@ table Shape | drives: Size | order: Size {
 
 // Drives that are `close` differ only in the last digit of their numbers.
 type Likeness = different | close | same
-data Field { shape: Shape, likeness: Likeness, is_in_series: Bool, has_zeros: Bool, seed: u16 }
+data LagLoops { shape: Shape, likeness: Likeness, is_in_series: Bool, has_zeros: Bool, seed: u16 }
 
 // Each drive is a loop of the gain and some lags, so it's stable at a small gain.
-fn Field.text(self) -> Text {
+fn LagLoops.text(self) -> Text {
   var text = "gain K\ninput r\n", rng = random.new(@seed)
   for drive in 0..@shape.drives {
     if @likeness is not :different { rng = random.new(@seed) }
@@ -216,9 +216,9 @@ fn Field.text(self) -> Text {
 
 // It's the limit on a test's steps that fails a slow answer.
 test "a field of drives is answered quickly, and as the whole diagram's exact test says" (
-  field: Field,
+  loops: LagLoops,
 ) {
-  drawn = diagram.parse(field.text())
+  drawn = diagram.parse(loops.text())
   outcome = analyze(drawn, Options {
     file: none,
     shows_table: false,

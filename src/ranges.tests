@@ -97,20 +97,20 @@ test "the ranges hold exactly the gains that pass the exact test" (order: Order,
   }
 }
 
-// A stable polynomial of this order, with a change to its lowest terms.
-data Drive { order: LowOrder, changes: LowChanges }
+// A nearly stable polynomial that's small enough to multiply by others.
+data SmallGroup { order: LowOrder, changes: LowChanges }
 type LowOrder = Int where 0 <= it <= 3
 type LowChanges = List<Change> where it.size <= 3
 
-fn side_by_side(drives: [Drive]) -> Reduction? {
-  polynomials = drives.map(drive => nearly_stable(2, drive.order, drive.changes))
+fn side_by_side(drawn: [SmallGroup]) -> Reduction? {
+  polynomials = drawn.map(group => nearly_stable(2, group.order, group.changes))
   if polynomials.any(polynomial => polynomial.is_zero()) { return none }
   groups = polynomials.map(polynomial => reduction.Group { blocks: [], polynomial })
   Reduction.of(groups, univariate([1]))
 }
 
-test "groups give the ranges, causes and brackets of their product" (drives: [Drive; 3]) {
-  reduced = side_by_side(drives) else return
+test "groups give the ranges, causes and brackets of their product" (drawn: [SmallGroup; 3]) {
+  reduced = side_by_side(drawn) else return
   width = fraction(1, each(1, 1000))
   (found, expected) = (stable(reduced, width), stable(Reduction.alone(reduced.polynomial), width))
   expect found.size == expected.size
@@ -251,10 +251,10 @@ test "a limit is hopeless only if no gain meets it alone" {
 }
 
 test "a goal's ranges hold exactly the gains that the model says meet it" (
-  drives: [Drive; 2],
+  drawn: [SmallGroup; 2],
   wish: Wish,
 ) {
-  reduced = side_by_side(drives) else return
+  reduced = side_by_side(drawn) else return
   found = for_goal(reduced, wish.goal(), fraction(1, 1000))
 
   var gains = List.filled_by(25, at => fraction(at - 12, 4))

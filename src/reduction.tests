@@ -85,9 +85,10 @@ test "two diagrams in series are ill-posed just if one of them is" (
   expect is_refused(joined) == (is_refused(before) or is_refused(after))
 }
 
-data Sketch { numerator: Grid, denominator: Grid, wires: List<(u8, Bool)> }
+// Unlike the model's blocks, this has any small polynomials, and is never written as text.
+data RawBlock { numerator: Grid, denominator: Grid, wires: List<(u8, Bool)> }
 type Grid = List<Smalls> where it.size <= 2
-type Sketches = List<Sketch> where it.size <= 4
+type RawBlocks = List<RawBlock> where it.size <= 4
 
 fn by_minors(rows: [List<Bivariate>]) -> Bivariate {
   var total = Bivariate.of_int(if rows.is_empty() { 1 } else { 0 })
@@ -100,17 +101,17 @@ fn by_minors(rows: [List<Bivariate>]) -> Bivariate {
   total
 }
 
-test "elimination agrees with expansion by minors, however blocks are wired" (sketches: Sketches) {
-  blocks = sketches.map(sketch => {
-    denominator = small_bivariate(sketch.denominator)
+test "elimination agrees with expansion by minors, however blocks are wired" (drawn: RawBlocks) {
+  blocks = drawn.map(raw => {
+    denominator = small_bivariate(raw.denominator)
     transfer = Transfer {
-      numerator: small_bivariate(sketch.numerator),
+      numerator: small_bivariate(raw.numerator),
       denominator: if denominator.is_zero() { Bivariate.of_int(1) } else { denominator },
       divisor: univariate([1]),
     }
 
-    wires = sketch.wires.map(((source, adds)) => {
-      Wire { source: Int(source) % sketches.size, sign: if adds { 1 } else { -1 } }
+    wires = raw.wires.map(((source, adds)) => {
+      Wire { source: Int(source) % drawn.size, sign: if adds { 1 } else { -1 } }
     })
 
     Block { name: "any", transfer, wires }
@@ -138,15 +139,20 @@ test "blocks that are just numbers may make a loop of their own" {
 
 // A plant in state-space form, with a block for each entry of its matrices. A state is one lag, or
 // a summing junction and then an integrator.
-data Plant { lacking: Lacking, tuned: Tuned, has_junctions: Bool, seed: u16 }
+data Plant { missing: MissingStates, tuned: TunedBlock, has_junctions: Bool, seed: u16 }
 
-// How far its order is below 16.
-type Lacking = Int where 0 <= it <= 15
-type Tuned = amplifier | entry | state
+// Generated numbers lean toward 0, and it's the largest plants that show up slow code. So the order
+// is counted down from the largest.
+type MissingStates = Int where 0 <= it < most_states
+type TunedBlock = amplifier | entry | state
+
+const most_states = 16
+
+fn Plant.order(self) -> Int { most_states - @missing }
 
 // Returns its blocks in a random order.
 fn Plant.diagram(self) -> Diagram {
-  order = 16 - @lacking
+  order = @order()
   var rng = random.new(@seed), blocks = List<Text>(), output = "r"
   for i in 0..order {
     var sum = "b{i}"
@@ -222,6 +228,6 @@ test "a plant in state-space form is reduced quickly, however it's drawn and lis
   multiples = [(fraction(101, 1), fraction(2, 1)), (fraction(997, 1), fraction(-3, 1))].map(
     ((s, gain)) => model.value_of(found, s, gain).div(determinant_at(drawn, s, gain))
   )
-  expect found.degree() == 16 - plant.lacking
+  expect found.degree() == plant.order()
   expect multiples[0] == multiples[1]
 }

@@ -1,5 +1,5 @@
 import ./diagram
-import ./helpers { Drives, diagram_of, drive_block, drive_settles, fraction }
+import ./helpers { NumberedDrives, diagram_of, drive_block, drive_settles, fraction }
 import ./model
 
 fn verdict_of(formula: Str, numerator: Int, denominator: Int = 1) -> Verdict {
@@ -41,7 +41,7 @@ test "the verdict on a diagram is the model's" (sketch: model.Sketch) {
 
 // It's the limit on a test's steps that fails a slow answer.
 test "a field is tested quickly, and passes just if all its drives do" (
-  drives: Drives,
+  drives: NumberedDrives,
   spacing: Spacing,
   thousandths: u16,
 ) {
