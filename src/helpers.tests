@@ -33,6 +33,15 @@ pub fn ten_to(power: Int) -> Ratio {
   if power < 0 { Ratio.of_int(1).div(size) } else { size }
 }
 
+// What's known of a range's end. It's exact if `low` and `high` are the same.
+pub data Bracket { low: Ratio, high: Ratio }
+
+// Returns the gains at which a range is likeliest to be wrong: the ends of each bracket, and a hair
+// outside them.
+pub fn gains_around(ends: [Bracket], hair: Ratio) -> List<Ratio> {
+  ends.flat_map(end => [end.low.sub(hair), end.low, end.high, end.high.add(hair)])
+}
+
 // Reads a polynomial in s and K that has whole coefficients.
 pub fn bivariate(text: Str) -> Bivariate {
   var input = scan.new(text)

@@ -1,7 +1,7 @@
 // These tests run the real main on a simulated machine.
 import random
 import server/scenarios { CommandResult, run_command, start_command, write_file }
-import ./helpers { diagram_text, fraction, ten_to }
+import ./helpers { Bracket, diagram_text, fraction, gains_around, ten_to }
 import ./model { Link, Sketch, Source, Wish }
 
 const mirror: Str = embed "../examples/mirror.txt"
@@ -76,9 +76,7 @@ test "ranges may be unbounded, share an endpoint, or be missing" with scenarios 
   })
 }
 
-// What a reader knows of a range's end. It's exact if `low` and `high` are the same.
-data PrintedEnd { low: Ratio, high: Ratio }
-data PrintedRange { from: PrintedEnd?, to: PrintedEnd? }
+data PrintedRange { from: Bracket?, to: Bracket? }
 
 fn printed_ranges(stdout: Str, title: Str = "Stable ranges") -> List<PrintedRange> {
   section = stdout.cut_text(title).1 else panic("there's always this section")
@@ -102,14 +100,14 @@ fn printed_ranges(stdout: Str, title: Str = "Stable ranges") -> List<PrintedRang
   found
 }
 
-fn printed_end(name: Str, stdout: Str) -> PrintedEnd {
-  if Ratio.read(name) is some(exact) { return PrintedEnd { low: exact, high: exact } }
+fn printed_end(name: Str, stdout: Str) -> Bracket {
+  if Ratio.read(name) is some(exact) { return Bracket { low: exact, high: exact } }
 
   // A bracket is printed twice, as fractions and as decimals.
   brackets = stdout.lines().filter_map(line => {
     [low, "<", middle, "<", high] = line.words().list() else return none
     if middle != name { return none }
-    PrintedEnd { low: try Ratio.read(low), high: try Ratio.read(high) }
+    Bracket { low: try Ratio.read(low), high: try Ratio.read(high) }
   })
 
   expect brackets.size == 2 and brackets[0] == brackets[1]
@@ -120,6 +118,15 @@ fn PrintedRange.holds(self, gain: Ratio) -> Bool {
   is_too_low = @from is some(end) and (gain.is_below(end.high) or gain == end.low)
   is_too_high = @to is some(end) and (end.low.is_below(gain) or gain == end.high)
   not is_too_low and not is_too_high
+}
+
+fn PrintedRange.ends(self) -> List<Bracket> { [@from, @to].filter_map(end => end) }
+
+// Returns all the ranges' ends, and expects none to be wider than `width`.
+fn tight_ends(found: [PrintedRange], width: Ratio) -> List<Bracket> {
+  ends = found.flat_map(range => range.ends())
+  for end in ends { expect not width.is_below(end.high.sub(end.low)) }
+  ends
 }
 
 test "the printed ranges hold just the gains at which the model settles" (sketch: Sketch)
@@ -137,11 +144,7 @@ test "the printed ranges hold just the gains at which the model settles" (sketch
 
     var gains = List.filled_by(13, at => fraction(at - 6, 2))
     gains.extend([fraction(-1_000_000, 1), fraction(1_000_000, 1)])
-    hair = fraction(1, 1_000_000_000_000)
-    for end in found.flat_map(range => [range.from, range.to].filter_map(end => end)) {
-      expect not fraction(1, 1_000_000_000).is_below(end.high.sub(end.low))
-      gains.extend([end.low.sub(hair), end.low, end.high, end.high.add(hair)])
-    }
+    gains.append(gains_around(tight_ends(found, ten_to(-9)), ten_to(-12)))
 
     for gain in gains {
       expect (gain, found.any(range => range.holds(gain))) == (gain, model.settles(parts, gain))
@@ -171,11 +174,7 @@ test "a goal's printed ranges, and --at, take just the gains that meet it in the
     expect outcome.exit_code == if found.is_empty() { 1 } else { 0 }
 
     var gains = List.filled_by(7, at => fraction(at - 2, 2))
-    hair = fraction(1, 1_000_000_000_000)
-    for end in found.flat_map(range => [range.from, range.to].filter_map(end => end)) {
-      expect not fraction(1, 1_000_000_000).is_below(end.high.sub(end.low))
-      gains.extend([end.low.sub(hair), end.low, end.high, end.high.add(hair)])
-    }
+    gains.append(gains_around(tight_ends(found, ten_to(-9)), ten_to(-12)))
 
     for gain in gains {
       meets = model.meets(parts, goal, gain)
@@ -233,7 +232,7 @@ test "a field of drives is answered quickly, and as the whole diagram's exact te
 
   reduced = reduction.reduce(drawn)
   hair = fraction(1, 1_000_000)
-  for end in [range.from, range.to].filter_map(end => end) {
+  for end in range.ends() {
     // An exact end may be a long fraction, which would make the exact test slow.
     below = end.high.neg().round_down(hair).neg().sub(hair)
     for gain in [below, end.low.round_down(hair).add(hair)] {
@@ -1216,7 +1215,7 @@ fn PrintedRange.narrow_line(self, places: Places) -> Text? {
 }
 
 // `inward` is one unit in the last place, with the sign that leads into the range.
-fn expect_rounded(rounded: PrintedEnd?, true_end: PrintedEnd?, inward: Ratio) {
+fn expect_rounded(rounded: Bracket?, true_end: Bracket?, inward: Ratio) {
   expect (rounded is none) == (true_end is none)
   (number, bracket) = (rounded?.low else return, true_end else return)
   units = number.sub(bracket.low.midpoint(bracket.high)).div(inward)
@@ -1257,7 +1256,7 @@ test "--places only adds lines, whose ends are under a unit inside the true ones
       rounded = printed_ranges("Stable ranges:\n{added[at]}")[0]
       expect_rounded(rounded.from, range.from, unit)
       expect_rounded(rounded.to, range.to, unit.neg())
-      for end in [rounded.from, rounded.to].filter_map(end => end) {
+      for end in rounded.ends() {
         for gain in [end.low.sub(hair), end.low.add(hair)] {
           if rounded.holds(gain) { expect model.meets(parts, limits, gain) }
         }

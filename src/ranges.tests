@@ -1,5 +1,6 @@
 import ./helpers {
-  Change, Changes, Order, Small, bivariate, diagram_of, fraction, nearly_stable, ten_to, univariate,
+  Bracket, Change, Changes, Order, Small, bivariate, diagram_of, fraction, gains_around,
+  nearly_stable, ten_to, univariate,
 }
 import ./model { Wish }
 import ./polynomial { Bivariate, Polynomial }
@@ -74,6 +75,11 @@ fn side_of(end: Endpoint?, gain: Ratio, if_infinite: Int) -> Int? {
   if not root.low.is_below(gain) { -1 } else if not gain.is_below(root.high) { 1 } else { none }
 }
 
+fn brackets_of(found: [Range]) -> List<Bracket> {
+  roots = found.flat_map(range => [range.low, range.high].filter_map(end => end?.root))
+  roots.map(root => Bracket { low: root.low, high: root.high })
+}
+
 test "the ranges hold exactly the gains that pass the exact test" (order: Order, changes: Changes) {
   polynomial = nearly_stable(1, order, changes)
   if polynomial.is_zero() { return }
@@ -82,13 +88,7 @@ test "the ranges hold exactly the gains that pass the exact test" (order: Order,
 
   var gains = List.filled_by(97, at => fraction(at - 48, 12))
   gains.extend([fraction(-1_000_000, 1), fraction(1_000_000, 1)])
-  hair = ten_to(-30)
-  for range in found {
-    for end in [range.low, range.high] {
-      root = (end else continue).root
-      gains.extend([root.low.sub(hair), root.low, root.high, root.high.add(hair)])
-    }
-  }
+  gains.append(gains_around(brackets_of(found), ten_to(-30)))
 
   for gain in gains {
     if is_inside(found, gain) is some(inside) {
@@ -258,13 +258,7 @@ test "a goal's ranges hold exactly the gains that the model says meet it" (
   found = for_goal(reduced, wish.goal(), fraction(1, 1000))
 
   var gains = List.filled_by(25, at => fraction(at - 12, 4))
-  hair = fraction(1, 1_000_000_000_000)
-  for range in found.ranges {
-    for end in [range.low, range.high] {
-      root = (end else continue).root
-      gains.extend([root.low.sub(hair), root.low, root.high, root.high.add(hair)])
-    }
-  }
+  gains.append(gains_around(brackets_of(found.ranges), ten_to(-12)))
 
   for gain in gains {
     inside = is_inside(found.ranges, gain) else continue
