@@ -1,6 +1,7 @@
 // These tests run the real main on a simulated machine.
 import random
 import server/scenarios { CommandResult, run_command, start_command, write_file }
+import ./command/printed { PrintedRange }
 import ./helpers { Bracket, diagram_text, fraction, gains_around, ten_to }
 import ./model { Link, Sketch, Source, Wish }
 
@@ -76,59 +77,6 @@ test "ranges may be unbounded, share an endpoint, or be missing" with scenarios 
   })
 }
 
-data PrintedRange { from: Bracket?, to: Bracket? }
-
-fn printed_ranges(stdout: Str, title: Str = "Stable ranges") -> List<PrintedRange> {
-  section = stdout.cut_text(title).1 else panic("there's always this section")
-  var found = List<PrintedRange>()
-  for line in section.cut_text("\n\n").0.lines()[1..] {
-    (from, to): (Str?, Str?) = match line.words().list() {
-      ["none"] | ["no", "gain", "has", "enough", _] => continue
-      ["every", "K"] => (none, none)
-      ["K", ">", low] => (low, none)
-      ["K", "<", high] => (none, high)
-      [low, "<", "K", "<", high] => (low, high)
-      else => panic("this isn't a range")
-    }
-
-    found.push(PrintedRange {
-      from: from.map(name => printed_end(name, stdout)),
-      to: to.map(name => printed_end(name, stdout)),
-    })
-  }
-
-  found
-}
-
-fn printed_end(name: Str, stdout: Str) -> Bracket {
-  if Ratio.read(name) is some(exact) { return Bracket { low: exact, high: exact } }
-
-  // A bracket is printed twice, as fractions and as decimals.
-  brackets = stdout.lines().filter_map(line => {
-    [low, "<", middle, "<", high] = line.words().list() else return none
-    if middle != name { return none }
-    Bracket { low: try Ratio.read(low), high: try Ratio.read(high) }
-  })
-
-  expect brackets.size == 2 and brackets[0] == brackets[1]
-  brackets[0]
-}
-
-fn PrintedRange.holds(self, gain: Ratio) -> Bool {
-  is_too_low = @from is some(end) and (gain.is_below(end.high) or gain == end.low)
-  is_too_high = @to is some(end) and (end.low.is_below(gain) or gain == end.high)
-  not is_too_low and not is_too_high
-}
-
-fn PrintedRange.ends(self) -> List<Bracket> { [@from, @to].filter_map(end => end) }
-
-// Returns all the ranges' ends, and expects none to be wider than `width`.
-fn tight_ends(found: [PrintedRange], width: Ratio) -> List<Bracket> {
-  ends = found.flat_map(range => range.ends())
-  for end in ends { expect not width.is_below(end.high.sub(end.low)) }
-  ends
-}
-
 test "the printed ranges hold just the gains at which the model settles" (sketch: Sketch)
     with scenarios {
   parts = sketch.parts()
@@ -139,12 +87,12 @@ test "the printed ranges hold just the gains at which the model settles" (sketch
       return
     }
 
-    found = printed_ranges(outcome.stdout)
+    found = printed.ranges(outcome.stdout)
     expect outcome.exit_code == if found.is_empty() { 1 } else { 0 }
 
     var gains = List.filled_by(13, at => fraction(at - 6, 2))
     gains.extend([fraction(-1_000_000, 1), fraction(1_000_000, 1)])
-    gains.append(gains_around(tight_ends(found, ten_to(-9)), ten_to(-12)))
+    gains.append(gains_around(printed.tight_ends(found, ten_to(-9)), ten_to(-12)))
 
     for gain in gains {
       expect (gain, found.any(range => range.holds(gain))) == (gain, model.settles(parts, gain))
@@ -170,11 +118,11 @@ test "a goal's printed ranges, and --at, take just the gains that meet it in the
   with_tool(() => {
     input = model.text_of(parts)
     outcome = run_command(options, input: input)
-    found = printed_ranges(outcome.stdout, "Ranges with")
+    found = printed.ranges(outcome.stdout, "Ranges with")
     expect outcome.exit_code == if found.is_empty() { 1 } else { 0 }
 
     var gains = List.filled_by(7, at => fraction(at - 2, 2))
-    gains.append(gains_around(tight_ends(found, ten_to(-9)), ten_to(-12)))
+    gains.append(gains_around(printed.tight_ends(found, ten_to(-9)), ten_to(-12)))
 
     for gain in gains {
       meets = model.meets(parts, goal, gain)
@@ -227,7 +175,7 @@ test "a field of drives is answered quickly, and as the whole diagram's exact te
     places: none,
   })
 
-  found = printed_ranges(outcome.sections.join("\n"))
+  found = printed.ranges(outcome.sections.join("\n"))
   range = found.first_where(each => each.holds(fraction(0, 1))) else panic("lags are stable")
 
   reduced = reduction.reduce(drawn)
@@ -1176,42 +1124,13 @@ test "a bad --places exits with 2, and names the option" with scenarios {
   })
 }
 
-// Splits a report into the lines that `--places` added, and all the rest. An inequality has to be
-// straight under a line of the same form, and any other under a range with two ends.
-fn without_rounded(stdout: Str, places: Places) -> (List<Text>, Text) {
-  var added = List<Text>(), rest = ""
-  lines = stdout.lines()
-  for at, line in lines {
-    if not (line.starts_with("    ") and line.words().any(word => word is "K" | "narrow")) {
-      rest.add("{line}\n")
-      continue
-    }
-
-    added.push(line)
-    (above, words) = (lines[at - 1].words().list(), line.words().list())
-    if words[1] is "=" | "narrow" {
-      expect above is [_, "<", "K", "<", _]
-      continue
-    }
-
-    for position, word in words {
-      if word is "K" | "<" | ">" {
-        expect word == above[position]
-      } else {
-        expect word.cut('.').1?.size == if places > 0 { some(Int(places)) } else { none }
-      }
-    }
-  }
-
-  (added, rest)
-}
-
 // Returns the line for a range whose rounded ends would meet or cross, and otherwise none.
-fn PrintedRange.narrow_line(self, places: Places) -> Text? {
-  (from, to, unit) = (try @from, try @to, ten_to(-places))
+fn narrow_line(range: PrintedRange, places: Places) -> Text? {
+  (from, to, unit) = (try range.from, try range.to, ten_to(-places))
   first = from.high.round_up(unit)
   if not to.low.is_below(first.add(unit)) { return none }
-  if @holds(first) { "K = {first.with_places(places)}" } else { "too narrow for --places {places}" }
+  if range.holds(first) { return "K = {first.with_places(places)}" }
+  "too narrow for --places {places}"
 }
 
 // `inward` is one unit in the last place, with the sign that leads into the range.
@@ -1235,25 +1154,25 @@ test "--places only adds lines, whose ends are under a unit inside the true ones
   with_tool(() => {
     options = "--width {each("10", "1e-6", "1e-25")}{goal}"
     outcome = run_command("{options} --places {places}", input: input)
-    (added, rest) = without_rounded(outcome.stdout, places)
+    (added, rest) = printed.without_rounded(outcome.stdout, places)
     expect CommandResult { ..outcome, stdout: rest } == run_command(options, input: input)
 
     // These brackets have more places, so their midpoints round just as the true ends do.
     tight = run_command("--width 1e-21{goal}", input: input).stdout
-    var exact = printed_ranges(tight).map(range => (range, List<Limit>()))
+    var exact = printed.ranges(tight).map(range => (range, List<Limit>()))
     if not goal.is_empty() {
-      exact.append(printed_ranges(tight, "Ranges with").map(range => (range, wish.goal())))
+      exact.append(printed.ranges(tight, "Ranges with").map(range => (range, wish.goal())))
     }
 
     exact.retain(((range, _)) => range.from is not none or range.to is not none)
     expect added.size == exact.size
     for at, (range, limits) in exact {
-      if range.narrow_line(places) is some(line) {
+      if narrow_line(range, places) is some(line) {
         expect added[at] == "    {line}"
         continue
       }
 
-      rounded = printed_ranges("Stable ranges:\n{added[at]}")[0]
+      rounded = printed.ranges("Stable ranges:\n{added[at]}")[0]
       expect_rounded(rounded.from, range.from, unit)
       expect_rounded(rounded.to, range.to, unit.neg())
       for end in rounded.ends() {
