@@ -176,6 +176,14 @@ pub fn Wish.goal(self) -> List<Limit> {
   limits
 }
 
+// Returns the options that ask for this goal, each after a space.
+pub fn Wish.options(self) -> Text {
+  var options = ""
+  if @decay is some(eighths) { options.add(" --decay {eighths}/8") }
+  if @damping is some(eighths) { options.add(" --damping {eighths}/8") }
+  options
+}
+
 pub fn meets(parts: [Part], limits: [Limit], gain: Ratio) -> Bool {
   settles(parts, gain) and limits.all(limit => is_within(characteristic(parts, gain), limit))
 }
