@@ -2,7 +2,7 @@
 // and failures. Those on goals, --places, cancellations and fields of drives are in command/.
 import server/scenarios { CommandResult, run_command, start_command, write_file }
 import ./command/printed
-import ./helpers { fraction, gains_around, ten_to }
+import ./helpers { diagram_text, fraction, gains_around, ten_to }
 import ./model { Sketch }
 
 const mirror: Str = embed "../examples/mirror.txt"
@@ -86,6 +86,25 @@ test "ranges may be unbounded, share an endpoint, or be missing" with scenarios 
   })
 }
 
+test "a range ends where the highest power of s drops out" with scenarios {
+  input = diagram_text(["a = K (3 - s) / (s + 2) <- r - a"])
+  stdout = """
+    Characteristic polynomial:
+      (K - 1) s - 3 K - 2
+
+    Stable ranges:
+      -2/3 < K < 1
+
+    Endpoints:
+      at K = -2/3 (-0.6666666...), a root reaches s = 0, so an error never dies away
+      at K = 1, the highest power of s drops out
+
+    """
+  with_tool(() => {
+    expect run_command("", input: input) == CommandResult { stdout }
+  })
+}
+
 test "a wire that's drawn twice doubles the feedback" with scenarios {
   with_tool(() => {
     input = "gain K\ninput r\nblock a = K / (s (s + 1) (s + 2)) <- r - a - a"
@@ -146,6 +165,32 @@ test "the printed ranges hold just the gains at which the model settles" (sketch
   })
 }
 
+test "--table puts the table between the polynomial and the ranges" with scenarios {
+  input = diagram_text(["amp = K <- r - motor", "motor = 1 / (s (s + 2) (s + 4)) <- amp"])
+  stdout = """
+    Characteristic polynomial:
+      s^3 + 6 s^2 + 8 s + K
+
+    Routh table:
+      s^3  | 1              | 8
+      s^2  | 6              | K
+      s^1  | (-K + 48) / 6
+      s^0  | K
+
+    Stable ranges:
+      0 < K < 48
+
+    Endpoints:
+      at K = 0, a root reaches s = 0, so an error never dies away
+      at K = 48, the loop oscillates forever
+
+    """
+  with_tool(() => {
+    write_file("drive.txt", input)
+    expect run_command("drive.txt --table") == CommandResult { stdout }
+  })
+}
+
 test "--table prints the Routh table in lowest terms" with scenarios {
   expected = """
     Routh table:
@@ -160,6 +205,26 @@ test "--table prints the Routh table in lowest terms" with scenarios {
     expect run_command("--table", input: input).stdout.contains(expected)
     expect run_command("--table", input: "gain K\nblock a = K / s^2 <- -a").stdout
       .contains("  s^2  | 1  | K\n  s^1  | 0\n  That row starts with 0 whatever K is.\n")
+  })
+}
+
+test "--table ends at the row of zeros of a loop that always oscillates" with scenarios {
+  input = diagram_text(["spring = K / (s^2 + 4) <- r - spring"])
+  stdout = """
+    Characteristic polynomial:
+      s^2 + K + 4
+
+    Routh table:
+      s^2  | 1  | K + 4
+      s^1  | 0
+      That row starts with 0 whatever K is.
+
+    Stable ranges:
+      none
+
+    """
+  with_tool(() => {
+    expect run_command("--table", input: input) == CommandResult { exit_code: 1, stdout }
   })
 }
 
@@ -189,6 +254,24 @@ test "a diagram that can't be used exits with 2" with scenarios {
     expect run_command("", input: "gain K\nblock a = K <- b")
       == refused("line 2, column 16: no block or input is named b")
     expect run_command("", input: "gain K\nblock a = 1 <- a").stderr.contains("ill-posed")
+  })
+}
+
+test "a loop of plain numbers whose product is 1 is refused as ill-posed" with scenarios {
+  input = diagram_text(["a = 0.25 <- r + b", "b = 4 <- a", "drive = K / s <- b - drive"])
+  with_tool(() => {
+    refusal = run_command("", input: input)
+    expect refusal.exit_code == 2 and refusal.stdout == ""
+    expect refusal.stderr.contains("ill-posed")
+  })
+}
+
+test "a formula that could be read two ways exits with 2" with scenarios {
+  input = diagram_text(["a = K / s (s + 1) <- r - a"])
+  with_tool(() => {
+    refusal = run_command("", input: input)
+    expect refusal.exit_code == 2 and refusal.stdout == ""
+    expect refusal.stderr.contains("below")
   })
 }
 

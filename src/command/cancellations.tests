@@ -30,6 +30,28 @@ test "an unstable factor that cancels is reported, and leaves no range" with sce
   })
 }
 
+test "a cancelled factor that holds the gain ends the range where it stops being stable"
+    with scenarios {
+  input = diagram_text(["a = 2 (s + K) / ((s + K) (s + 1)) <- r - a"])
+  stdout = """
+    Characteristic polynomial:
+      s^2 + (K + 3) s + 3 K
+
+    Hidden factors:
+      s + K cancels inside a, and is NOT STABLE at some gains
+
+    Stable ranges:
+      K > 0
+
+    Endpoints:
+      at K = 0, a root reaches s = 0, so an error never dies away
+
+    """
+  with_tool(() => {
+    expect run_command("", input: input) == CommandResult { stdout }
+  })
+}
+
 test "a quotient in one block drops a pole that separate blocks keep" with scenarios {
   with_tool(() => {
     one = diagram_text(["a = K / (s - 1) / ((s + 2) / (s - 1)) <- r - a"])

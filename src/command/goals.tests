@@ -134,6 +134,23 @@ test "--at says whether a stable gain meets the goal, and exits with 1 if not" w
   })
 }
 
+test "--at takes a goal and --places, with the diagram on standard input" with scenarios {
+  input = diagram_text(["a = K / (s (s + 4)) <- r - a"])
+  stdout = """
+    Characteristic polynomial:
+      s^2 + 4 s + K
+
+    Exact test at K = 8:
+      stable
+      meets the goal
+
+    """
+  with_tool(() => {
+    expect run_command("- --at 8 --decay 1 --damping 0.7 --places 2", input: input)
+      == CommandResult { stdout }
+  })
+}
+
 test "a goal that no gain meets names each part that's hopeless, if a gain is stable"
     with scenarios {
   (formula, reasons) = each(
@@ -195,6 +212,32 @@ test "a hidden factor that misses the goal is reported, with --at too" with scen
     tuned = diagram_text(["a = (s + K^2 + 1) / (s + K^2 + 1) <- r"])
     expect run_command("--decay 2", input: tuned).stdout
       .contains(" cancels inside a, and is stable, but MISSES THE GOAL at some gains\n")
+  })
+}
+
+test "a cancelled factor that misses the goal at some gains splits its ranges" with scenarios {
+  input = diagram_text(["lead = (s + K^2 + 1) / (s + 5) <- r", "lag = 1 / (s + K^2 + 1) <- lead"])
+  stdout = """
+    Characteristic polynomial:
+      s^2 + (K^2 + 6) s + 5 K^2 + 5
+
+    Hidden factors:
+      s + K^2 + 1 cancels between lead and lag, and is stable, but MISSES THE GOAL at some gains
+
+    Stable ranges:
+      every K
+
+    Ranges with decay above 2:
+      K < -1
+      K > 1
+
+    Their endpoints:
+      at K = -1, the decay falls to the goal
+      at K = 1, the decay falls to the goal
+
+    """
+  with_tool(() => {
+    expect run_command("--decay 2", input: input) == CommandResult { stdout }
   })
 }
 
