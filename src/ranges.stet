@@ -1,17 +1,8 @@
 // Finds the ranges of the gain for which a loop is stable, or meets a goal.
 //
-// The roots in s move continuously with the gain. So the verdict can only change at a *critical*
-// gain, where a root touches the imaginary axis or passes through infinity, or where a block has no
-// meaning. No critical gain is stable, and between two of them, one gain decides for all.
-//
-// The whole diagram's roots are its groups' roots, so each group gets a Routh table of its own. One
-// table for them all would take minutes.
-//
-// Each limit of a goal adds polynomials that have to stay positive, and the gains where a root
-// touches the limit.
-//
-// The search isn't proved, so each range that it finds has to pass a check that is.
-part ranges/rounding, ranges/check
+// Each limit of a goal becomes a *trial*. The search then proposes ranges, which are rounded if
+// that's asked for. The search isn't proved, so each range has to pass a check that is.
+part ranges/trial, ranges/search, ranges/rounding, ranges/check
 
 import big
 import ./criterion { has_decaying_roots }
@@ -31,11 +22,10 @@ import ./verdict { is_stable_at, is_within_at, meets_goal_at }
 pub data Range { low: Endpoint?, high: Endpoint?, rounded: Rounded? = none }
 pub data Endpoint { root: Root, cause: Cause }
 
+pub fn Range.is_everything(self) -> Bool { @low is none and @high is none }
+
 // If a gain is critical for several reasons, the first of these is given.
 pub type Cause = divides_by_zero | order_drops | drifts | oscillates | decay_falls | damping_falls
-
-// The polynomial's roots are the gains that are critical for this cause.
-type Boundary { cause: Cause, polynomial: Univariate }
 
 // Returns the ranges from the lowest up, with no bracket wider than `width`. If `places` is given,
 // each is rounded too.
@@ -85,42 +75,6 @@ pub fn for_goal(
   GoalRanges { ranges, hopeless: hopeless.map(trial => trial.limit) }
 }
 
-// Every group is within the limit wherever all the margins are positive. The edges are the margins
-// that are zero where a root is on the limit.
-type Trial { limit: Limit, margins: List<Univariate>, edges: List<Univariate> }
-
-fn Trial.of(reduction: Reduction, limit: Limit) -> Trial {
-  claim every gain: Ratio {
-    if are_positive_at(result.margins, gain) { is_within_at(reduction, limit, gain) }
-  }
-
-  var margins = List<Univariate>(), edges = List<Univariate>()
-  for done, group in reduction.groups {
-    invariant every gain: Ratio {
-      if are_positive_at(margins, gain) {
-        every at in 0..done { limit.holds_at(reduction.groups[at].polynomial, gain) }
-      }
-    }
-
-    own = limit.margins(group.polynomial)
-    edges.push(own[own.size - 1])
-    margins.append(own)
-  }
-
-  Trial { limit, margins, edges }
-}
-
-fn Trial.has_zero_margin(self) -> Bool { @margins.any(margin => margin.is_zero()) }
-
-fn Trial.passes_at(self, gain: Ratio) -> Bool { @margins.all(margin => sign_at(margin, gain) > 0) }
-
-fn Trial.cause(self) -> Cause {
-  match @limit {
-    :decay(_) => :decay_falls
-    :damping(_) => :damping_falls
-  }
-}
-
 // Returns the ranges that are stable, and pass every trial.
 fn passing(reduction: Reduction, trials: [Trial], width: Ratio, places: Size?) -> List<Range> {
   require width.sign() > 0
@@ -131,6 +85,8 @@ fn passing(reduction: Reduction, trials: [Trial], width: Ratio, places: Size?) -
     every trial in trials { is_positive_across(trial.margins, range) }
   }
 
+  // The whole diagram's roots are its groups' roots, so each group gets a Routh table of its own.
+  // One table for them all would take minutes.
   tables = reduction.groups.map(group => Table.of(group.polynomial))
   if tables.any(routh => routh.has_zero_pivot()) or trials.any(trial => trial.has_zero_margin()) {
     return []
@@ -164,8 +120,6 @@ fn passing(reduction: Reduction, trials: [Trial], width: Ratio, places: Size?) -
   ranges
 }
 
-pub fn Range.is_everything(self) -> Bool { @low is none and @high is none }
-
 // Says that the endpoints show this gain to be in the range. That leaves out an exact end, and
 // takes in the inner end of a bracket.
 pub spec fn Range.holds(self, gain: Ratio) -> Bool {
@@ -196,67 +150,4 @@ pub spec fn is_tight(end: Endpoint?, width: Ratio) -> Bool {
   } else {
     true
   }
-}
-
-// No root is repeated, either within one of the results or between two.
-fn boundaries(reduction: Reduction, tables: [Table], trials: [Trial]) -> List<Boundary> {
-  var found = List<Boundary>()
-  for cause in Cause.all {
-    zero_there: List<Univariate> = match cause {
-      :divides_by_zero => [copy reduction.divisor]
-      :order_drops => reduction.groups.map(group => group.polynomial.leading())
-      :drifts => reduction.groups.map(group => group.polynomial.coefficient(0))
-      :oscillates => tables.map(routh => routh.oscillation())
-      :decay_falls | :damping_falls =>
-        trials.filter(trial => trial.cause() == cause).flat_map(trial => trial.edges)
-    }
-
-    for each in zero_there {
-      var polynomial = each.square_free()
-      for earlier in found {
-        polynomial = polynomial.div_exact(polynomial.common_factor(earlier.polynomial))
-      }
-
-      found.push(Boundary { cause, polynomial })
-    }
-  }
-
-  found.filter(boundary => trials.all(trial => can_end_range(boundary.cause, trial.limit)))
-}
-
-// A root has to cross the limit before it can reach the imaginary axis, except where that limit is
-// the damping's, whose two edges meet at s = 0.
-table can_end_range(cause: Cause, limit: Limit) -> Bool {
-  :oscillates | _         => false
-  :drifts     | :decay(_) => false
-  _           | _         => true
-}
-
-// Returns them from the lowest up, with a space between each bracket and the next.
-fn critical_gains(all: [Boundary]) -> List<Endpoint> {
-  var found = List<Endpoint>()
-  for boundary in all {
-    for isolated in take isolation.real_roots(boundary.polynomial) {
-      var root = isolated
-      for edit earlier in found { root.separate_from(edit earlier.root) }
-      found.push(Endpoint { root, cause: boundary.cause })
-    }
-  }
-
-  found.sort_with((a, b) => a.root.low.is_below(b.root.low))
-  found
-}
-
-// Returns a gain that has exactly `gap` critical gains below it, and isn't one itself.
-fn sample(critical: [Endpoint], gap: Size) -> Ratio {
-  Interval { low: critical.get(gap - 1)?.root.high, high: critical.get(gap)?.root.low }.middle()
-}
-
-fn tighten(critical: [Endpoint], at: Int, width: Ratio) -> Endpoint? {
-  require width.sign() > 0
-  claim is_tight(result, width)
-
-  endpoint = try critical.get(at)
-  neighbors = [at - 1, at + 1].filter_map(next => critical.get(next)?.root)
-  Endpoint { root: endpoint.root.to_width(width, neighbors), cause: endpoint.cause }
 }
