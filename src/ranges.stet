@@ -88,33 +88,11 @@ fn passing(reduction: Reduction, trials: [Trial], width: Ratio, places: Size?) -
   // The whole diagram's roots are its groups' roots, so each group gets a Routh table of its own.
   // One table for them all would take minutes.
   tables = reduction.groups.map(group => Table.of(group.polynomial))
-  if tables.any(routh => routh.has_zero_pivot()) or trials.any(trial => trial.has_zero_margin()) {
-    return []
-  }
-
-  critical = critical_gains(boundaries(reduction, tables, trials))
-
   var ranges = List<Range>()
-  for gap in 0..=critical.size {
-    inside = sample(critical, gap)
-    if not tables.all(routh => routh.passes_at(inside)) { continue }
-    if not trials.all(trial => trial.passes_at(inside)) { continue }
-    range = Range { low: tighten(critical, gap - 1, width), high: tighten(critical, gap, width) }
-
-    // A rounded end may lie inside a printed bracket, so the check has to reach that far.
-    fine = if places is some(count) { range.to_cells(count) } else { range }
-    if not fine.is_clear(reduction.divisor, tables)
-        or not trials.all(trial => fine.keeps_positive(trial.margins)) {
-      panic("no critical gain is inside a range")
-    }
-
-    prove every gain: Ratio {
-      if fine.holds(gain) { is_stable_at(reduction, gain) }
-    }
-
-    found = Range { ..range, rounded: places.map(count => fine.round_inward(count)) }
-    prove found.is_rounded_to(places)
-    ranges.push(found)
+  for proposed in search(reduction, tables, trials, width) {
+    (range, reach) = proposed.round_to(places)
+    if not reach.is_safe(reduction, tables, trials) { panic("no critical gain is inside a range") }
+    ranges.push(range)
   }
 
   ranges

@@ -2,14 +2,32 @@
 // that each polynomial that decides the verdict keeps its sign all the way across it.
 part of ranges
 
+// Returns true only if every gain in the range passes the exact test, and every trial. There's a
+// table for each group.
+fn Range.is_safe(self, reduction: Reduction, tables: [Table], trials: [Trial]) -> Bool {
+  proved require every gain: Ratio {
+    if are_clear_at(tables, gain) { criterion.passes(terms_at(reduction.polynomial, gain)) }
+  }
+
+  claim every gain: Ratio {
+    if result and @holds(gain) {
+      is_stable_at(reduction, gain)
+        and every trial in trials { are_positive_at(trial.margins, gain) }
+    }
+  }
+
+  @is_clear(reduction.divisor, tables) and trials.all(trial => @keeps_positive(trial.margins))
+}
+
+spec fn are_clear_at(tables: [Table], gain: Ratio) -> Bool {
+  every routh in tables { routh.is_clear_at(gain, 1) or routh.is_clear_at(gain, -1) }
+}
+
 // Returns true only if, at every gain in the range, the divisor isn't zero and every table passes.
 fn Range.is_clear(self, divisor: Univariate, tables: [Table]) -> Bool {
   claim if result {
     every gain: Ratio {
-      if @holds(gain) {
-        value_at(divisor, gain) != 0
-          and every routh in tables { routh.is_clear_at(gain, 1) or routh.is_clear_at(gain, -1) }
-      }
+      if @holds(gain) { value_at(divisor, gain) != 0 and are_clear_at(tables, gain) }
     }
   }
 

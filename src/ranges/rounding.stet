@@ -7,6 +7,19 @@ pub data Rounded { gains: Decimals, places: Size }
 // it has `only` one gain with so few places, or is `too_narrow` to have any.
 pub type Decimals = between(Interval) | only(Ratio) | too_narrow
 
+// Returns the range with its rounded line, if `places` is given, and its *reach*, which holds every
+// gain that either line offers. A rounded end may lie inside a printed bracket, so it's the reach
+// that has to be checked.
+fn Range.round_to(self, places: Size?) -> (Range, Range) {
+  claim result.0.low == @low and result.0.high == @high and result.0.is_rounded_to(places)
+  claim every gain: Ratio {
+    if result.0.offers(gain) { result.1.holds(gain) }
+  }
+
+  reach = if places is some(count) { @to_cells(count) } else { self }
+  (Range { ..self, rounded: places.map(count => reach.round_inward(count)) }, reach)
+}
+
 // Returns the same range, with brackets that are tight enough to settle this many places.
 fn Range.to_cells(self, places: Size) -> Range {
   claim every gain: Ratio {

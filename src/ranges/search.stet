@@ -5,6 +5,29 @@
 // meaning. No critical gain is stable, and between two of them, one gain decides for all.
 part of ranges
 
+// Returns the gaps between critical gains where every table and trial passes, from the lowest up.
+fn search(reduction: Reduction, tables: [Table], trials: [Trial], width: Ratio) -> List<Range> {
+  require width.sign() > 0
+  claim every range in result { is_tight(range.low, width) and is_tight(range.high, width) }
+
+  if tables.any(routh => routh.has_zero_pivot()) or trials.any(trial => trial.has_zero_margin()) {
+    return []
+  }
+
+  critical = critical_gains(boundaries(reduction, tables, trials))
+
+  var found = List<Range>()
+  for gap in 0..=critical.size {
+    inside = sample(critical, gap)
+    if not tables.all(routh => routh.passes_at(inside)) { continue }
+    if not trials.all(trial => trial.passes_at(inside)) { continue }
+    range = Range { low: tighten(critical, gap - 1, width), high: tighten(critical, gap, width) }
+    found.push(range)
+  }
+
+  found
+}
+
 // The polynomial's roots are the gains that are critical for this cause.
 type Boundary { cause: Cause, polynomial: Univariate }
 
