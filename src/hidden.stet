@@ -193,10 +193,16 @@ fn fixed_factor(characteristic: Bivariate) -> Bivariate {
 fn stability(factor: Bivariate, goal: [Limit]) -> Stability {
   claim is_fairly_judged(factor, result, goal)
 
-  (alone, width) = (Reduction.alone(factor), Ratio.of_int(1))
-  stable = ranges.stable(alone, width).first() else return :at_no_gain
-  if not stable.is_everything() { return :at_some_gains }
-  if goal.is_empty() { return :at_every_gain }
-  met = ranges.for_goal(alone, goal, width).ranges.first() else return :misses_goal
-  if met.is_everything() { :at_every_gain } else { :misses_goal_at_some_gains }
+  alone = Reduction.alone(factor)
+  match ranges.extent(alone, []) {
+    :no_gain => return :at_no_gain
+    :some_gains => return :at_some_gains
+    :every_gain => if goal.is_empty() { return :at_every_gain }
+  }
+
+  match ranges.extent(alone, goal) {
+    :no_gain => :misses_goal
+    :some_gains => :misses_goal_at_some_gains
+    :every_gain => :at_every_gain
+  }
 }

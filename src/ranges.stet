@@ -47,6 +47,10 @@ pub fn stable(reduction: Reduction, width: Ratio, places: Size? = none) -> List<
   passing(reduction, [], width, places)
 }
 
+// The width only changes the brackets, and never which ranges there are. So where no endpoint is
+// printed any width will do, and a wide one takes the least work.
+const any_width = Ratio.of_int(1)
+
 // If there's no range, `hopeless` has the limits that no gain meets even alone.
 pub data GoalRanges { ranges: List<Range>, hopeless: List<Limit> }
 
@@ -71,8 +75,21 @@ pub fn for_goal(
   trials = goal.map(limit => Trial.of(reduction, limit))
   ranges = passing(reduction, trials, width, places)
   if not ranges.is_empty() { return GoalRanges { ranges, hopeless: [] } }
-  hopeless = trials.filter(trial => passing(reduction, [trial], Ratio.of_int(1), none).is_empty())
+  hopeless = trials.filter(trial => passing(reduction, [trial], any_width, none).is_empty())
   GoalRanges { ranges, hopeless: hopeless.map(trial => trial.limit) }
+}
+
+pub type Extent = no_gain | some_gains | every_gain
+
+// Returns how many gains are stable and meet the goal, which may be empty.
+pub fn extent(reduction: Reduction, goal: [Limit]) -> Extent {
+  claim if result is :every_gain {
+    every gain: Ratio { meets_goal_at(reduction, goal, gain) }
+  }
+
+  trials = goal.map(limit => Trial.of(reduction, limit))
+  lowest = passing(reduction, trials, any_width, none).first() else return :no_gain
+  if lowest.is_everything() { :every_gain } else { :some_gains }
 }
 
 // Returns the ranges that are stable, and pass every trial.
