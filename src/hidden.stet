@@ -15,34 +15,30 @@ import ./ratio { Ratio }
 import ./reduction { Group, Reduction }
 import ./verdict
 
-pub data Factor { polynomial: Bivariate, origin: Origin, stability: Stability }
+// There's no warning if the factor is stable, and meets any goal, at every gain.
+pub data Factor { polynomial: Bivariate, origin: Origin, warning: Warning? }
 
 // A factor is `fixed` if no gain moves its roots, and no one pair of blocks explains it. It may be
 // a block that's outside every loop, or cancel across parallel paths or against an inner loop.
 pub type Origin = cancels(zero_of: Text, pole_of: Text) | fixed
 
-// The first three are all stable at every gain, and `at_every_gain` always meets any goal too.
-pub type Stability =
-  | at_every_gain
-  | misses_goal_at_some_gains
-  | misses_goal
-  | at_some_gains
-  | at_no_gain
+// Only a factor that's stable at every gain is warning by the goal.
+pub type Warning = unstable | unstable_at_some_gains | misses_goal | misses_goal_at_some_gains
 
 // Returns every cancellation, and then what's left of the fixed factor if that's not stable, or
 // misses the goal.
 pub fn factors(drawn: Diagram, reduced: Reduction, goal: [Limit] = []) -> List<Factor> {
   claim lists_cancellations(result, drawn, reduced)
-  claim every factor in result { is_fairly_judged(factor.polynomial, factor.stability, goal) }
+  claim every factor in result { is_fairly_judged(factor.polynomial, factor.warning, goal) }
 
   var found = cancellations(drawn, reduced, goal)
   fixed = unexplained(reduced, found)
 
   // Each group's share is tested by itself, since one table for them all could take minutes.
-  if not fixed.groups.all(share => stability(share.polynomial, []) is :at_every_gain) {
-    found.push(Factor { polynomial: fixed.polynomial, origin: :fixed, stability: :at_no_gain })
+  if not fixed.groups.all(share => warning_for(share.polynomial, []) is none) {
+    found.push(Factor { polynomial: fixed.polynomial, origin: :fixed, warning: :unstable })
   } else if verdict.missed_limit(fixed, goal, Ratio.of_int(0)) is not none {
-    found.push(Factor { polynomial: fixed.polynomial, origin: :fixed, stability: :misses_goal })
+    found.push(Factor { polynomial: fixed.polynomial, origin: :fixed, warning: :misses_goal })
   }
 
   found
@@ -82,21 +78,21 @@ spec fn lists_pair(found: [Factor], zero: Block, pole: Block, pole_group: Group)
 
 // Says that a factor is only called stable if it passes the exact test at every gain, and only
 // escapes a warning if it meets the goal at every gain too.
-pub spec fn is_fairly_judged(factor: Bivariate, judged: Stability, goal: [Limit]) -> Bool {
-  judged is :at_some_gains | :at_no_gain or every gain: Ratio {
+pub spec fn is_fairly_judged(factor: Bivariate, warning: Warning?, goal: [Limit]) -> Bool {
+  warning is :unstable_at_some_gains | :unstable or every gain: Ratio {
     passes(terms_at(factor, gain))
-      and (judged is not :at_every_gain or every limit in goal { limit.holds_at(factor, gain) })
+      and (warning is not none or every limit in goal { limit.holds_at(factor, gain) })
   }
 }
 
 fn cancellations(drawn: Diagram, reduced: Reduction, goal: [Limit]) -> List<Factor> {
   claim lists_cancellations(result, drawn, reduced)
-  claim every factor in result { is_fairly_judged(factor.polynomial, factor.stability, goal) }
+  claim every factor in result { is_fairly_judged(factor.polynomial, factor.warning, goal) }
 
   upstream = List.filled_by(drawn.blocks.size, at => upstream_of(drawn, at))
   var found = List<Factor>()
   for zero_at, zero in drawn.blocks {
-    invariant every factor in found { is_fairly_judged(factor.polynomial, factor.stability, goal) }
+    invariant every factor in found { is_fairly_judged(factor.polynomial, factor.warning, goal) }
     invariant every i in 0..zero_at {
       every j in 0..drawn.blocks.size {
         if upstream[i].has(j) or upstream[j].has(i) {
@@ -108,9 +104,7 @@ fn cancellations(drawn: Diagram, reduced: Reduction, goal: [Limit]) -> List<Fact
     spec earlier = found
     for pole_at, pole in drawn.blocks {
       invariant earlier.is_prefix_of(found)
-      invariant every factor in found {
-        is_fairly_judged(factor.polynomial, factor.stability, goal)
-      }
+      invariant every factor in found { is_fairly_judged(factor.polynomial, factor.warning, goal) }
 
       invariant every j in 0..pole_at {
         if upstream[zero_at].has(j) or upstream[j].has(zero_at) {
@@ -121,7 +115,7 @@ fn cancellations(drawn: Diagram, reduced: Reduction, goal: [Limit]) -> List<Fact
       if not upstream[zero_at].has(pole_at) and not upstream[pole_at].has(zero_at) { continue }
       factor = cancelled(zero, pole, reduced.group_of(pole_at)) else continue
       origin = Origin.cancels(zero.name, pole.name)
-      found.push(Factor { polynomial: factor, origin, stability: stability(factor, goal) })
+      found.push(Factor { polynomial: factor, origin, warning: warning_for(factor, goal) })
     }
   }
 
@@ -190,19 +184,19 @@ fn fixed_factor(characteristic: Bivariate) -> Bivariate {
   Polynomial.of(common.coefficients.map(coefficient => Polynomial.constant(coefficient)))
 }
 
-fn stability(factor: Bivariate, goal: [Limit]) -> Stability {
+fn warning_for(factor: Bivariate, goal: [Limit]) -> Warning? {
   claim is_fairly_judged(factor, result, goal)
 
   alone = Reduction.alone(factor)
   match ranges.extent(alone, []) {
-    :no_gain => return :at_no_gain
-    :some_gains => return :at_some_gains
-    :every_gain => if goal.is_empty() { return :at_every_gain }
+    :no_gain => return :unstable
+    :some_gains => return :unstable_at_some_gains
+    :every_gain => if goal.is_empty() { return none }
   }
 
   match ranges.extent(alone, goal) {
     :no_gain => :misses_goal
     :some_gains => :misses_goal_at_some_gains
-    :every_gain => :at_every_gain
+    :every_gain => none
   }
 }

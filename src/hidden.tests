@@ -8,12 +8,12 @@ fn factors_of(blocks: [Str], goal: [Limit] = []) -> List<Factor> {
   factors(drawn, reduction.reduce(drawn), goal)
 }
 
-fn cancels(text: Str, zero_of: Str, pole_of: Str, stability: Stability) -> Factor {
-  Factor { polynomial: bivariate(text), origin: :cancels(zero_of, pole_of), stability }
+fn cancels(text: Str, zero_of: Str, pole_of: Str, warning: Warning?) -> Factor {
+  Factor { polynomial: bivariate(text), origin: :cancels(zero_of, pole_of), warning }
 }
 
 fn fixed(text: Str) -> Factor {
-  Factor { polynomial: bivariate(text), origin: :fixed, stability: :at_no_gain }
+  Factor { polynomial: bivariate(text), origin: :fixed, warning: :unstable }
 }
 
 test "a cancelled factor is reported, and no gain is stable unless it is" (b: Small, c: Small) {
@@ -25,14 +25,14 @@ test "a cancelled factor is reported, and no gain is stable unless it is" (b: Sm
   drawn = diagram_of(["a = {first} <- r {feedback}", "b = 2 <- a", "c = {second} <- b"])
   reduced = reduction.reduce(drawn)
   expect factors(drawn, reduced)
-    == [cancels(factor, zero_of, pole_of, if decays { :at_every_gain } else { :at_no_gain })]
+    == [cancels(factor, zero_of, pole_of, if decays { none } else { :unstable })]
   expect ranges.stable(reduced, Ratio.of_int(1)).is_empty() == not decays
 }
 
 test "a factor may cancel inside one block, or hold the gain" {
-  expect factors_of(["a = K s / (s (s + 1)) <- r - a"]) == [cancels("s", "a", "a", :at_no_gain)]
+  expect factors_of(["a = K s / (s (s + 1)) <- r - a"]) == [cancels("s", "a", "a", :unstable)]
   expect factors_of(["a = (s - K) / (s + 1) <- r - b", "b = 1 / (s - K) <- a"])
-    == [cancels("s - K", "a", "b", :at_some_gains)]
+    == [cancels("s - K", "a", "b", :unstable_at_some_gains)]
 }
 
 test "a factor that no pair of blocks explains is still reported" {
@@ -103,7 +103,7 @@ test "the cancellations in any diagram are the model's" (sketch: Sketch, planted
 
     // However it cancels, a mode that never dies away is named.
     if is_mode and piece is :integrator | :grows | :rings {
-      expect listed.any(each => each.stability is :at_no_gain)
+      expect listed.any(each => each.warning is :unstable)
     }
   }
 
@@ -113,13 +113,13 @@ test "the cancellations in any diagram are the model's" (sketch: Sketch, planted
       model.divides(piece.at(ordinary_gain), model.with_gain(factor.polynomial, ordinary_gain))
     })
 
-    expect factor.stability == stability_of(pieces)
+    expect factor.warning == warning_of(pieces)
   }
 }
 
-fn stability_of(pieces: [Piece]) -> Stability {
-  if pieces.any(piece => piece is :integrator | :grows | :rings) { return :at_no_gain }
-  if pieces.any(piece => piece is :tuned_lag | :moving) { :at_some_gains } else { :at_every_gain }
+fn warning_of(pieces: [Piece]) -> Warning? {
+  if pieces.any(piece => piece is :integrator | :grows | :rings) { return :unstable }
+  if pieces.any(piece => piece is :tuned_lag | :moving) { :unstable_at_some_gains } else { none }
 }
 
 fn cancellations_in(text: Str) -> List<Factor> {
@@ -169,27 +169,27 @@ test "a repeated factor is listed only as often as the pole's own group keeps it
 test "a pole that's listed with two zeros explains two roots" {
   blocks = ["a = s / (s + 3) <- r", "b = s / (s + 4) <- a", "c = K / s <- b", "meter = 1 / s <- r"]
   expect factors_of(blocks)
-    == [cancels("s", "a", "c", :at_no_gain), cancels("s", "b", "c", :at_no_gain)]
+    == [cancels("s", "a", "c", :unstable), cancels("s", "b", "c", :unstable)]
 }
 
 test "one cancellation doesn't explain the same root in two groups" {
   (zero, pole, meter) = ("a = s / (s + K) <- r", "b = 1 / s <- a", "meter = 1 / s <- r")
   expect factors_of(each([zero, pole, meter], [meter, zero, pole]))
-    == [cancels("s", "a", "b", :at_no_gain), fixed("s")]
+    == [cancels("s", "a", "b", :unstable), fixed("s")]
 }
 
 test "a stable factor that cancels is judged by the whole goal" {
   goal: List<Limit> = [:decay(fraction(1, 1)), :damping(fraction(1, 2))]
-  (factor, expected): (Str, Stability) = each(
-    ("s + 2", :at_every_gain),
-    ("s + K^2 + 2", :at_every_gain),
+  (factor, expected): (Str, Warning?) = each(
+    ("s + 2", none),
+    ("s + K^2 + 2", none),
     ("s + 1", :misses_goal),
     ("s^2 + 4 s + 16", :misses_goal),
     ("s + K^2 + 1", :misses_goal_at_some_gains),
     ("s^2 + 4 s + K^2 + 4", :misses_goal_at_some_gains),
     ("s^2 + (K^2 + 1) s + (K^2 + 1)^3", :misses_goal),
-    ("s + K", :at_some_gains),
-    ("s - 1", :at_no_gain),
+    ("s + K", :unstable_at_some_gains),
+    ("s - 1", :unstable),
   )
   blocks = ["a = ({factor}) / (s + 9) <- r - b", "b = K / ({factor}) <- a"]
   expect factors_of(blocks, goal) == [cancels(factor, "a", "b", expected)]
@@ -200,7 +200,7 @@ test "the factor that no gain moves is listed whole if any of its roots misses t
   expect factors_of(blocks, [:decay(fraction(2, 1)), :damping(fraction(1, 2))]) == []
   goal = [each(Limit.decay(fraction(3, 1)), Limit.damping(fraction(3, 5)))]
   expect factors_of(blocks, goal)
-    == [Factor { ..fixed("(s + 5) (s^2 + 6 s + 25)"), stability: :misses_goal }]
+    == [Factor { ..fixed("(s + 5) (s^2 + 6 s + 25)"), warning: :misses_goal }]
   expect factors_of(blocks + ["d = 1 / s <- r"], goal) == [fixed("s (s + 5) (s^2 + 6 s + 25)")]
 }
 
@@ -236,7 +236,7 @@ test "the set drives of a field are judged quickly, and listed just if one isn't
   found = factors_of(blocks.map(block => block[..]))
   expect found.size == if all_settle { 0 } else { 1 }
   for factor in found {
-    expect factor.origin is :fixed and factor.stability is :at_no_gain
+    expect factor.origin is :fixed and factor.warning is :unstable
     expect factor.polynomial.degree() == 3 * set_count
   }
 }
@@ -255,13 +255,13 @@ test "a goal adds just the model's warnings, and a factor that misses it leaves 
 
   // No piece that holds the gain is always stable, so one gain decides for those that are.
   expected = before.map(factor => {
-    is_missed = factor.stability is :at_every_gain and misses(factor.polynomial, goal)
-    if is_missed { Factor { ..factor, stability: :misses_goal } } else { factor }
+    is_missed = factor.warning is none and misses(factor.polynomial, goal)
+    if is_missed { Factor { ..factor, warning: :misses_goal } } else { factor }
   })
 
   expect found.first_items(before.size) == expected
   for added in found[before.size..] {
-    expect added.origin is :fixed and added.stability is :misses_goal
+    expect added.origin is :fixed and added.warning is :misses_goal
     expect misses(added.polynomial, goal)
   }
 
@@ -272,7 +272,7 @@ test "a goal adds just the model's warnings, and a factor that misses it leaves 
     if goal.all(limit => model.is_within(mode, limit)) { continue }
     expect ranges.for_goal(reduced, goal, Ratio.of_int(1)).ranges.is_empty()
     expect found.any(factor => {
-      factor.stability is not :at_every_gain
+      factor.warning is not none
         and model.divides(mode, model.with_gain(factor.polynomial, ordinary_gain))
     })
   }

@@ -1,7 +1,7 @@
 // Puts what was found into words.
 import unicode
 import ./goal { Limit }
-import ./hidden { Factor, Stability }
+import ./hidden { Factor, Warning }
 import ./notation
 import ./polynomial { Ring, Univariate }
 import ./ranges { Cause, Endpoint, GoalRanges, Range, Rounded }
@@ -21,10 +21,10 @@ pub fn hidden_factors(factors: [Factor], gain: Str) -> Text {
 }
 
 fn describe_factor(factor: Factor, gain: Str) -> Text {
-  claim factor.stability is :at_every_gain | :misses_goal_at_some_gains | :misses_goal
+  claim factor.warning is none | :misses_goal_at_some_gains | :misses_goal
     or result.ends_with("is NOT STABLE")
     or result.ends_with("is NOT STABLE at some gains")
-  claim factor.stability is not :misses_goal_at_some_gains | :misses_goal
+  claim factor.warning is not :misses_goal_at_some_gains | :misses_goal
     or result.ends_with("MISSES THE GOAL")
     or result.ends_with("MISSES THE GOAL at some gains")
 
@@ -34,15 +34,15 @@ fn describe_factor(factor: Factor, gain: Str) -> Text {
     :fixed => "is out of the gain's reach"
   }
 
-  "{notation.in_s(factor.polynomial, gain)} {origin}, and {describe_stability(factor.stability)}"
+  judgment = if factor.warning is some(warning) { describe_warning(warning) } else { "is stable" }
+  "{notation.in_s(factor.polynomial, gain)} {origin}, and {judgment}"
 }
 
-table describe_stability(stability: Stability) -> Str {
-  :at_every_gain             => "is stable"
-  :misses_goal_at_some_gains => "is stable, but MISSES THE GOAL at some gains"
+table describe_warning(warning: Warning) -> Str {
+  :unstable                  => "is NOT STABLE"
+  :unstable_at_some_gains    => "is NOT STABLE at some gains"
   :misses_goal               => "is stable, but MISSES THE GOAL"
-  :at_some_gains             => "is NOT STABLE at some gains"
-  :at_no_gain                => "is NOT STABLE"
+  :misses_goal_at_some_gains => "is stable, but MISSES THE GOAL at some gains"
 }
 
 pub fn routh_table(routh: Table, gain: Str) -> Text {
