@@ -7,13 +7,13 @@ part proofs/hidden
 import graph
 import ./criterion { passes }
 import ./diagram { Block, Diagram }
-import ./evaluation { most_terms, terms_at }
+import ./evaluation { at_gain, most_terms, terms_at }
 import ./goal { Limit }
+import ./hurwitz
 import ./polynomial { Bivariate, Polynomial, Ring, Univariate }
 import ./ranges
 import ./ratio { Ratio }
 import ./reduction { Group, Reduction }
-import ./verdict
 
 // There's no warning if the factor is stable, and meets any goal, at every gain.
 pub data Factor { polynomial: Bivariate, origin: Origin, warning: Warning? }
@@ -32,15 +32,7 @@ pub fn factors(drawn: Diagram, reduced: Reduction, goal: [Limit] = []) -> List<F
   claim every factor in result { is_fairly_judged(factor.polynomial, factor.warning, goal) }
 
   var found = cancellations(drawn, reduced, goal)
-  fixed = unexplained(reduced, found)
-
-  // Each group's share is tested by itself, since one table for them all could take minutes.
-  if not fixed.groups.all(share => warning_for(share.polynomial, []) is none) {
-    found.push(Factor { polynomial: fixed.polynomial, origin: :fixed, warning: :unstable })
-  } else if verdict.missed_limit(fixed, goal, Ratio.of_int(0)) is not none {
-    found.push(Factor { polynomial: fixed.polynomial, origin: :fixed, warning: :misses_goal })
-  }
-
+  if fixed_at_fault(unexplained_shares(reduced, found), goal) is some(fixed) { found.push(fixed) }
   found
 }
 
@@ -149,41 +141,7 @@ fn cancelled(zero: Block, pole: Block, pole_group: Group) -> Bivariate? {
   if factor.degree() < 1 { none } else { factor }
 }
 
-// Returns the fixed factor, less the roots that these cancellations explain, as a share for each
-// group.
-fn unexplained(reduced: Reduction, found: [Factor]) -> Reduction {
-  var shares =
-    reduced.groups.map(group => Group { ..group, polynomial: fixed_factor(group.polynomial) })
-
-  // Thousands of pairs may list one factor, so it's skipped once no share has any of it left.
-  var spent = List<Bivariate>()
-  for factor in found {
-    if spent.has(factor.polynomial) { continue }
-    var left = factor.polynomial
-    for edit share in shares {
-      if left.degree() < 1 or share.polynomial.degree() < 1 { continue }
-      common = share.polynomial.common_factor(left)
-      share = Group { ..share, polynomial: share.polynomial.div_exact(common) }
-      left = left.div_exact(common)
-    }
-
-    if left == factor.polynomial { spent.push(left) }
-  }
-
-  Reduction.of(shares, Univariate.of_int(1))
-}
-
-// Returns the largest factor that doesn't hold the gain.
-fn fixed_factor(characteristic: Bivariate) -> Bivariate {
-  var common = Univariate.of_int(0)
-  for power in 0..most_terms(characteristic) {
-    in_s = Polynomial.of(characteristic.coefficients.map(in_gain => in_gain.coefficient(power)))
-    common = common.common_factor(in_s)
-  }
-
-  Polynomial.of(common.coefficients.map(coefficient => Polynomial.constant(coefficient)))
-}
-
+// A cancelled factor may hold the gain, so it takes a search to judge it.
 fn warning_for(factor: Bivariate, goal: [Limit]) -> Warning? {
   claim is_fairly_judged(factor, result, goal)
 
@@ -200,3 +158,60 @@ fn warning_for(factor: Bivariate, goal: [Limit]) -> Warning? {
     :every_gain => none
   }
 }
+
+// Returns each group's share of the fixed factor, less the roots that these cancellations explain.
+fn unexplained_shares(reduced: Reduction, found: [Factor]) -> List<Bivariate> {
+  var shares = reduced.groups.map(group => fixed_factor(group.polynomial))
+
+  // Thousands of pairs may list one factor, so it's skipped once no share has any of it left.
+  var spent = List<Bivariate>()
+  for factor in found {
+    if spent.has(factor.polynomial) { continue }
+    var left = factor.polynomial
+    for edit share in shares {
+      if left.degree() < 1 or share.degree() < 1 { continue }
+      common = share.common_factor(left)
+      share = share.div_exact(common)
+      left = left.div_exact(common)
+    }
+
+    if left == factor.polynomial { spent.push(left) }
+  }
+
+  shares
+}
+
+// Returns the largest factor that doesn't hold the gain.
+fn fixed_factor(characteristic: Bivariate) -> Bivariate {
+  var common = Univariate.of_int(0)
+  for power in 0..most_terms(characteristic) {
+    in_s = Polynomial.of(characteristic.coefficients.map(in_gain => in_gain.coefficient(power)))
+    common = common.common_factor(in_s)
+  }
+
+  Polynomial.of(common.coefficients.map(coefficient => Polynomial.constant(coefficient)))
+}
+
+// Returns the shares as one factor, unless it needs no warning. Each is tested by itself, since one
+// table for them all could take minutes.
+fn fixed_at_fault(shares: [Bivariate], goal: [Limit]) -> Factor? {
+  require shares.all(share => not holds_gain(share))
+  claim if result is some(factor) { is_fairly_judged(factor.polynomial, factor.warning, goal) }
+
+  // A share is the same at every gain, so the test at any one gain decides for all.
+  any_gain = Ratio.of_int(0)
+  if not shares.all(share => hurwitz.is_stable(at_gain(share, any_gain))) {
+    return Factor { polynomial: reduction.product_of(shares), origin: :fixed, warning: :unstable }
+  }
+
+  prove every share in shares {
+    every gain: Ratio { passes(terms_at(share, gain)) }
+  } by {
+    gain_makes_no_difference(share, gain, any_gain)
+  }
+
+  if goal.all(limit => shares.all(share => limit.is_met(share, any_gain))) { return none }
+  Factor { polynomial: reduction.product_of(shares), origin: :fixed, warning: :misses_goal }
+}
+
+fn holds_gain(polynomial: Bivariate) -> Bool { most_terms(polynomial) > 1 }

@@ -35,27 +35,38 @@ pub fn Reduction.of(take groups: List<Group>, take divisor: Univariate) -> Reduc
   require not groups.is_empty()
   claim result.groups == groups and result.divisor == divisor
 
-  var polynomial = groups[0].polynomial
-  proof group_has_top_term(groups[0])
-  for at in 1..groups.size {
+  polynomial = product_of(groups.map(group => group.polynomial))
+  Reduction { groups, polynomial, divisor }
+}
+
+// The product passes Routh's criterion at just those gains where all its factors do.
+pub fn product_of(factors: [Bivariate]) -> Bivariate {
+  require not factors.is_empty(), factors.all(factor => not factor.leading().leading().is_zero())
+  claim every gain: Ratio {
+    passes(terms_at(result, gain)) == every factor in factors { passes(terms_at(factor, gain)) }
+  }
+
+  var product = factors[0]
+  proof top_term_stays(factors[0])
+  for at in 1..factors.size {
     invariant every gain: Ratio {
-      passes(terms_at(polynomial, gain))
-        == every done in 0..at { passes(terms_at(groups[done].polynomial, gain)) }
+      passes(terms_at(product, gain))
+        == every done in 0..at { passes(terms_at(factors[done], gain)) }
     }
 
-    spec before = polynomial
-    polynomial = polynomial.mul(groups[at].polynomial)
-    proof group_has_top_term(groups[at])
-    proof orders_add(polynomial, before, groups[at].polynomial)
+    spec before = product
+    product = product.mul(factors[at])
+    proof top_term_stays(factors[at])
+    proof orders_add(product, before, factors[at])
     prove every gain: Ratio {
-      passes(terms_at(polynomial, gain))
-        == (passes(terms_at(before, gain)) and passes(terms_at(groups[at].polynomial, gain)))
+      passes(terms_at(product, gain))
+        == (passes(terms_at(before, gain)) and passes(terms_at(factors[at], gain)))
     } by {
-      product_passes_at(polynomial, before, groups[at].polynomial, gain)
+      product_passes_at(product, before, factors[at], gain)
     }
   }
 
-  Reduction { groups, polynomial, divisor }
+  product
 }
 
 // Treats a polynomial as a loop of its own.

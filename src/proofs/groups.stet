@@ -42,14 +42,14 @@ spec fn keeps_order_above(polynomial: Bivariate, bound: Whole) -> Bool {
   }
 }
 
-proof fn group_has_top_term(group: Group) {
-  claim has_top_term(group.polynomial)
+proof fn top_term_stays(polynomial: Bivariate) {
+  require not polynomial.leading().leading().is_zero()
+  claim has_top_term(polynomial)
 
-  top = numbers_at(group.polynomial, group.polynomial.degree())
+  top = numbers_at(polynomial, polynomial.degree())
   bound = Whole { value: algebra.root_bound(top) }
   prove every place: Place {
-    place.first() <= bound.value
-      or term(group.polynomial.terms(place), group.polynomial.degree()) != 0
+    place.first() <= bound.value or term(polynomial.terms(place), polynomial.degree()) != 0
   } by {
     algebra.no_root_is_large(top, place.first())
   }

@@ -1,4 +1,4 @@
-// Why the search for upstream blocks misses no route.
+// Why the search for upstream blocks misses no route, and why one gain decides for a fixed factor.
 part of hidden
 
 spec fn is_closed(drawn: Diagram, blocks: Set<Size>) -> Bool {
@@ -16,4 +16,9 @@ proof fn route_stays_inside(drawn: Diagram, blocks: Set<Size>, route: Route, ste
   claim blocks.has(route.blocks[step])
 
   if step > 0 { route_stays_inside(drawn, blocks, route, step - 1) }
+}
+
+proof fn gain_makes_no_difference(polynomial: Bivariate, gain: Ratio, other: Ratio) {
+  require not holds_gain(polynomial)
+  claim terms_at(polynomial, gain) == terms_at(polynomial, other)
 }
