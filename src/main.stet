@@ -10,7 +10,7 @@ import ./goal { Damping, Limit, Rate }
 import ./hidden
 import ./ranges
 import ./ratio { Ratio }
-import ./reduction
+import ./reduction { Reduction }
 import ./report
 import ./routh { Table }
 import ./verdict
@@ -77,42 +77,45 @@ fn analyze(drawn: diagram.Diagram, options: Options) -> Outcome {
     result.has_good_gain == verdict.meets_goal_at(reduced, options.goal(), gain)
   }
 
-  goal = options.goal()
   reduced = reduction.reduce(drawn)
   var sections: List<Text> = [report.characteristic(reduced, drawn.gain)]
-  factors = hidden.factors(drawn, reduced, goal)
+  factors = hidden.factors(drawn, reduced, options.goal())
   if not factors.is_empty() { sections.push(report.hidden_factors(factors, drawn.gain)) }
   if options.shows_table {
     sections.push(report.routh_table(Table.of(reduced.polynomial), drawn.gain))
   }
 
-  if options.at is some(value) {
-    found = verdict.at(reduced, value)
-    if found is not :stable or goal.is_empty() {
-      sections.push(report.exact_test(value, found, drawn.gain))
-      return Outcome { sections, has_good_gain: found is :stable }
-    }
-
-    missed = verdict.missed_limit(reduced, goal, value)
-    sections.push(report.goal_test(value, missed, drawn.gain))
-    return Outcome { sections, has_good_gain: missed is none }
+  answer = match options.at {
+    some(value) => test_one_gain(reduced, options.goal(), value, drawn.gain)
+    none => find_ranges(reduced, options, drawn.gain)
   }
 
+  Outcome { ..answer, sections: sections + answer.sections }
+}
+
+fn test_one_gain(reduced: Reduction, goal: [Limit], value: Ratio, gain: Str) -> Outcome {
+  found = verdict.for_goal(reduced, goal, value)
+  section = report.exact_test(value, found, goal, gain)
+  Outcome { sections: [section], has_good_gain: found.meets_goal() }
+}
+
+fn find_ranges(reduced: Reduction, options: Options, gain: Str) -> Outcome {
+  goal = options.goal()
   stable = ranges.stable(reduced, options.width, options.places)
-  sections.append(report.stable_ranges(stable, drawn.gain))
-  if goal.is_empty() {
-    return Outcome { sections, has_good_gain: not stable.is_empty() }
-  }
 
-  // If no gain is stable, there's no need to search, and no limit is to blame.
-  met = if stable.is_empty() {
-    ranges.GoalRanges { ranges: [], hopeless: [] }
+  // With no goal, or no stable gain, there's nothing more to search for, and no limit is to blame.
+  good = if goal.is_empty() or stable.is_empty() {
+    ranges.GoalRanges { ranges: stable, hopeless: [] }
   } else {
     ranges.for_goal(reduced, goal, options.width, options.places)
   }
 
-  sections.append(report.goal_ranges(goal, met, stable, drawn.gain))
-  Outcome { sections, has_good_gain: not met.ranges.is_empty() }
+  var sections = report.stable_ranges(stable, gain)
+  if not goal.is_empty() {
+    sections.append(report.goal_ranges(goal, good, stable, gain))
+  }
+
+  Outcome { sections, has_good_gain: not good.ranges.is_empty() }
 }
 
 // Prints the message on standard error, with any control characters escaped, and returns the code.

@@ -8,7 +8,7 @@ import ./ranges { Cause, Endpoint, GoalRanges, Range, Rounded }
 import ./ratio { Ratio }
 import ./reduction { Reduction }
 import ./routh { Entry, Table }
-import ./verdict { Verdict }
+import ./verdict { Finding, Verdict }
 
 pub fn characteristic(reduction: Reduction, gain: Str) -> Text {
   section("Characteristic polynomial", [notation.in_s(reduction.polynomial, gain)])
@@ -173,18 +173,15 @@ table describe_cause(cause: Cause) -> Str {
   :damping_falls   => "the damping falls to the goal"
 }
 
-pub fn exact_test(value: Ratio, verdict: Verdict, gain: Str) -> Text {
-  section("Exact test at {gain} = {value}", [describe_verdict(verdict)])
-}
-
-// Reports on a stable gain, given the first limit that it misses.
-pub fn goal_test(value: Ratio, missed: Limit?, gain: Str) -> Text {
-  line: Text = match missed {
-    some(limit) => "misses the goal: too little {quantity(limit)}"
-    none => "meets the goal"
+pub fn exact_test(value: Ratio, found: Finding, goal: [Limit], gain: Str) -> Text {
+  var lines: List<Text> = [describe_verdict(found.verdict)]
+  if found.missed is some(limit) {
+    lines.push("misses the goal: too little {quantity(limit)}")
+  } else if found.meets_goal() and not goal.is_empty() {
+    lines.push("meets the goal")
   }
 
-  exact_test(value, :stable, gain) + "  {line}\n"
+  section("Exact test at {gain} = {value}", lines)
 }
 
 table describe_verdict(verdict: Verdict) -> Str {

@@ -44,9 +44,23 @@ pub spec fn never_lingers(reduction: Reduction, gain: Ratio) -> Bool {
   term(terms, 0) != 0 and every u: Int, v: Int { not oscillates(terms, u, v) }
 }
 
-// Returns the first of the goal's limits that some root isn't within. A gain meets the goal if it's
-// stable and this is none.
-pub fn missed_limit(reduction: Reduction, goal: [Limit], gain: Ratio) -> Limit? {
+// Only a stable gain is tested against the goal, so no other has a `missed` limit.
+pub data Finding { verdict: Verdict, missed: Limit? }
+
+pub fn Finding.meets_goal(self) -> Bool { @verdict is :stable and @missed is none }
+
+// The goal may be empty.
+pub fn for_goal(reduction: Reduction, goal: [Limit], gain: Ratio) -> Finding {
+  claim (result.verdict is :stable) == is_stable_at(reduction, gain)
+  claim result.meets_goal() == meets_goal_at(reduction, goal, gain)
+
+  verdict = at(reduction, gain)
+  missed = if verdict is :stable { missed_limit(reduction, goal, gain) } else { none }
+  Finding { verdict, missed }
+}
+
+// Returns the first of the goal's limits that some root isn't within.
+fn missed_limit(reduction: Reduction, goal: [Limit], gain: Ratio) -> Limit? {
   claim (result is none) == every limit in goal { is_within_at(reduction, limit, gain) }
   claim if result is some(limit) { goal.has(limit) and not is_within_at(reduction, limit, gain) }
 
