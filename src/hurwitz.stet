@@ -58,7 +58,7 @@ pub fn is_stable(coefficients: [Integer]) -> Bool {
       == has_positive_pivots(times(values(upper), sign), times(values(lower), sign))
 
     if lower[0].sign() != sign { return false }
-    next = eliminate(upper, lower, divisor)
+    next = following_row(upper, lower, divisor)
     proof criterion.division_keeps_verdict(
       values(upper),
       values(lower),
@@ -82,8 +82,7 @@ fn every_other(coefficients: [Integer], power: Int) -> List<Integer> {
   List.filled_by((power + 2) / 2, column => coefficients[power - 2 * column])
 }
 
-// Returns the row that follows these two.
-fn eliminate(upper: [Integer], lower: [Integer], divisor: Integer) -> List<Integer> {
+fn following_row(upper: [Integer], lower: [Integer], divisor: Integer) -> List<Integer> {
   require 0 < lower.size <= upper.size
   claim follows(values(result), values(upper), values(lower), divisor.value())
 

@@ -6,6 +6,7 @@ import ./algebra { Whole, is_product, product_term }
 import ./criterion { passes }
 import ./diagram { Block, Diagram }
 import ./evaluation { most_terms, numbers, scaled_value, term, terms_at, value_at }
+import ./matrix
 import ./polynomial { Bivariate, Place, Polynomial, Ring, Univariate }
 import ./ratio { Ratio }
 import ./transfer
@@ -113,9 +114,9 @@ pub fn reduce(diagram: Diagram) -> Reduction {
   var groups = List<Group>()
   for blocks in feedback_groups(diagram) {
     order = blocks.sum(at => diagram.blocks[at].transfer.denominator.degree())
-    factor = determinant_up_to_sign(without_plain_blocks(among(rows, blocks)))
+    factor = matrix.scaled_determinant(matrix.among(rows, blocks))
     if factor.degree() < order { fail IllPosed {} }
-    groups.push(Group { blocks, polynomial: in_lowest_terms(factor) })
+    groups.push(Group { blocks, polynomial: factor })
   }
 
   Reduction.of(groups, shared_divisor(diagram.blocks))
@@ -219,70 +220,4 @@ fn equation(block: Block, at: Size, count: Size) -> List<Bivariate> {
   }
 
   row
-}
-
-// Returns just these blocks' rows and columns.
-fn among(rows: [List<Bivariate>], blocks: [Size]) -> List<List<Bivariate>> {
-  blocks.map(row => blocks.map(column => rows[row][column]))
-}
-
-// A block is *plain* if its equation has just a number times its own output, as a summing
-// junction's has. Putting it into the equations that it feeds only scales the determinant by a
-// number. Bareiss's elimination would rework every equation for each such block, and would keep all
-// their numbers as factors to the end.
-fn without_plain_blocks(take rows: List<List<Bivariate>>) -> List<List<Bivariate>> {
-  var kept: List<Size> = List.filled_by(rows.size, at => at)
-
-  // Those with the fewest inputs go first, so that the other equations stay short.
-  for block in kept.sorted_by(at => rows[at].count(entry => not entry.is_zero())) {
-    if rows[block][block].is_zero() or not rows[block][block].is_number() { continue }
-    kept.retain(other => other != block)
-    for fed in kept {
-      if not rows[fed][block].is_zero() { rows[fed] = eliminate(rows[fed], rows[block], block) }
-    }
-  }
-
-  among(rows, kept)
-}
-
-// Combines two rows into one that's zero in this column, and has the smallest whole numbers.
-fn eliminate(row: [Bivariate], pivot_row: [Bivariate], column: Size) -> List<Bivariate> {
-  combined = List.filled_by(row.size, at => {
-    row[at].mul(pivot_row[column]).sub(row[column].mul(pivot_row[at]))
-  })
-
-  common = common_number(combined)
-  if common.is_zero() { combined } else { combined.map(entry => entry.div_exact(common)) }
-}
-
-// This is Bareiss's elimination, in which every division is exact.
-fn determinant_up_to_sign(take rows: List<List<Bivariate>>) -> Bivariate {
-  var last_pivot = Bivariate.of_int(1)
-  for step in 0..rows.size {
-    found = rows.find_where(row => not row[step].is_zero()) else return Bivariate.of_int(0)
-    pivot_row = rows.remove(found)
-    for edit row in rows {
-      for column in step + 1..row.size {
-        cross = row[column].mul(pivot_row[step]).sub(row[step].mul(pivot_row[column]))
-        row[column] = cross.div_exact(last_pivot)
-      }
-    }
-
-    last_pivot = pivot_row[step]
-  }
-
-  last_pivot
-}
-
-// Divides out only a whole number. A common factor that holds the gain is kept, since it's zero at
-// some gain.
-fn in_lowest_terms(polynomial: Bivariate) -> Bivariate {
-  common = common_number([polynomial])
-  polynomial.div_exact(if polynomial.is_negative() { common.neg() } else { common })
-}
-
-// Returns the greatest common divisor of all the numbers in them.
-fn common_number(polynomials: [Bivariate]) -> Bivariate {
-  contents = polynomials.flat_map(each => each.coefficients.map(in_gain => in_gain.content()))
-  Polynomial.constant(Polynomial.constant(Polynomial.of(contents).content()))
 }

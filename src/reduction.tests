@@ -90,17 +90,6 @@ data RawBlock { numerator: Grid, denominator: Grid, wires: List<(u8, Bool)> }
 type Grid = List<Smalls> where it.size <= 2
 type RawBlocks = List<RawBlock> where it.size <= 4
 
-fn by_minors(rows: [List<Bivariate>]) -> Bivariate {
-  var total = Bivariate.of_int(if rows.is_empty() { 1 } else { 0 })
-  for at, row in rows {
-    others = (copy rows[..at]) + (copy rows[at + 1..])
-    term = row[0].mul(by_minors(others.map(other => copy other[1..])))
-    total = if at % 2 == 0 { total.add(term) } else { total.sub(term) }
-  }
-
-  total
-}
-
 test "elimination agrees with expansion by minors, however blocks are wired" (drawn: RawBlocks) {
   blocks = drawn.map(raw => {
     denominator = small_bivariate(raw.denominator)
@@ -117,13 +106,7 @@ test "elimination agrees with expansion by minors, however blocks are wired" (dr
     Block { name: "any", transfer, wires }
   })
 
-  rows = equations(Diagram { gain: "K", blocks })
-  found = determinant_up_to_sign(rows)
-  expect found == by_minors(rows) or found.neg() == by_minors(rows)
-
-  smaller = determinant_up_to_sign(without_plain_blocks(rows))
-  expect smaller.is_zero() == found.is_zero()
-  expect found.is_zero() or in_lowest_terms(smaller) == in_lowest_terms(found)
+  matrix.expect_agrees_with_minors(equations(Diagram { gain: "K", blocks }))
 }
 
 test "a zero on the diagonal is stepped around" {
