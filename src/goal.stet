@@ -23,7 +23,7 @@ pub fn Limit.value(self) -> Ratio {
   }
 }
 
-// What it means for a polynomial to pass the exact test of this limit at a gain.
+// What it means for a polynomial to pass this limit's criterion at a gain.
 pub spec fn Limit.holds_at(self, polynomial: Bivariate, gain: Ratio) -> Bool {
   match self {
     :decay(rate) => criterion.passes(terms_at(shifted(polynomial, rate), gain))

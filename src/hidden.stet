@@ -22,7 +22,7 @@ pub data Factor { polynomial: Bivariate, origin: Origin, warning: Warning? }
 // a block that's outside every loop, or cancel across parallel paths or against an inner loop.
 pub type Origin = cancels(zero_of: Text, pole_of: Text) | fixed
 
-// Only a factor that's stable at every gain is warning by the goal.
+// Only a factor that's stable at every gain is judged by the goal.
 pub type Warning = unstable | unstable_at_some_gains | misses_goal | misses_goal_at_some_gains
 
 // Returns every cancellation, and then what's left of the fixed factor if that's not stable, or
@@ -68,7 +68,7 @@ spec fn lists_pair(found: [Factor], zero: Block, pole: Block, pole_group: Group)
   }
 }
 
-// Says that a factor is only called stable if it passes the exact test at every gain, and only
+// Says that a factor is only called stable if it passes Routh's criterion at every gain, and only
 // escapes a warning if it meets the goal at every gain too.
 pub spec fn is_fairly_judged(factor: Bivariate, warning: Warning?, goal: [Limit]) -> Bool {
   warning is :unstable_at_some_gains | :unstable or every gain: Ratio {

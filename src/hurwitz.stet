@@ -1,4 +1,5 @@
-// The exact test: whether every root of a polynomial in s has a negative real part.
+// Decides whether every root of a polynomial in s, with no gain in it, has a negative real part.
+// verdict.stet asks this of each group, as one step of the exact test.
 //
 // It has its own Routh table, of plain integers, and so doesn't depend on the symbolic one.
 part proofs/hurwitz

@@ -20,7 +20,7 @@ pub data Entry { numerator: Univariate, denominator: Univariate }
 pub fn Table.of(polynomial: Bivariate) -> Table {
   require not polynomial.is_zero()
 
-  // At every gain, the signs in the first column give the exact test's verdict.
+  // At every gain, the signs in the first column give the verdict of Routh's criterion.
   claim every gain: Ratio {
     passes(terms_at(polynomial, gain))
       == (result.is_clear_at(gain, 1) or result.is_clear_at(gain, -1))
@@ -50,7 +50,7 @@ pub spec fn Table.is_clear_at(self, gain: Ratio, leading_sign: Int) -> Bool {
   }
 }
 
-// Returns the exact test's verdict, more quickly than building another table would.
+// Returns the verdict of Routh's criterion, more quickly than building another table would.
 pub fn Table.passes_at(self, gain: Ratio) -> Bool {
   claim result == (@is_clear_at(gain, 1) or @is_clear_at(gain, -1))
 

@@ -100,7 +100,7 @@ fn weighted(polynomial: Bivariate, weights: [Integer]) -> List<Univariate> {
   )
 }
 
-// The exact test of damping. The constant term comes first, and a zero at the top fails.
+// The criterion for damping. The constant term comes first, and a zero at the top fails.
 pub fn is_damped(coefficients: [Integer], ratio: Ratio) -> Bool {
   claim result == wedge.passes(evaluation.values(coefficients), ratio)
 

@@ -17,7 +17,7 @@ test "the chain ends at a margin that's zero at every gain" {
 expect not is_damped([], fraction(1, 2))
 expect not is_damped([integer(1), integer(1), integer(0)], fraction(1, 2))
 
-test "the margins and the exact test agree with the model at any gain" (
+test "the margins and is_damped agree with the model at any gain" (
   order: Order,
   changes: Changes,
   eighths: Eighths,

@@ -25,7 +25,7 @@ proof fn shared_root_fails(upper: [Int], lower: [Int], u: Int, v: Int) {
 
   if term(lower, 0) > 0 {
     next = criterion.next_row(upper, lower)
-    root_is_kept(upper, lower, next, 1, u, v)
+    root_is_kept(upper, lower, next, u, v)
     shared_root_fails(lower, next, u, v)
   }
 }
@@ -54,34 +54,25 @@ proof fn reversal_swaps(terms: [Int], row: [Int], count: Int, u: Int, v: Int) {
 }
 
 // A root other than 0 that two rows share is a root of the row that follows them.
-proof fn root_is_kept(upper: [Int], lower: [Int], next: [Int], divisor: Int, u: Int, v: Int) {
+proof fn root_is_kept(upper: [Int], lower: [Int], next: [Int], u: Int, v: Int) {
   require 0 < lower.size <= upper.size, next.size == upper.size - 1
-  require next.size == 0 or divisor != 0
-  require every at in 0..next.size { next[at] * divisor == cross_term(upper, lower, at + 1) }
+  require every at in 0..next.size { next[at] == cross_term(upper, lower, at + 1) }
   claim if u != 0 and vanishes(upper, u, v) and vanishes(lower, u, v) { vanishes(next, u, v) }
 
-  rows_combine(upper, lower, next, divisor, next.size, u, v)
+  rows_combine(upper, lower, next, next.size, u, v)
   evaluation.padding_scales(lower, upper.size, u, v)
 }
 
-proof fn rows_combine(
-  upper: [Int],
-  lower: [Int],
-  next: [Int],
-  divisor: Int,
-  count: Int,
-  u: Int,
-  v: Int,
-) {
+proof fn rows_combine(upper: [Int], lower: [Int], next: [Int], count: Int, u: Int, v: Int) {
   require 0 <= count <= next.size
-  require every at in 0..next.size { next[at] * divisor == cross_term(upper, lower, at + 1) }
+  require every at in 0..next.size { next[at] == cross_term(upper, lower, at + 1) }
   decreases count
-  claim divisor * u * scaled_value(next, count, u, v)
+  claim u * scaled_value(next, count, u, v)
     == term(lower, 0) * scaled_value(upper, count + 1, u, v)
       - term(upper, 0) * scaled_value(lower, count + 1, u, v)
 
   if count > 0 {
-    rows_combine(upper, lower, next, divisor, count - 1, u, v)
-    prove term(next, count - 1) * divisor == cross_term(upper, lower, count)
+    rows_combine(upper, lower, next, count - 1, u, v)
+    prove term(next, count - 1) == cross_term(upper, lower, count)
   }
 }

@@ -1,4 +1,4 @@
-// Why putting a gain into the symbolic table gives the table of the exact test.
+// Why putting a gain into the symbolic table gives the table of Routh's criterion.
 part of routh
 
 // The gain u/v. Every polynomial is taken to have `count` terms, so that all are scaled alike.
