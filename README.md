@@ -1,13 +1,18 @@
 # stable-gains
 
-Reduces a control diagram to one polynomial, and finds the ranges of its gain for which the loop
-settles. It can also find those where it settles fast enough, and doesn't ring. All arithmetic is
-exact.
+stable-gains is a command for engineers who tune a feedback loop, such as the drive of a mirror at a
+solar plant. You describe the loop as connected blocks, with one adjustable gain. The command
+reduces that diagram to one polynomial, and prints the ranges of the gain for which the loop
+settles. It can also find those where it settles fast enough, and doesn't ring. All of its
+arithmetic is exact.
+
+## Finding the stable ranges
+From the top of the project, build the command and run it on a diagram:
 
     stet build -o tmp/stable-gains
     tmp/stable-gains examples/mirror.txt
 
-examples/mirror.txt is this diagram:
+That file joins an amplifier, a motor and a position sensor in one loop:
 
     gain K
     input target
@@ -27,6 +32,39 @@ The report on it is:
     Endpoints:
       at K = 0, a root reaches s = 0, so an error never dies away
       at K = 26/3 (8.666666...), the loop oscillates forever
+
+So this drive settles at any gain between 0 and 26/3, but not at either end.
+
+## How far to trust it
+SPEC.md makes three promises. Here, *proved* means that the compiler has proved it for every input.
+*Checked on every run* means that a proved check looks at each range before it's printed. If that
+failed, the program would crash, or in rare cases run forever, but it wouldn't print the range.
+*Only tested* means that it holds for the examples and generated inputs that were tried.
+
+1. **Every gain inside a range called stable passes the exact test. This is checked on every run.**
+   The *exact test* is the one that `--at` runs: the whole diagram's polynomial has to meet Routh's
+   criterion, and no block may divide by zero. The check covers the whole range, and not samples
+   from it. At an irrational endpoint it reaches as far as the inner end of the printed bracket, and
+   includes it. It says nothing about the gains inside a bracket. That no stable gain is left out is
+   only tested.
+2. **A loop that oscillates forever is never called stable. This is proved of the exact test,** and
+   so it's checked on every run for the ranges. At a gain that passes, every root has a negative
+   real part. So nothing grows, drifts or oscillates forever, at any frequency.
+3. **An unstable factor that cancels between two blocks is still reported. This is partly proved.**
+   It's proved that each block is searched, and so is each pair in which one feeds the other, by
+   however long a path. It's also proved that what's found is in the report, whatever the options,
+   and is marked NOT STABLE unless it's stable at every gain. That the search finds what cancels is
+   only tested, and it doesn't look for a zero and a pole that meet at just one gain.
+
+The proofs cover every gain that's a fraction, which is every gain that you can type. They say what
+an answer is, and not that one always comes. All the proofs and checks share two gaps:
+- They start from the polynomials that the program found, for the whole diagram and for each group
+  of blocks. Getting those from your file is only tested, but for one step: each block's equation is
+  proved to say what the block says, with every wire counted.
+- They end at the answer that the program worked out. The words and digits that it's printed in,
+  and the exit code, are only tested.
+
+[The last section](#what-else-is-proved-and-what-is-only-tested) goes through the other features.
 
 ## Writing a diagram
 Each line is one statement, and `#` starts a comment.
@@ -96,15 +134,6 @@ zero and a pole are listed only so far as their factor stays in the polynomial o
 group. Within one group the wrong pair may still be named: if two of its blocks have the same pole,
 and feedback moves only one of them, a zero is listed with both. The ranges are right either way.
 
-There's no limit on a diagram's size, but the exact numbers grow quickly. With three-digit decimals
-in every block, a loop of order 20 takes a fraction of a second, and one of order 50 can take 20
-seconds. It's slower if the gain is in several places in one group. Blocks that are just numbers
-cost little: a plant of order 16, with a block for each entry of its matrix, takes under a second.
-
-Each group is judged separately, for the ranges and for `--at`. So 120 drives of order 3, or five of
-order 12, take about a second or less, whether they share the gain or only one has it. But `--table`
-prints one table for the whole diagram, and can take minutes for just twenty such drives.
-
 ## Setting a goal
 Give `--decay`, `--damping` or both, written as for `--width`. A root's damping is minus its real
 part over its magnitude. A gain *meets the goal* if it's stable and every root does all that you
@@ -140,16 +169,6 @@ gain, even behind a notch.** A slow pole that a controller cancels limits the de
 A factor that holds the gain may miss the goal only `at some gains`. The factor that's out of the
 gain's reach is listed too, if it misses.
 
-A goal takes longer than stability alone. With both options and three-digit decimals, one loop of
-order 12, five that share the gain, or twenty of order 3 take under a second. One of order 20 takes
-about 3 seconds, and one of order 30 about 40. The gain in several places in one group costs more:
-five loops of order 12 take under 2 seconds if it's in two blocks of each, and up to 30 if it's in
-every block. `--at` stays quick for all of these.
-
-**A goal on many drives that are coupled into one group can take minutes.** Ten of the mirror's
-drives, joined by one shared lag into a group of order 31, take under a second for stability alone,
-and two to four minutes with both options.
-
 ## Ranges in plain decimals
 `--places N` adds a line under each range that has an end, stable or a goal's. The digits are those
 of the true endpoints, whatever `--width` is. Nothing else in the report changes.
@@ -173,78 +192,107 @@ If a range is so narrow that its rounded ends would meet or cross, its line is o
 - `too narrow for --places 0`, if there's no such gain. That's what the goal above gets with
   `--places 0`. Ask for more places to see such a range.
 
-## How far to trust it
-The proofs cover every gain that's a fraction, which is every gain that you can type. They say what
-an answer is, and not that one always comes. All the rules below share two gaps:
-- They start from the polynomials that the program found, for the whole diagram and for each group.
-  Getting those from your file is only tested, but for one step: each block's equation is proved to
-  say what the block says, with every wire counted.
-- They end at the answer that the program worked out. The words and digits that it's printed in,
-  and the exit code, are only tested.
+## How long it takes
+There's no limit on a diagram's size, but the exact numbers grow quickly. Each group is judged
+separately, for the ranges and for `--at`, so many small groups cost far less than one large one.
+Blocks that are just numbers cost little. A goal costs more, and so does a gain that's in several
+places in one group. These times are with three-digit decimals in every block, and each goal has
+both `--decay` and `--damping`.
 
-**Proved.**
-- A gain passes the *exact test*, which `--at` runs, just when the whole diagram's polynomial meets
-  Routh's criterion there and no block was found to divide by zero. Finding the gains at which a
-  formula divides by zero is only tested.
-- At a gain that passes, every root has a negative real part. So nothing grows, drifts or
-  oscillates forever, at any frequency.
-- At every gain, the first column of the Routh table gives the verdict of Routh's criterion. Turning
-  the table into the textbook's form for `--table` is only tested.
-- The whole diagram meets Routh's criterion just where every group does.
+| Diagram | Ranges | Time |
+|-|-|-|
+| One loop of order 20 | stable | under a second |
+| One loop of order 50 | stable | up to 20 seconds |
+| A plant of order 16, with a block for each entry of its matrix | stable | under a second |
+| 120 drives of order 3, or five of order 12, with the gain in one or all | stable | up to a second |
+| One loop of order 12, five that share the gain, or twenty of order 3 | a goal's | under a second |
+| One loop of order 20 | a goal's | about 3 seconds |
+| One loop of order 30 | a goal's | about 40 seconds |
+| Five loops of order 12, with the gain in two blocks of each | a goal's | under 2 seconds |
+| Five loops of order 12, with the gain in every block | a goal's | up to 30 seconds |
+
+`--at` stays quick with any of those goals. But two things can take minutes:
+- **`--table` can take minutes for just twenty drives of order 3,** since it prints one table for
+  the whole diagram.
+- **A goal on many drives that are coupled into one group can take minutes.** Ten of the mirror's
+  drives, joined by one shared lag into a group of order 31, take under a second for stability
+  alone, and two to four minutes with both options.
+
+## What else is proved, and what is only tested
+The two gaps in [How far to trust it](#how-far-to-trust-it) apply to all of this too.
+
+The tests' generated diagrams have up to four blocks, wired in any way. They're compared with a
+plain model that works by Mason's rule, in src/model.tests. Fields of up to 120 drives, and
+state-space plants up to order 16, are generated too, and have to be answered quickly. To run the
+proofs and the tests, use `stet prove --thorough` and `stet test --thorough --scripts`.
+
+### From the diagram to the polynomial
+It's **only tested** that every line of the diagram counts, and that numbers and formulas are read
+exactly. The same goes for the polynomial being the diagram's, with each factor that cancels, and
+for an ill-posed loop being refused, whatever comes before or after it.
+
+### The exact test and the Routh table
+It's **proved** that:
+- A gain passes the exact test just when the whole diagram's polynomial meets Routh's criterion
+  there, and no block was found to divide by zero.
+- The whole diagram meets the criterion just where every group does.
+- At every gain, the first column of the Routh table gives the criterion's verdict.
+- The criterion gives the textbook's rules on the coefficients, up to the third order.
+
+It's **only tested** that the criterion passes every polynomial whose roots all have negative real
+parts. So are finding the gains at which a formula divides by zero, and turning the table into the
+textbook's form for `--table`.
+
+### Ranges and their endpoints
+It's **checked on every run** that each bracket is no wider than was asked for, and that the
+polynomial that defines its endpoint changes sign across it, or is zero at an exact endpoint.
+
+It's **only tested** that:
+- That's the right polynomial and the right root, and a bracket holds just one endpoint.
+- No stable gain is left out of the ranges, so `none` means that there's none. That relies on
+  Orlando's formula and Descartes' rule of signs to find each gain where the verdict could change.
+  So does the belief that the checks on every run never fail.
+- Working group by group gives the ranges and causes that one table for the whole diagram would, and
+  the same brackets, unless those would be tighter than was asked for.
+- The whole report is printed, with the right exit code. Its ranges are the ones that were checked,
+  at the width and places that you gave.
+
+### Goals
+It's **proved** that:
 - `--at` finds that a gain meets a goal just when it passes the exact test, and every group passes
   the criterion for each part of the goal. So every gain that meets a goal is stable.
 - At a gain that meets a goal, every root of every group has the damping and the decay that you
   asked for. For decay, the proof moves the roots right by RATE, and shows that they're still
   stable.
-- The criteria give the textbook's rules on the coefficients: those for stability up to the third
-  order, and those for damping up to the second.
-- Each block is searched for a factor that cancels, and so is each pair in which one feeds the
-  other, by however long a path. What's found is in the report, whatever the options. That the
-  search finds what cancels is only tested, and it doesn't look for a zero and a pole that meet at
-  just one gain.
-- A cancelled factor that's listed without NOT STABLE is stable at every gain. If it isn't marked
-  MISSES THE GOAL either, it meets the goal at every gain.
-- Whatever the width, each end that `--places` rounds is less than one unit in its last place from
-  the endpoint that was found. Two rounded ends never meet or cross, and a range is only called too
-  narrow if no gain with N places is strictly between its endpoints. That a bracket holds just one
-  endpoint is only tested.
+- The criterion for damping gives the textbook's rules on the coefficients, up to the second order.
 
-**Checked on every run,** by checks that are proved. If one failed, the program would crash, or in
-rare cases run forever, but it wouldn't print the range.
-- Every gain inside a range called stable passes the exact test of the whole diagram. The check
-  covers the whole range, and not samples from it. At an irrational endpoint it reaches as far as
-  the inner end of the bracket, and includes it. It says nothing about the gains inside a bracket.
-- Every gain inside a goal's range meets the goal by the same test as `--at`, and so is stable. This
-  too covers the whole range, and a bracket's inner end.
-- With `--places`, both checks cover every gain inside a rounded range too, and the one in a line
-  such as `K = 0.350`, even where that's inside a bracket.
-- Each bracket is no wider than was asked for, and the polynomial that defines its endpoint changes
-  sign across it. An exact endpoint is a root of that polynomial. That it's the right polynomial,
-  and the right root, is only tested.
+It's **checked on every run** that every gain inside a goal's range meets the goal by the same test
+as `--at`, and so is stable. This too covers the whole range, and a bracket's inner end.
 
-**Only tested,** by examples and generated inputs. The generated diagrams have up to four blocks,
-wired in any way. They're compared with a plain model that works by Mason's rule, in
-src/model.tests. Fields of up to 120 drives, and state-space plants up to order 16, are generated
-too, and have to be answered quickly.
-- The polynomial is the diagram's, so it keeps each factor that cancels, and no gain is stable if it
-  makes a block divide by zero.
-- No stable gain is left out of the ranges, so `none` means that there's none. That relies on
-  Orlando's formula and Descartes' rule of signs to find each gain where the verdict could change.
-  So does the belief that the checks above never fail.
-- Working group by group gives the ranges and causes that one table for the whole diagram would, and
-  the same brackets, unless those would be tighter than was asked for.
-- Routh's criterion passes every polynomial whose roots all have negative real parts.
-- The factors that cancel are the model's, and an unstable one is reported and leaves no range,
-  wherever it's put in a diagram. A block that feeds no other never changes what's listed between
-  them.
+It's **only tested** that:
 - No gain that meets a goal is left out of its ranges, and the two criteria pass every polynomial
   whose roots are within their limits. The model judges damping by another method, and works on the
   whole diagram's polynomial, so this also tests that the groups' roots are all the roots, hidden
   ones included.
-- The causes at a goal's endpoints, and the parts that no gain meets, are the right ones. So are the
-  choice between a hidden factor's warnings, and the warning on the factor out of the gain's reach.
-- An ill-posed loop is refused, whatever comes before or after it.
-- Every line of the diagram counts, and numbers and formulas are read exactly.
-- `--places` only adds its lines, and changes nothing else in the report.
-- The whole report is printed, with the right exit code. Its ranges are the ones that were checked,
-  at the width and places that you gave.
+- The causes at a goal's endpoints, and the parts that no gain meets, are the right ones.
+
+### Hidden factors
+It's **proved** that a cancelled factor that's marked neither NOT STABLE nor MISSES THE GOAL meets
+the goal at every gain.
+
+It's **only tested** that:
+- The factors that cancel are the model's, and an unstable one is reported and leaves no range,
+  wherever it's put in a diagram.
+- A block that feeds no other never changes what's listed between them.
+- The choice between a hidden factor's warnings is right, and so is the warning on the factor that's
+  out of the gain's reach.
+
+### Rounded ranges
+It's **proved** that, whatever the width, each end that `--places` rounds is less than one unit in
+its last place from the endpoint that was found. Two rounded ends never meet or cross, and a range
+is only called too narrow if no gain with N places is strictly between its endpoints.
+
+It's **checked on every run** that every gain inside a rounded range is stable, and under a goal's
+range meets the goal. So is the one in a line such as `K = 0.350`, even if it's inside a bracket.
+
+It's **only tested** that `--places` just adds its lines, and changes nothing else in the report.
