@@ -204,10 +204,10 @@ both `--decay` and `--damping`.
 | One loop of order 20 | stable | under a second |
 | One loop of order 50 | stable | up to 20 seconds |
 | A plant of order 16, with a block for each entry of its matrix | stable | under a second |
-| 120 drives of order 3, or five of order 12, with the gain in one or all | stable | up to a second |
+| 120 drives of order 3, or five of order 12, with one or all tuned | stable | up to a second |
 | One loop of order 12, five that share the gain, or twenty of order 3 | a goal's | under a second |
 | One loop of order 20 | a goal's | about 3 seconds |
-| One loop of order 30 | a goal's | about 40 seconds |
+| One loop of order 30 | a goal's | 40 to 70 seconds |
 | Five loops of order 12, with the gain in two blocks of each | a goal's | under 2 seconds |
 | Five loops of order 12, with the gain in every block | a goal's | up to 30 seconds |
 
