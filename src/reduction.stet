@@ -50,6 +50,7 @@ pub fn product_of(factors: [Bivariate]) -> Bivariate {
   var product = factors[0]
   proof top_term_stays(factors[0])
   for at in 1..factors.size {
+    // The claim already holds for the factors that have been multiplied in.
     invariant every gain: Ratio {
       passes(terms_at(product, gain))
         == every done in 0..at { passes(terms_at(factors[done], gain)) }
@@ -57,7 +58,6 @@ pub fn product_of(factors: [Bivariate]) -> Bivariate {
 
     spec before = product
     product = product.mul(factors[at])
-    proof top_term_stays(factors[at])
     proof orders_add(product, before, factors[at])
     prove every gain: Ratio {
       passes(terms_at(product, gain))
